@@ -3,9 +3,14 @@
 pub module
 
 import ./gas
+import ./pipe
 
 pub type BadComposition = gas.BadComposition
 pub type Composition = gas.Composition
 pub type Gas = gas.Gas
 pub type HeatingValue = gas.HeatingValue
 pub type Portion = gas.Portion
+
+pub type Flow = pipe.Flow
+pub type Segment = pipe.Segment
+pub type Share = pipe.Share

@@ -1,0 +1,107 @@
+// Routes of pipe, and the time that gas takes to pass through one as a plug.
+
+// Standard cubic meters an hour.
+pub type Flow = u32
+
+pub data Segment {
+  length_m: u32,
+  // The inside diameter.
+  bore_mm: u16,
+  // The mean absolute pressure, so an open pipe's is 101.
+  pressure_kpa: u16,
+  // The part of the plant's send-out that flows through this segment.
+  share_per_mille: Share = 1_000,
+}
+
+pub type Share = Int where 1 <= it <= 1_000
+
+// The standard liters that the plant has to send out to push gas from one end of the segment to the
+// other, rounded up. That's the gas that the segment holds, divided by its share of the flow.
+fn Segment.flush_liters(self) -> i128 {
+  claim 0 <= result <= 1 << 74
+
+  // Pi / 4 is taken as 355 / 452, which is a little over, and standard pressure is 101,325 Pa.
+  per_meter = i128(@bore_mm) * @bore_mm * @pressure_kpa * 355 * 1_000
+  divisor = i128(@share_per_mille) * 452 * 101_325
+  (per_meter * @length_m + divisor - 1) / divisor
+}
+
+// Returns how long the gas that leaves the end of a route has been in it, rounded up to a second.
+// `flows` is the send-out in each hour up to that moment, oldest first. Returns none if the gas
+// entered the route before the first of those hours.
+pub fn travel_delay(route: [Segment], flows: [Flow]) -> Duration? {
+  claim if result is some(delay) { delay >= 0s }
+
+  seconds = try seconds_to_send(route.sum(segment => segment.flush_liters()), flows)
+  Duration.from_seconds(seconds)
+}
+
+// Counts back from the end of the last hour, until this many liters have been sent out.
+fn seconds_to_send(liters: i128, flows: [Flow]) -> Int? {
+  claim result == sending_time(liters, flows)
+
+  if liters <= 0 { return 0 }
+
+  var left = liters
+  for hour, flow in reverse flows {
+    invariant left > 0
+    invariant sending_time(liters, flows)
+      == after_hours(flows.size - hour, sending_time(left, flows[..hour]))
+
+    sent = Int(flow) * 1_000
+    if left <= sent {
+      return (flows.size - 1 - hour) * 3_600 + (Int(left) * 3_600).ceil_div(sent)
+    }
+
+    left -= sent
+  }
+
+  none
+}
+
+spec fn sending_time(liters: Int, flows: [Flow]) -> Int? {
+  claim if result is some(seconds) { 0 <= seconds <= flows.size * 3_600 }
+
+  if liters <= 0 { return 0 }
+  flow = flows.last() else return none
+  if liters <= flow * 1_000 { return (liters * 3_600).ceil_div(flow * 1_000) }
+  after_hours(1, sending_time(liters - flow * 1_000, flows[..flows.size - 1]))
+}
+
+spec fn after_hours(hours: Int, seconds: Int?) -> Int? { hours * 3_600 + try seconds }
+
+proof fn more_takes_longer(less: Int, more: Int, flows: [Flow]) {
+  require less <= more
+
+  claim if sending_time(more, flows) is some(after) {
+    sending_time(less, flows) is some(before) and before <= after
+  }
+
+  if flows.last() is some(flow) {
+    more_takes_longer(less - flow * 1_000, more - flow * 1_000, flows[..flows.size - 1])
+  }
+}
+
+// A longer segment never gives a shorter delay, and never turns an unknown delay into a known one.
+pub proof fn longer_is_never_quicker(
+  route: [Segment],
+  longer: [Segment],
+  at: Size,
+  length_m: u32,
+  flows: [Flow],
+) {
+  require at < route.size, length_m >= route[at].length_m
+  require longer == route.with_item_at(at, Segment { ..route[at], length_m })
+
+  claim if travel_delay(longer, flows) is some(after) {
+    travel_delay(route, flows) is some(before) and before <= after
+  }
+
+  prove route[at].flush_liters() <= longer[at].flush_liters()
+
+  more_takes_longer(
+    route.sum(segment => segment.flush_liters()),
+    longer.sum(segment => segment.flush_liters()),
+    flows,
+  )
+}
