@@ -2,6 +2,7 @@
 
 pub module
 
+import ./forecast
 import ./gas
 import ./pipe
 
@@ -14,3 +15,11 @@ pub type Portion = gas.Portion
 pub type Flow = pipe.Flow
 pub type Segment = pipe.Segment
 pub type Share = pipe.Share
+
+pub type Crossing = forecast.Crossing
+pub type District = forecast.District
+pub type Forecast = forecast.Forecast
+pub type Hour = forecast.Hour
+pub type Limit = forecast.Limit
+pub type Limits = forecast.Limits
+pub type Plant = forecast.Plant

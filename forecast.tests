@@ -1,0 +1,43 @@
+import ./samples { Weather, at, sample_district, sample_forecast, sample_hour, sample_plant }
+
+fn crossings_in(hours: [Weather], first: Size = 0) -> List<Crossing> {
+  Outlook(sample_plant(), sample_forecast(hours)).crossings(sample_district("north", 10_000), first)
+}
+
+fn times_in(hours: [Weather], first: Size = 0) -> List<(Limit, Moment)> {
+  crossings_in(hours, first).map(crossing => (crossing.limit, crossing.at))
+}
+
+test "propane-air makes up only the send-out that the pipeline can't supply" {
+  plant = sample_plant()
+  normal = sample_hour(:normal)
+  expect plant.blend(Hour { ..normal, send_out: each(0, 20_000, 24_000) }) == normal.supply
+  expect plant.blend(sample_hour(:peak)).heating_value == 43_290
+  expect Plant { ..plant, pipeline_limit: 0 }.blend(normal).heating_value == 51_665
+}
+
+test "a value that's exactly at a limit is inside it" {
+  limits = Limits { lower: 10, upper: 20 }
+  expect limits.broken_by(each(10, 20)) is none
+  expect limits.broken_by(9) == :lower and limits.broken_by(21) == :upper
+}
+
+test "a crossing has the delay of the gas that arrives then" {
+  expect crossings_in([:normal, :normal, :peak]) == [
+    Crossing { district: "north", limit: :upper, at: at(2h), heating_value: 43_290, delay: 3_534s },
+  ]
+
+  expect crossings_in([:normal, :peak, :lean])[1].delay == 1_767s
+  expect crossings_in([:lean])[0].delay is none
+}
+
+test "a run of bad hours is one crossing" {
+  expect times_in([]) == [] and times_in([:normal, :normal]) == []
+  expect times_in([:normal, :lean, :lean, :normal, :lean]) == [(:lower, at(1h)), (:lower, at(4h))]
+  expect times_in([:normal, :lean, :peak, :peak]) == [(:lower, at(1h)), (:upper, at(2h))]
+}
+
+test "past hours are skipped, but not a run that's still going on" {
+  expect times_in([:peak, :lean, :lean, :normal], first: 2) == [(:lower, at(2h))]
+  expect times_in([:peak, :lean, :lean, :normal], first: 3) == []
+}

@@ -1,0 +1,41 @@
+// A plant and its forecasts, for the other tests.
+
+import ./forecast { District, Forecast, Hour, Limits, Plant }
+import ./gas { Composition, Gas }
+import ./pipe { Segment }
+
+// A normal hour's blend is 37,706 kJ, a lean one's 33,935, and a peak's 43,290.
+pub type Weather = normal | lean | peak
+
+pub fn sample_plant() -> Plant {
+  Plant { pipeline_limit: 24_000, propane_air: gas_of(Composition { propane: 0.55, air: 0.45 }) }
+}
+
+pub fn sample_hour(weather: Weather) -> Hour {
+  methane = gas_of(Composition { methane: 1.0 })
+  match weather {
+    :normal => Hour { send_out: 20_000, supply: methane }
+    :lean => Hour { send_out: 20_000, supply: gas_of(Composition { methane: 0.9, nitrogen: 0.1 }) }
+    :peak => Hour { send_out: 40_000, supply: methane }
+  }
+}
+
+fn gas_of(analysis: Composition) -> Gas {
+  Gas(analysis) catch _ { panic("the samples add up") }
+}
+
+// The moment that's this long after a sample forecast starts.
+pub fn at(time: Duration) -> Moment { Moment.from_seconds(1_800_000_000) + time }
+
+pub fn sample_forecast(hours: [Weather]) -> Forecast {
+  Forecast { start: at(0h), hours: hours.map(sample_hour) }
+}
+
+// Outside a peak, gas takes 3,534 s for each 10 km of this district's route.
+pub fn sample_district(name: Str, length_m: u32) -> District {
+  District {
+    name,
+    route: [Segment { length_m, bore_mm: 500, pressure_kpa: 1_013 }],
+    limits: Limits { lower: 36_000, upper: 42_000 },
+  }
+}
