@@ -5,6 +5,7 @@ pub module
 import ./forecast
 import ./gas
 import ./pipe
+import ./timetable
 
 pub type BadComposition = gas.BadComposition
 pub type Composition = gas.Composition
@@ -23,3 +24,8 @@ pub type Hour = forecast.Hour
 pub type Limit = forecast.Limit
 pub type Limits = forecast.Limits
 pub type Plant = forecast.Plant
+
+pub type Action = timetable.Action
+pub type Reason = timetable.Reason
+pub type Span = timetable.Span
+pub type Step = timetable.Step

@@ -1,0 +1,146 @@
+// Gives each action a firing time that's early enough, and at which its equipment is free.
+
+import ./forecast { Crossing, Limit }
+
+pub type Span = Duration where it >= 0s
+
+// Something to do whenever a district's gas is going to cross one of its limits.
+pub data Action {
+  name: Text,
+  district: Text,
+  limit: Limit,
+  equipment: Text,
+  // How long before the crossing it has to fire, on top of the travel delay.
+  lead: Span,
+  // How long it ties up its equipment.
+  duration: Span,
+}
+
+// One firing of an action. It may happen at any time from `fires_at` until `grace` after that.
+pub data Step { action: Action, crossing: Crossing, fires_at: Moment, grace: Span }
+
+// The rules are in microseconds, since sums of Moments and Durations are clamped.
+pub spec fn is_in_time(step: Step, fired: Moment) -> Bool {
+  step.crossing.delay is some(delay)
+    and fired.micros() + step.action.lead.micros() + delay.micros() <= step.crossing.at.micros()
+}
+
+pub spec fn allows(step: Step, fired: Moment) -> Bool {
+  step.fires_at.micros() <= fired.micros() <= step.fires_at.micros() + step.grace.micros()
+}
+
+// The step meets its lead time even if it fires at the end of its grace.
+pub spec fn is_early_enough(step: Step) -> Bool {
+  step.crossing.delay is some(delay)
+    and step.fires_at.micros() + step.grace.micros() + step.action.lead.micros() + delay.micros()
+      <= step.crossing.at.micros()
+}
+
+spec fn latest_end(step: Step) -> Int {
+  step.fires_at.micros() + step.grace.micros() + step.action.duration.micros()
+}
+
+pub spec fn may_overlap(a: Step, b: Step) -> Bool {
+  a.action.equipment == b.action.equipment
+    and a.fires_at.micros() < latest_end(b)
+    and b.fires_at.micros() < latest_end(a)
+}
+
+pub spec fn is_safe(steps: [Step]) -> Bool {
+  (every step in steps { is_early_enough(step) }) and every i in 0..steps.size {
+    every j in 0..steps.size { i == j or not may_overlap(steps[i], steps[j]) }
+  }
+}
+
+spec fn ready_at(step: Step) -> Int { step.fires_at.micros() + step.action.lead.micros() }
+
+// The steps are these actions in reverse, and each is ahead of those that follow it by at least the
+// difference in their leads.
+spec fn answers(steps: [Step], crossing: Crossing, actions: [Action]) -> Bool {
+  steps.size == actions.size and every i in 0..steps.size {
+    steps[i].crossing == crossing
+      and steps[i].action == actions[actions.size - 1 - i]
+      and every j in 0..i { ready_at(steps[i]) <= ready_at(steps[j]) }
+  }
+}
+
+// Why a crossing has no steps.
+pub type Reason = no_action | too_late | forecast_starts_too_late
+
+// It's filled backward in time. Each step goes ahead of those that its equipment already has, so a
+// clash can make an action earlier, but can't swap an opening and the closing that follows it.
+pub type Timetable {
+  pub readonly not_before: Moment,
+  pub readonly grace: Span,
+  pub readonly steps: List<Step> = [],
+  // When each piece of equipment is first needed, in microseconds.
+  busy_from: Map<Text, Int> = Map(),
+}
+  claim is_safe(@steps)
+  claim every step in @steps { step.fires_at >= @not_before }
+  claim covers(@busy_from, @steps)
+
+spec fn covers(busy_from: Map<Text, Int>, steps: [Step]) -> Bool {
+  every step in steps {
+    busy_from.get(step.action.equipment) is some(first) and first <= step.fires_at.micros()
+  }
+}
+
+pub fn Timetable.new(not_before: Moment, grace: Span) -> Timetable {
+  Timetable { not_before, grace }
+}
+
+// Adds a step for each of a crossing's actions, or else for none, and says why. The actions are
+// given in the order that they fire, which is longest lead first.
+pub fn Timetable.add(edit self, crossing: Crossing, actions: [Action]) -> Reason? {
+  claim if result is not none { identical(self, old self) }
+  claim if result is none {
+    (old @steps).is_prefix_of(@steps) and answers(@steps[old @steps.size..], crossing, actions)
+  }
+
+  if actions.is_empty() { return :no_action }
+  delay = crossing.delay else return :forecast_starts_too_late
+
+  var added = List<Step>(), busy_from = copy @busy_from
+
+  // Once an action has been moved earlier, those before it move as far, so that a vaporizer keeps
+  // its head start on a valve.
+  var moved_by = 0
+  for index, action in reverse actions {
+    invariant is_safe(@steps + added) and covers(busy_from, @steps + added)
+    invariant every step in added { step.fires_at >= @not_before }
+    invariant answers(added, crossing, actions[index..])
+    invariant 0 <= moved_by
+    invariant every step in added {
+      crossing.at.micros() - delay.micros() - @grace.micros() - moved_by <= ready_at(step)
+    }
+
+    latest = crossing.at.micros() - delay.micros() - action.lead.micros() - @grace.micros()
+    var start = latest - moved_by
+    if busy_from.get(action.equipment) is some(needed) {
+      start = min(start, needed - action.duration.micros() - @grace.micros())
+    }
+
+    if start < @not_before.micros() { return :too_late }
+
+    fires_at = Moment.checked_from_micros(start) else panic("it's between two moments")
+    added.push(Step { action, crossing, fires_at, grace: @grace })
+    busy_from[action.equipment] = start
+    moved_by = latest - start
+  }
+
+  @steps.append(added)
+  @busy_from = busy_from
+  none
+}
+
+// Returns the steps in the order that they fire.
+pub fn Timetable.into_steps(take self) -> List<Step> {
+  claim is_safe(result) and is_permutation(result, old @steps)
+
+  // Steps that tie have to stay in the order of their actions, which is the reverse of this one.
+  var steps = take @steps
+  steps.reverse()
+  steps.sort_by(step => step.fires_at)
+  steps
+}
