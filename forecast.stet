@@ -14,6 +14,8 @@ pub data Plant {
   // The most that the pipeline supplies. Propane-air makes up any send-out above it.
   pipeline_limit: Flow,
   propane_air: Gas,
+  // The names of its valves and vaporizers.
+  equipment: List<Text>,
 }
 
 // Returns the blend that the plant sends out in an hour.

@@ -5,6 +5,7 @@ pub module
 import ./forecast
 import ./gas
 import ./pipe
+import ./planner
 import ./timetable
 
 pub type BadComposition = gas.BadComposition
@@ -29,3 +30,9 @@ pub type Action = timetable.Action
 pub type Reason = timetable.Reason
 pub type Span = timetable.Span
 pub type Step = timetable.Step
+
+pub type Miss = planner.Miss
+pub type Plan = planner.Plan
+pub type Planner = planner.Planner
+pub type SetupError = planner.SetupError
+pub type StaleForecast = planner.StaleForecast

@@ -3,12 +3,17 @@
 import ./forecast { District, Forecast, Hour, Limits, Plant }
 import ./gas { Composition, Gas }
 import ./pipe { Segment }
+import ./timetable { Action, Span }
 
 // A normal hour's blend is 37,706 kJ, a lean one's 33,935, and a peak's 43,290.
 pub type Weather = normal | lean | peak
 
 pub fn sample_plant() -> Plant {
-  Plant { pipeline_limit: 24_000, propane_air: gas_of(Composition { propane: 0.55, air: 0.45 }) }
+  Plant {
+    pipeline_limit: 24_000,
+    propane_air: gas_of(Composition { propane: 0.55, air: 0.45 }),
+    equipment: ["vaporizer", "valve", "bypass"],
+  }
 }
 
 pub fn sample_hour(weather: Weather) -> Hour {
@@ -38,4 +43,8 @@ pub fn sample_district(name: Str, length_m: u32) -> District {
     route: [Segment { length_m, bore_mm: 500, pressure_kpa: 1_013 }],
     limits: Limits { lower: 36_000, upper: 42_000 },
   }
+}
+
+pub fn sample_action(name: Str, district: Str, equipment: Str, lead: Span) -> Action {
+  Action { name, district, limit: :lower, equipment, lead, duration: 10m }
 }

@@ -1,0 +1,114 @@
+// Keeps a plant's districts and actions, and makes a plan from each forecast.
+
+import ./forecast { Crossing, District, Forecast, Limit, Outlook, Plant }
+import ./timetable { Action, Reason, Span, Step, Timetable }
+
+pub type Planner {
+  plant: Plant,
+  districts: Map<Text, District>,
+  // The actions for each district and limit, longest lead first.
+  actions: Map<(Text, Limit), List<Action>> = Map(),
+}
+
+pub type SetupError =
+  | duplicate_district(Text)
+  | unknown_district(Text)
+  | unknown_equipment(Text)
+  | duplicate_action(Text)
+
+SetupError is Shown {
+  fn text(self) -> Text {
+    match self {
+      :duplicate_district(name) => "two districts are named {name}"
+      :unknown_district(name) => "no district is named {name}"
+      :unknown_equipment(name) => "the plant has no equipment named {name}"
+      :duplicate_action(name) => "that district and limit already have an action named {name}"
+    }
+  }
+}
+
+pub fn Planner.new(plant: Plant, districts: [District]) -> Planner fails SetupError {
+  var by_name = Map<Text, District>()
+  for district in districts {
+    if by_name.has(district.name) { fail :duplicate_district(district.name) }
+    by_name[district.name] = district
+  }
+
+  Planner { plant, districts: by_name }
+}
+
+// Stores an action. Actions with the same lead fire in the order that they were added.
+pub fn Planner.add(edit self, action: Action) fails SetupError {
+  if not @districts.has(action.district) { fail :unknown_district(action.district) }
+
+  // A second spelling of one valve's name would let two actions overlap on it.
+  if not @plant.equipment.has(action.equipment) { fail :unknown_equipment(action.equipment) }
+
+  edit actions = @actions.get_or_insert((action.district, action.limit), [])
+  if actions.any(other => other.name == action.name) { fail :duplicate_action(action.name) }
+  actions.insert(actions.partition_point(other => other.lead >= action.lead), action)
+}
+
+// The steps, in the order that they fire.
+pub type Plan { pub readonly steps: List<Step> }
+  claim timetable.is_safe(@steps)
+
+// A crossing that has no steps.
+pub data Miss { crossing: Crossing, reason: Reason }
+
+Miss is Shown {
+  fn text(self) -> Text {
+    why = match @reason {
+      :no_action => "no action answers that"
+      :too_late => "there isn't time for its actions"
+      :forecast_starts_too_late => "that gas sets out before the forecast starts"
+    }
+
+    "{@crossing.district} crosses its {@crossing.limit.name} limit at {@crossing.at}, but {why}"
+  }
+}
+
+// The forecast has no hours from now on, so an empty plan would wrongly say that all is well.
+pub data StaleForecast {}
+
+StaleForecast is Shown {
+  fn text(self) -> Text { "the forecast has no hours left" }
+}
+
+// Plans the actions for every crossing, with none before `now`. Each step may fire up to `grace`
+// after its time. If any crossing can't be answered, this fails with the earliest.
+pub fn Planner.plan(self, forecast: Forecast, now: Moment, grace: Span = 1m) -> Plan
+    fails Miss | StaleForecast {
+  (plan, misses) = @plan_what_fits(forecast, now, grace)
+  if misses.first() is some(miss) { fail miss }
+  plan
+}
+
+// Like `plan`, but leaves out the crossings that can't be answered, and lists them, earliest first.
+pub fn Planner.plan_what_fits(
+  self,
+  forecast: Forecast,
+  now: Moment,
+  grace: Span = 1m,
+) -> (Plan, List<Miss>) fails StaleForecast {
+  this_hour = max(0, (now - forecast.start) / 1h)
+  if this_hour >= forecast.hours.size { fail StaleForecast {} }
+
+  outlook = Outlook(@plant, forecast)
+  var crossings = List<Crossing>()
+  for _, district in @districts { crossings.append(outlook.crossings(district, this_hour)) }
+
+  // Equipment deals with gas in the order that it leaves the plant. Gas with no known delay gets no
+  // steps, so its place doesn't matter.
+  crossings.sort_by(crossing => crossing.at - (crossing.delay else 0s))
+
+  var times = Timetable(now, grace), misses = List<Miss>()
+  for crossing in reverse crossings {
+    actions = @actions.get((crossing.district, crossing.limit)) else []
+    if times.add(crossing, actions) is some(reason) { misses.push(Miss { crossing, reason }) }
+  }
+
+  misses.reverse()
+  misses.sort_by(miss => miss.crossing.at)
+  (Plan { steps: times.into_steps() }, misses)
+}
