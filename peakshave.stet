@@ -2,11 +2,14 @@
 
 pub module
 
-import ./forecast
+part planner, plan
+
+import clock
+import tasks
+import ./forecast { Outlook }
 import ./gas
 import ./pipe
-import ./planner
-import ./timetable
+import ./timetable { Timetable }
 
 pub type BadComposition = gas.BadComposition
 pub type Composition = gas.Composition
@@ -30,9 +33,3 @@ pub type Action = timetable.Action
 pub type Reason = timetable.Reason
 pub type Span = timetable.Span
 pub type Step = timetable.Step
-
-pub type Miss = planner.Miss
-pub type Plan = planner.Plan
-pub type Planner = planner.Planner
-pub type SetupError = planner.SetupError
-pub type StaleForecast = planner.StaleForecast

@@ -1,13 +1,13 @@
 // Keeps a plant's districts and actions, and makes a plan from each forecast.
 
-import ./forecast { Crossing, District, Forecast, Limit, Outlook, Plant }
-import ./timetable { Action, Reason, Span, Step, Timetable }
+part of peakshave
 
 pub type Planner {
   plant: Plant,
   districts: Map<Text, District>,
   // The actions for each district and limit, longest lead first.
   actions: Map<(Text, Limit), List<Action>> = Map(),
+  commands: Map<ActionKey, Command> = Map(),
 }
 
 pub type SetupError =
@@ -37,21 +37,20 @@ pub fn Planner.new(plant: Plant, districts: [District]) -> Planner fails SetupEr
   Planner { plant, districts: by_name }
 }
 
-// Stores an action. Actions with the same lead fire in the order that they were added.
-pub fn Planner.add(edit self, action: Action) fails SetupError {
+// Stores an action, and the command that carries it out. Actions with the same lead fire in the
+// order that they were added.
+pub fn Planner.add(edit self, action: Action, take command: Command) fails SetupError {
   if not @districts.has(action.district) { fail :unknown_district(action.district) }
 
   // A second spelling of one valve's name would let two actions overlap on it.
   if not @plant.equipment.has(action.equipment) { fail :unknown_equipment(action.equipment) }
 
+  if @commands.has(key_of(action)) { fail :duplicate_action(action.name) }
+
+  @commands[key_of(action)] = command
   edit actions = @actions.get_or_insert((action.district, action.limit), [])
-  if actions.any(other => other.name == action.name) { fail :duplicate_action(action.name) }
   actions.insert(actions.partition_point(other => other.lead >= action.lead), action)
 }
-
-// The steps, in the order that they fire.
-pub type Plan { pub readonly steps: List<Step> }
-  claim timetable.is_safe(@steps)
 
 // A crossing that has no steps.
 pub data Miss { crossing: Crossing, reason: Reason }
@@ -110,5 +109,5 @@ pub fn Planner.plan_what_fits(
 
   misses.reverse()
   misses.sort_by(miss => miss.crossing.at)
-  (Plan { steps: times.into_steps() }, misses)
+  (Plan { steps: times.into_steps(), commands: @commands }, misses)
 }

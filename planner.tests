@@ -1,3 +1,4 @@
+import runs
 import ./samples { Weather, at, sample_action, sample_district, sample_forecast, sample_plant }
 
 const lean_at_five: List<Weather> = [:normal, :normal, :normal, :normal, :normal, :lean, :lean]
@@ -7,9 +8,9 @@ fn two_districts() -> Planner {
   var planner =
     Planner(sample_plant(), [sample_district("near", 0), sample_district("far", 20_000)])
 
-  planner.add(sample_action("open far", "far", "valve", 15m))
-  planner.add(sample_action("start far", "far", "vaporizer", 45m))
-  planner.add(sample_action("open near", "near", "valve", 15m))
+  planner.add(sample_action("open far", "far", "valve", 15m), _ => {})
+  planner.add(sample_action("start far", "far", "vaporizer", 45m), _ => {})
+  planner.add(sample_action("open near", "near", "valve", 15m), _ => {})
   planner
 }
 
@@ -18,61 +19,85 @@ fn times(plan: Plan) -> List<(Text, Duration)> {
 }
 
 test "a farther district's actions fire earlier, longest lead first" {
-  expect times(two_districts().plan(sample_forecast(lean_at_five), at(0h)))
-    == [("start far", 5h - 7_067s - 46m), ("open far", 5h - 7_067s - 16m), ("open near", 5h - 16m)]
+  runs.keeping(() => {
+    expect times(two_districts().plan(sample_forecast(lean_at_five), at(0h))) == [
+      ("start far", 5h - 7_067s - 46m),
+      ("open far", 5h - 7_067s - 16m),
+      ("open near", 5h - 16m),
+    ]
+  })
 }
 
 test "a forecast that stays inside the limits needs no steps" {
-  expect two_districts().plan(sample_forecast([:normal, :normal]), at(0h)).steps == []
+  runs.keeping(() => {
+    expect two_districts().plan(sample_forecast([:normal, :normal]), at(0h)).steps == []
+  })
 }
 
 test "a crossing that's too close fails the plan, or is listed beside what fits" {
-  planner = two_districts()
-  forecast = sample_forecast(lean_at_five)
-  expect planner.plan(forecast, at(3h)) fails Miss { reason: :too_late, .. }
+  runs.keeping(() => {
+    planner = two_districts()
+    forecast = sample_forecast(lean_at_five)
+    expect planner.plan(forecast, at(3h)) fails Miss { reason: :too_late, .. }
 
-  (plan, misses) = planner.plan_what_fits(forecast, at(3h))
-  expect times(plan) == [("open near", 5h - 16m)]
-  expect misses.map(miss => "{miss}") == [
-    "far crosses its lower limit at 2027-01-15T13:00:00.000Z, but there isn't time for its actions",
-  ]
+    (plan, misses) = planner.plan_what_fits(forecast, at(3h))
+    expect times(plan) == [("open near", 5h - 16m)]
+    expect misses.map(miss => "{miss}") == [
+      "far crosses its lower limit at 2027-01-15T13:00:00.000Z, but there isn't time for its actions",
+    ]
+  })
 }
 
 test "gas that's bad already is reported" {
-  expect two_districts().plan(sample_forecast(lean_at_five), at(6h + 59m)) fails Miss {
-    reason: :too_late,
-    ..,
-  }
+  runs.keeping(() => {
+    expect two_districts().plan(sample_forecast(lean_at_five), at(6h + 59m)) fails Miss {
+      reason: :too_late,
+      ..,
+    }
+  })
 }
 
 test "a crossing with no action is reported" {
-  expect two_districts().plan(sample_forecast([:normal, :normal, :peak]), at(0h)) fails Miss {
-    reason: :no_action,
-    ..,
-  }
+  runs.keeping(() => {
+    expect two_districts().plan(sample_forecast([:normal, :normal, :peak]), at(0h)) fails Miss {
+      reason: :no_action,
+      ..,
+    }
+  })
 }
 
 test "a forecast has to reach back to when the gas sets out" {
-  expect two_districts().plan(sample_forecast([:normal, :lean]), at(-24h)) fails Miss {
-    reason: :forecast_starts_too_late,
-    ..,
-  }
+  runs.keeping(() => {
+    expect two_districts().plan(sample_forecast([:normal, :lean]), at(-24h)) fails Miss {
+      reason: :forecast_starts_too_late,
+      ..,
+    }
+  })
 }
 
 test "a forecast that's over or empty is refused" {
-  expect two_districts()
-    .plan(sample_forecast([:normal]), at(each(1h, forever))) fails StaleForecast {}
-  expect two_districts().plan(sample_forecast([]), at(-1h)) fails StaleForecast {}
+  runs.keeping(() => {
+    expect two_districts()
+      .plan(sample_forecast([:normal]), at(each(1h, forever))) fails StaleForecast {}
+    expect two_districts().plan(sample_forecast([]), at(-1h)) fails StaleForecast {}
+  })
 }
 
 test "names have to be known, and can't repeat" {
-  near = sample_district("near", 0)
-  expect Planner(sample_plant(), [near, near]) fails :duplicate_district("near")
+  runs.keeping(() => {
+    near = sample_district("near", 0)
+    expect Planner(sample_plant(), [near, near]) fails :duplicate_district("near")
 
-  var planner = two_districts()
-  expect planner.add(sample_action("a", "Near", "valve", 0s)) fails :unknown_district("Near")
-  expect planner.add(sample_action("a", "near", "Valve", 0s)) fails :unknown_equipment("Valve")
-  expect planner.add(sample_action("open near", "near", "bypass", 0s)) fails :duplicate_action(
-    "open near"
-  )
+    var planner = two_districts()
+    expect planner.add(sample_action("a", "Near", "valve", 0s), _ => {}) fails :unknown_district(
+      "Near"
+    )
+    expect planner.add(sample_action("a", "near", "Valve", 0s), _ => {}) fails :unknown_equipment(
+      "Valve"
+    )
+    expect planner.add(
+      sample_action("open near", "near", "bypass", 0s),
+      _ => {},
+    ) fails :duplicate_action("open near")
+  })
 }

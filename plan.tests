@@ -1,0 +1,119 @@
+import clock { FakeClock }
+import runs
+import sim
+import ./samples { at, sample_action, sample_district, sample_forecast, sample_plant }
+
+port Equipment {
+  order(name: Str, time: Moment) -> Bool
+}
+
+// It refuses the first `refusals` orders.
+shared type FakeEquipment { refusals: Int = 0, taken: List<(Text, Duration)> = [] }
+
+FakeEquipment is Equipment {
+  fn order(edit self, name: Str, time: Moment) -> Bool {
+    @refusals -= 1
+    if @refusals < 0 { @taken.push((name, (time - at(0h)).round_down(1s))) }
+    @refusals < 0
+  }
+}
+
+with Equipment = FakeEquipment {}, Clock = FakeClock { ms: at(0h).ms() }
+
+fn order(name: Str) fails Fault {
+  if not Equipment.order(name, Clock.now()) { fail Fault { reason: "it's jammed" } }
+}
+
+// Two lean spells, at 2h and 4h. Each is answered by "start" at 46m ahead, and "open" at 16m.
+fn two_spells(start_takes: Duration = 0s) -> Plan {
+  var planner = Planner(sample_plant(), [sample_district("near", 0)])
+  planner.add(sample_action("open", "near", "valve", 15m), _ => order("open"))
+  planner.add(sample_action("start", "near", "vaporizer", 45m), _ => {
+    order("start")
+    _ = tasks.sleep(start_takes)
+  })
+
+  planner.plan(sample_forecast([:normal, :normal, :lean, :normal, :lean]), at(0h))
+}
+
+const on_time: List<(Text, Duration)> = [
+  ("start", 74m),
+  ("open", 104m),
+  ("start", 194m),
+  ("open", 224m),
+]
+
+test "each step calls its own command at its time, and only once" {
+  runs.keeping(() => {
+    var plan = two_spells()
+    plan.run()
+    plan.run()
+    expect Equipment.taken == on_time and plan.done == 4
+  })
+}
+
+test "a valve stays shut if its vaporizer didn't start"
+    with Equipment = FakeEquipment { refusals: 1 } {
+  runs.keeping(() => {
+    var plan = two_spells()
+    expect plan.run() fails :failed(_, Fault { reason: "it's jammed" })
+    plan.run()
+    expect Equipment.taken == on_time[2..]
+  })
+}
+
+test "a step fires until the end of its grace" {
+  runs.keeping(() => {
+    var plan = two_spells()
+    _ = tasks.sleep(74m + 59s)
+    plan.run()
+    expect Equipment.taken[0] == ("start", 74m + 59s)
+  })
+}
+
+test "a step that's past its grace is given up, with the rest of its crossing" {
+  runs.keeping(() => {
+    var plan = two_spells()
+    _ = tasks.sleep(75m + 1ms)
+    expect plan.run() fails :late(_)
+    plan.run()
+    expect Equipment.taken == on_time[2..]
+  })
+}
+
+test "a slow command can't make the next step fire late" {
+  runs.keeping(() => {
+    var plan = two_spells(start_takes: 32m)
+    expect plan.run() fails :late(_)
+    expect Equipment.taken == on_time[..1]
+  })
+}
+
+test "an interrupted run loses nothing" {
+  runs.keeping(() => {
+    var plan = two_spells()
+    expect tasks.limit_waits(90m, () => plan.run()) fails :interrupted
+    expect Equipment.taken == on_time[..1]
+    plan.run()
+    expect Equipment.taken == on_time
+  })
+}
+
+test "setting the clock back doesn't fire anything early or twice" {
+  Clock.jump_after(80m, -1h)
+  runs.keeping(() => {
+    var plan = two_spells()
+    plan.run()
+    expect Equipment.taken == on_time
+  })
+}
+
+test "setting the clock forward doesn't fire anything late" {
+  Clock.jump_after(60m, 30m)
+  runs.keeping(() => {
+    var plan = two_spells()
+    expect plan.run() fails :late(_)
+    plan.run()
+    expect Equipment.taken == on_time[2..]
+  })
+}
