@@ -117,3 +117,22 @@ test "setting the clock forward doesn't fire anything late" {
     expect Equipment.taken == on_time[2..]
   })
 }
+
+test "whatever wakes late, an order is in its window and follows the one that it needs" {
+  // The date could jump between the plan's reading of the clock and the command's, which no plan
+  // can see. The two tests above cover a jump at any other time.
+  simulate(except: [:clock_jump], () => runs.keeping(() => {
+    var plan = two_spells(start_takes: 1m * Sim.below(40))
+    while plan.done < plan.steps.size {
+      plan.run() catch _ {}
+    }
+  }))
+
+  positions = Equipment.taken.map(((name, time)) => {
+    on_time.find_where(((planned, start)) => planned == name and start <= time <= start + 1m)
+      else -1
+  })
+
+  expect positions == [0, 1, 2, 3].list().filter(position => positions.has(position))
+  expect positions.all(position => position % 2 == 0 or positions.has(position - 1))
+}

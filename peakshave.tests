@@ -1,0 +1,133 @@
+// Checks whole plans against the rules, with crossings and delays that are worked out afresh.
+
+import runs
+import ./samples { Weather, at, sample_district, sample_forecast, sample_plant }
+
+table Place | length_m: u32 {
+  near      | 0
+  middle    | 4_000
+  far       | 20_000
+}
+
+type Machine = vaporizer | valve | bypass
+
+data Order { place: Place, limit: Limit, machine: Machine, lead_minutes: u8, minutes: u8 }
+
+// Four quiet hours come first, so that every delay is known.
+const quiet_start: List<Weather> = [:normal, :normal, :normal, :normal]
+
+fn actions_for(orders: [Order]) -> List<Action> {
+  List.filled_by(orders.size, index => Action {
+    name: "{index}",
+    district: orders[index].place.name,
+    limit: orders[index].limit,
+    equipment: orders[index].machine.name,
+    lead: 1m * Int(orders[index].lead_minutes),
+    duration: 1m * Int(orders[index].minutes),
+  })
+}
+
+fn plan_for(hours: [Weather], actions: [Action], now: Moment) -> (List<Step>, List<Miss>) {
+  runs.keeping(() => {
+    districts = Place.all.map(place => sample_district(place.name, place.length_m))
+    var planner = Planner(sample_plant(), districts)
+    for action in actions {
+      planner.add(action, _ => {})
+    }
+
+    (plan, misses) = planner.plan_what_fits(sample_forecast(hours), now)
+    (copy plan.steps, misses)
+  })
+}
+
+// Drains the sample pipe a minute at a time, so this is up to a minute over the true delay.
+fn slow_delay(place: Place, hours: [Weather], hour: Int) -> Duration {
+  var cubic_meters = F64(place.length_m) * 0.196_35 * 1_013.0 / 101.325, minutes = 0
+  while cubic_meters > 0.0 {
+    cubic_meters -= (if hours[hour - 1 - minutes / 60] is :peak { 40_000.0 } else { 20_000.0 })
+      / 60.0
+    minutes += 1
+  }
+
+  1m * minutes
+}
+
+test "every spell of bad gas is answered in full or reported" (
+  weather: [Weather; 8],
+  orders: [Order],
+  minutes_in: u8,
+) {
+  hours = quiet_start + weather.list()
+  actions = actions_for(orders)
+  now = at(1m * Int(minutes_in))
+  (steps, misses) = plan_for(hours, actions, now)
+
+  var accounted_for = 0
+  for place in Place.all {
+    for hour in 1..hours.size {
+      if hours[hour] is :normal or hours[hour] == hours[hour - 1] { continue }
+
+      limit: Limit = if hours[hour] is :lean { :lower } else { :upper }
+      crosses_at = at(1h * hour)
+      fired = steps.filter(
+        step => step.crossing.district == place.name and step.crossing.at == crosses_at
+      )
+      if misses.any(
+        miss => miss.crossing.district == place.name and miss.crossing.at == crosses_at
+      ) {
+        expect fired == []
+        accounted_for += 1
+        continue
+      }
+
+      wanted = actions.filter(action => action.district == place.name and action.limit == limit)
+      expect fired != []
+        and fired.map(step => step.action) == wanted.sorted_by(action => -action.lead)
+      for step in fired {
+        delay = step.crossing.delay else panic("a step's delay is known")
+        expect -1s <= slow_delay(place, hours, hour) - delay <= 1m
+        expect now <= step.fires_at <= crosses_at - delay - step.action.lead - 1m
+      }
+
+      accounted_for += fired.size
+    }
+  }
+
+  expect accounted_for == steps.size + misses.size
+  expect steps.map(step => step.fires_at).is_sorted()
+  expect misses.map(miss => miss.crossing.at).is_sorted()
+}
+
+fn sets_out(step: Step) -> Moment {
+  step.crossing.at - (step.crossing.delay else panic("a step's delay is known"))
+}
+
+test "equipment does one thing at a time, in the order that the gas sets out" (
+  weather: [Weather; 8],
+  orders: [Order],
+) {
+  (steps, _) = plan_for(quiet_start + weather.list(), actions_for(orders), at(-24h))
+  for _, turns in steps.group_by(step => step.action.equipment) {
+    for i in 1..turns.size {
+      expect turns[i - 1].fires_at + 1m + turns[i - 1].action.duration <= turns[i].fires_at
+      expect sets_out(turns[i - 1]) <= sets_out(turns[i])
+    }
+  }
+}
+
+// Propane isn't free, so a plan that fired everything a day ahead would be safe but useless.
+test "a step is early only because of another" (weather: [Weather; 8], orders: [Order]) {
+  (steps, misses) = plan_for(quiet_start + weather.list(), actions_for(orders), at(-10_000h))
+  expect misses.all(miss => miss.reason is :no_action)
+
+  for i, step in steps {
+    ready_at = step.fires_at + step.action.lead
+    expect ready_at + 1m == sets_out(step) or steps[i + 1..].any(next => {
+      is_next_turn = next.action.equipment == step.action.equipment
+        and next.fires_at == step.fires_at + 1m + step.action.duration
+
+      is_next_turn
+        or (next.crossing == step.crossing and next.fires_at + next.action.lead == ready_at)
+    })
+  }
+}
