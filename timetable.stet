@@ -101,13 +101,18 @@ pub fn Timetable.add(edit self, crossing: Crossing, actions: [Action]) -> Reason
   if actions.is_empty() { return :no_action }
   delay = crossing.delay else return :forecast_starts_too_late
 
-  var added = List<Step>(), busy_from = copy @busy_from
+  // Nothing is kept until every action has fitted. `booked` overrides `@busy_from` until then.
+  var added = List<Step>(), booked = Map<Text, Int>()
 
   // Once an action has been moved earlier, those before it move as far, so that a vaporizer keeps
   // its head start on a valve.
   var moved_by = 0
   for index, action in reverse actions {
-    invariant is_safe(@steps + added) and covers(busy_from, @steps + added)
+    invariant is_safe(@steps + added) and covers(booked, added)
+    invariant every name, time in booked {
+      if @busy_from.get(name) is some(was) { time <= was }
+    }
+
     invariant every step in added { step.fires_at >= @not_before }
     invariant answers(added, crossing, actions[index..])
     invariant 0 <= moved_by
@@ -117,7 +122,7 @@ pub fn Timetable.add(edit self, crossing: Crossing, actions: [Action]) -> Reason
 
     latest = crossing.at.micros() - delay.micros() - action.lead.micros() - @grace.micros()
     var start = latest - moved_by
-    if busy_from.get(action.equipment) is some(needed) {
+    if (booked.get(action.equipment) else @busy_from.get(action.equipment)) is some(needed) {
       start = min(start, needed - action.duration.micros() - @grace.micros())
     }
 
@@ -125,12 +130,24 @@ pub fn Timetable.add(edit self, crossing: Crossing, actions: [Action]) -> Reason
 
     fires_at = Moment.checked_from_micros(start) else panic("it's between two moments")
     added.push(Step { action, crossing, fires_at, grace: @grace })
-    busy_from[action.equipment] = start
+    booked[action.equipment] = start
     moved_by = latest - start
   }
 
   @steps.append(added)
-  @busy_from = busy_from
+  for name, time in booked {
+    invariant every other: Text {
+      @busy_from.get(other)
+        == if booked.has(other) and not _rest.has(other) {
+          booked.get(other)
+        } else {
+          (old @busy_from).get(other)
+        }
+    }
+
+    @busy_from[name] = time
+  }
+
   none
 }
 
