@@ -22,3 +22,23 @@
 6. A valve never opens without the vaporizer that comes before it: a crossing's actions are planned
    all or none, in order of lead time, and stop at the first that goes wrong.
 7. No planned action fires twice.
+
+## Other rules
+- Forecast values hold for their whole hour, so a crossing is at the start of the first bad hour. A
+  value that's exactly at a limit is inside it. An hour with no send-out is judged by its supply.
+- The forecast is of what happens if nobody acts. Actions don't change it.
+- Past hours count only toward the delay. Gas that's already bad in the current hour counts as a
+  crossing, and is reported. A forecast with no hours left is refused.
+- The delay follows each hour's flow back from the crossing, at 15 °C, for an ideal gas. If that
+  reaches back before the forecast starts, the crossing is a miss, since the flow then is unknown.
+- A crossing that has no action is a miss.
+- A clash only ever moves an action earlier, and the crossing's earlier actions move with it.
+  Equipment takes crossings in the order that their gas leaves the plant, even if another order
+  would fit. Where two crossings can't both fit, the earlier one is the miss.
+- Each district's actions fire on their own, even if another district's have just done the same.
+- A step holds its equipment for its grace and its duration. With no grace, a real clock will find
+  nearly every step late.
+- An analysis that adds up to within 1% of 1 is scaled to 1, and any other is refused. Heating values
+  are rounded to whole kJ.
+- Names are compared exactly. An action's district and equipment have to be declared, and its name
+  can't repeat for one district and limit.
