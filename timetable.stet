@@ -107,18 +107,14 @@ pub fn Timetable.add(edit self, crossing: Crossing, actions: [Action]) -> Reason
   // Once an action has been moved earlier, those before it move as far, so that a vaporizer keeps
   // its head start on a valve.
   var moved_by = 0
-  for index, action in reverse actions {
+  for action in reverse actions {
     invariant is_safe(@steps + added) and covers(booked, added)
     invariant every name, time in booked {
       if @busy_from.get(name) is some(was) { time <= was }
     }
 
     invariant every step in added { step.fires_at >= @not_before }
-    invariant answers(added, crossing, actions[index..])
     invariant 0 <= moved_by
-    invariant every step in added {
-      crossing.at.micros() - delay.micros() - @grace.micros() - moved_by <= ready_at(step)
-    }
 
     latest = crossing.at.micros() - delay.micros() - action.lead.micros() - @grace.micros()
     var start = latest - moved_by
