@@ -53,6 +53,8 @@ pub Gas is Equal
 // An analysis seldom adds up to exactly 1, so one that's within 1% is scaled to it. One that's
 // further off is in the wrong unit or has lost a component, and would give a wrong heating value.
 pub fn Gas.new(analysis: Composition) -> Gas fails BadComposition {
+  claim succeeds == (has_only_fractions(analysis) and 0.99 <= total_fraction(analysis) <= 1.01)
+
   var total = 0.0
   for fraction in analysis.fractions() {
     if fraction.is_nan() or fraction < 0.0 { fail :not_a_fraction }
@@ -64,6 +66,31 @@ pub fn Gas.new(analysis: Composition) -> Gas fails BadComposition {
   composition = analysis / total
   kilojoules = composition.kilojoules().round().to_int() else panic("each fraction is at most 1")
   Gas { composition, heating_value: u32(kilojoules) }
+}
+
+spec fn has_only_fractions(analysis: Composition) -> Bool {
+  analysis.methane >= 0.0
+    and analysis.ethane >= 0.0
+    and analysis.propane >= 0.0
+    and analysis.butane >= 0.0
+    and analysis.pentane >= 0.0
+    and analysis.hydrogen >= 0.0
+    and analysis.nitrogen >= 0.0
+    and analysis.carbon_dioxide >= 0.0
+    and analysis.air >= 0.0
+}
+
+spec fn total_fraction(analysis: Composition) -> F64 {
+  0.0
+    + analysis.methane
+    + analysis.ethane
+    + analysis.propane
+    + analysis.butane
+    + analysis.pentane
+    + analysis.hydrogen
+    + analysis.nitrogen
+    + analysis.carbon_dioxide
+    + analysis.air
 }
 
 // One of the gases in a blend. Any unit of volume will do, if all the portions share it.

@@ -32,6 +32,30 @@ test "an analysis that can't be right is refused" {
   expect Gas(Composition { methane: 1.0, air: 0.0 / 0.0 }) fails :not_a_fraction
 }
 
+test "an analysis is refused just past 1% either way" {
+  expect Gas(Composition { methane: each(0.989_999, 1.010_001, 1.5) }) fails :wrong_total(_)
+}
+
+const pure_gases: List<Composition> = [
+  Composition { methane: 1.0 },
+  Composition { ethane: 1.0 },
+  Composition { propane: 1.0 },
+  Composition { butane: 1.0 },
+  Composition { pentane: 1.0 },
+  Composition { hydrogen: 1.0 },
+  Composition { nitrogen: 1.0 },
+  Composition { carbon_dioxide: 1.0 },
+  Composition { air: 1.0 },
+]
+
+test "every component counts toward the total, and none may be negative" {
+  index = each(0..pure_gases.size)
+  (pure, other) = (pure_gases[index], pure_gases[(index + 1) % pure_gases.size])
+  expect Gas(pure).composition == pure
+  expect Gas(other + pure * 0.5) fails :wrong_total(_)
+  expect Gas(other * 1.001 - pure * 0.001) fails :not_a_fraction
+}
+
 test "gases blend component by component" {
   methane = Gas(Composition { methane: 1.0 })
   propane_air = Gas(Composition { propane: 0.5, air: 0.5 })
