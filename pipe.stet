@@ -19,6 +19,7 @@ pub type Share = Int where 1 <= it <= 1_000
 // other, rounded up. That's the gas that the segment holds, divided by its share of the flow.
 fn Segment.flush_liters(self) -> i128 {
   claim 0 <= result <= 1 << 74
+  claim result == liters_to_flush(self)
 
   // Pi / 4 is taken as 355 / 452, which is a little over, and standard pressure is 101,325 Pa.
   per_meter = i128(@bore_mm) * @bore_mm * @pressure_kpa * 355 * 1_000
@@ -26,14 +27,31 @@ fn Segment.flush_liters(self) -> i128 {
   (per_meter * @length_m + divisor - 1) / divisor
 }
 
+// Pi / 4 * bore² * length * (pressure / standard pressure) / share.
+spec fn liters_to_flush(segment: Segment) -> Int {
+  (
+    355 * Int(segment.bore_mm) * segment.bore_mm * segment.length_m * segment.pressure_kpa * 1_000
+  ).ceil_div(452 * 101_325 * segment.share_per_mille)
+}
+
 // Returns how long the gas that leaves the end of a route has been in it, rounded up to a second.
 // `flows` is the send-out in each hour up to that moment, oldest first. Returns none if the gas
 // entered the route before the first of those hours.
 pub fn travel_delay(route: [Segment], flows: [Flow]) -> Duration? {
   claim if result is some(delay) { delay >= 0s }
+  claim result == plug_flow_delay(route, flows)
+
+  prove route.sum(segment => segment.flush_liters())
+    == route.sum(segment => liters_to_flush(segment))
 
   seconds = try seconds_to_send(route.sum(segment => segment.flush_liters()), flows)
   Duration.from_seconds(seconds)
+}
+
+// The time that the plant takes to flush every segment of the route.
+pub spec fn plug_flow_delay(route: [Segment], flows: [Flow]) -> Duration? {
+  seconds = try sending_time(route.sum(segment => liters_to_flush(segment)), flows)
+  Duration.from_seconds(min(seconds, Int.max_value()))
 }
 
 // Counts back from the end of the last hour, until this many liters have been sent out.
@@ -69,6 +87,29 @@ spec fn sending_time(liters: Int, flows: [Flow]) -> Int? {
 }
 
 spec fn after_hours(hours: Int, seconds: Int?) -> Int? { hours * 3_600 + try seconds }
+
+// What the plant sends out in the last `seconds` of these hours, in 3,600ths of a liter.
+spec fn sent_within(seconds: Int, flows: [Flow]) -> Int {
+  flow = flows.last() else return 0
+  if seconds <= 0 { return 0 }
+  flow * 1_000 * min(seconds, 3_600) + sent_within(seconds - 3_600, flows[..flows.size - 1])
+}
+
+// A delay that was too short would make actions late, and one that was too long would waste
+// propane. So it's the first whole second in which enough has been sent, and is unknown only if
+// none is.
+pub proof fn sending_time_is_just_enough(liters: Int, flows: [Flow]) {
+  require liters > 0
+
+  claim (sending_time(liters, flows) is none) == (flows.sum() * 1_000 < liters)
+  claim if sending_time(liters, flows) is some(seconds) {
+    sent_within(seconds - 1, flows) < liters * 3_600 <= sent_within(seconds, flows)
+  }
+
+  if flows.last() is some(flow) and liters > flow * 1_000 {
+    sending_time_is_just_enough(liters - flow * 1_000, flows[..flows.size - 1])
+  }
+}
 
 proof fn more_takes_longer(less: Int, more: Int, flows: [Flow]) {
   require less <= more

@@ -7,6 +7,10 @@ test "at a steady flow, the delay is the gas in the pipe divided by the flow" {
   expect travel_delay([trunk, trunk], [20_000, 20_000]) == 7_067s
 }
 
+test "every segment of a long route counts" {
+  expect travel_delay(List.filled(100, Segment { ..trunk, length_m: 100 }), [20_000]) == 3_534s
+}
+
 test "a branch with half of the flow takes twice as long" {
   expect travel_delay([Segment { ..trunk, share_per_mille: 500 }], [20_000, 20_000]) == 7_067s
 }
