@@ -10,6 +10,11 @@ pub data Forecast { start: Moment, hours: List<Hour> }
 
 pub fn Forecast.start_of(self, hour: Int) -> Moment { @start + 1h * hour }
 
+// Moments stop at about the year 20,000, so any hours after that would share one time.
+pub spec fn Forecast.fits_calendar(self) -> Bool {
+  @start.micros() + @hours.size * 1h.micros() <= 1 << 59
+}
+
 pub data Plant {
   // The most that the pipeline supplies. Propane-air makes up any send-out above it.
   pipeline_limit: Flow,
@@ -22,12 +27,22 @@ pub data Plant {
 pub fn Plant.blend(self, hour: Hour) -> Gas {
   claim min(hour.supply.heating_value, @propane_air.heating_value) <= result.heating_value
   claim result.heating_value <= max(hour.supply.heating_value, @propane_air.heating_value)
+  claim result.heating_value == blend_value(self, hour)
 
   if hour.send_out <= @pipeline_limit { return hour.supply }
 
   supply = Portion { gas: hour.supply, volume: @pipeline_limit }
   shortfall = Portion { gas: @propane_air, volume: hour.send_out - @pipeline_limit }
   Gas.blend([supply, shortfall]) else panic("the shortfall is more than nothing")
+}
+
+// The mean of the two gases by volume, to the nearest kJ.
+spec fn blend_value(plant: Plant, hour: Hour) -> Int {
+  if hour.send_out <= plant.pipeline_limit { return hour.supply.heating_value }
+
+  heat = Int(plant.pipeline_limit) * hour.supply.heating_value
+    + Int(hour.send_out - plant.pipeline_limit) * plant.propane_air.heating_value
+  (heat + hour.send_out / 2) / hour.send_out
 }
 
 pub type Limit = lower | upper
@@ -56,17 +71,70 @@ pub data Crossing {
   delay: Duration?,
 }
 
+// The limit that a district's gas is beyond in this hour of the forecast, if any.
+pub spec fn limit_broken(
+  plant: Plant,
+  forecast: Forecast,
+  district: District,
+  hour: Int,
+) -> Limit? {
+  value = blend_value(plant, try forecast.hours.get(hour))
+  if value < district.limits.lower { return :lower }
+  if value > district.limits.upper { return :upper }
+  none
+}
+
+// Whether a spell of bad gas begins in this hour, for someone who looks from the hour `first` on.
+pub spec fn begins_spell(
+  plant: Plant,
+  forecast: Forecast,
+  district: District,
+  first: Int,
+  hour: Int,
+) -> Bool {
+  limit = limit_broken(plant, forecast, district, hour)
+  hour >= first
+    and limit is not none
+    and (hour == first or limit != limit_broken(plant, forecast, district, hour - 1))
+}
+
+// Whether the crossing describes the gas that reaches this district as this hour starts.
+pub spec fn Crossing.describes(
+  self,
+  plant: Plant,
+  forecast: Forecast,
+  district: District,
+  hour: Int,
+) -> Bool {
+  0 <= hour < forecast.hours.size
+    and @district == district.name
+    and limit_broken(plant, forecast, district, hour) == @limit
+    and @at.micros() == min(forecast.start.micros() + hour * 1h.micros(), 1 << 59)
+    and @heating_value == blend_value(plant, forecast.hours[hour])
+    and @delay == pipe.plug_flow_delay(district.route, send_outs(forecast)[..hour])
+}
+
+spec fn send_outs(forecast: Forecast) -> [Flow] { forecast.hours.map(hour => hour.send_out) }
+
 // A forecast, with the send-out and the blend's heating value for each of its hours.
 pub type Outlook {
+  pub readonly plant: ProofOnly<Plant>,
   pub readonly forecast: Forecast,
   pub readonly flows: List<Flow>,
   pub readonly values: List<HeatingValue>,
 }
   claim @flows.size == @values.size == @forecast.hours.size
+  claim @flows == send_outs(@forecast)
+  claim every hour in 0..@values.size {
+    @values[hour] == blend_value(@plant, @forecast.hours[hour])
+  }
 
 pub fn Outlook.new(plant: Plant, forecast: Forecast) -> Outlook {
+  claim identical(result.plant, plant) and identical(result.forecast, forecast)
+
   flows = forecast.hours.map(hour => hour.send_out)
-  Outlook { forecast, flows, values: forecast.hours.map(hour => plant.blend(hour).heating_value) }
+  values = forecast.hours.map(hour => plant.blend(hour).heating_value)
+  Outlook { plant: proof_only(plant), forecast, flows, values }
 }
 
 // Lists a district's crossings from the hour `first` on. If the gas is already beyond a limit in
@@ -77,6 +145,26 @@ pub fn Outlook.crossings(self, district: District, first: Size) -> List<Crossing
     if district.limits.broken_by(@values[hour]) is some(limit) {
       (hour > first and district.limits.broken_by(@values[hour - 1]) == limit)
         or result.any(found => found.limit == limit and found.at == @forecast.start_of(hour))
+    }
+  }
+
+  // There's a crossing for each spell of bad gas, in order, and there are no others.
+  claim every hour in first..@values.size {
+    if begins_spell(@plant, @forecast, district, first, hour) {
+      any found in result { found.describes(@plant, @forecast, district, hour) }
+    }
+  }
+
+  claim every found in result {
+    any hour in first..@values.size {
+      begins_spell(@plant, @forecast, district, first, hour)
+        and found.describes(@plant, @forecast, district, hour)
+    }
+  }
+
+  claim if @forecast.fits_calendar() {
+    every j in 0..result.size {
+      every i in 0..j { result[i].at < result[j].at }
     }
   }
 
