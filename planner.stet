@@ -9,6 +9,32 @@ pub type Planner {
   actions: Map<(Text, Limit), List<Action>> = Map(),
   commands: Map<ActionKey, Command> = Map(),
 }
+  claim every name, district in @districts { district.name == name }
+  claim every key, actions in @actions {
+    is_longest_lead_first(actions) and every action in actions {
+      (action.district, action.limit) == key and @commands.has(key_of(action))
+    }
+  }
+
+  // No name repeats for one district and limit, so each action has a command of its own.
+  claim every _, actions in @actions {
+    every j in 0..actions.size {
+      every i in 0..j { actions[i].name != actions[j].name }
+    }
+  }
+  claim every key, _ in @commands {
+    @actions.get((key.0, key.1)) is some(actions) and any action in actions { action.name == key.2 }
+  }
+
+spec fn is_longest_lead_first(actions: [Action]) -> Bool {
+  every j in 0..actions.size {
+    every i in 0..j { actions[i].lead >= actions[j].lead }
+  }
+}
+
+spec fn Planner.actions_for(self, district: Text, limit: Limit) -> [Action] {
+  @actions.get((district, limit)) else []
+}
 
 pub type SetupError =
   | duplicate_district(Text)
@@ -28,6 +54,16 @@ SetupError is Shown {
 }
 
 pub fn Planner.new(plant: Plant, districts: [District]) -> Planner fails SetupError {
+  claim succeeds == every j in 0..districts.size {
+    every i in 0..j { districts[i].name != districts[j].name }
+  }
+
+  claim if succeeds {
+    identical(result.plant, plant)
+      and result.districts.values() == districts
+      and result.actions.is_empty()
+  }
+
   var by_name = Map<Text, District>()
   for district in districts {
     if by_name.has(district.name) { fail :duplicate_district(district.name) }
@@ -40,6 +76,30 @@ pub fn Planner.new(plant: Plant, districts: [District]) -> Planner fails SetupEr
 // Stores an action, and the command that carries it out. Actions with the same lead fire in the
 // order that they were added.
 pub fn Planner.add(edit self, action: Action, take command: Command) fails SetupError {
+  spec had = (old self).actions_for(action.district, action.limit)
+
+  claim succeeds
+    == (@districts.has(action.district)
+      and @plant.equipment.has(action.equipment)
+      and not had.any(other => other.name == action.name))
+
+  // It goes after those with at least its lead, and nothing else changes.
+  claim if succeeds {
+    any at in 0..=had.size {
+      @actions_for(action.district, action.limit) == had[..at] + [action] + had[at..]
+        and had[at..].all(other => other.lead < action.lead)
+    }
+  }
+
+  claim every district: Text {
+    every limit: Limit {
+      (succeeds and district == action.district and limit == action.limit)
+        or @actions_for(district, limit) == (old self).actions_for(district, limit)
+    }
+  }
+
+  claim identical(@plant, old @plant) and identical(@districts, old @districts)
+
   if not @districts.has(action.district) { fail :unknown_district(action.district) }
 
   // A second spelling of one valve's name would let two actions overlap on it.

@@ -1,3 +1,4 @@
+import clock { FakeClock }
 import runs
 import ./samples { Weather, at, sample_action, sample_district, sample_forecast, sample_plant }
 
@@ -80,6 +81,28 @@ test "a forecast that's over or empty is refused" {
     expect two_districts()
       .plan(sample_forecast([:normal]), at(each(1h, forever))) fails StaleForecast {}
     expect two_districts().plan(sample_forecast([]), at(-1h)) fails StaleForecast {}
+  })
+}
+
+test "one name can serve both limits and several districts, each with its own command"
+    with Clock = FakeClock { ms: at(0h).ms() } {
+  runs.keeping(() => {
+    var planner = Planner(sample_plant(), [sample_district("a", 0), sample_district("b", 0)])
+    for district in ["a", "b"] {
+      for limit in Limit.all {
+        planner.add(
+          Action { ..sample_action("adjust", district, "valve", 0s), limit },
+          _ => fail Fault { reason: "{district} {limit.name}" },
+        )
+      }
+    }
+
+    var plan = planner.plan(sample_forecast([:normal, :lean, :peak]), at(0h)), called = List<Text>()
+    while plan.done < plan.steps.size {
+      plan.run() catch :failed(_, fault) { called.push(fault.reason) }
+    }
+
+    expect called == ["a lower", "b lower", "a upper", "b upper"]
   })
 }
 
