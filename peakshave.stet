@@ -2,11 +2,11 @@
 
 pub module
 
-part planner, plan
+part planner, plan, rules
 
 import clock
 import tasks
-import ./forecast { Outlook }
+import ./forecast { Outlook, begins_spell }
 import ./gas
 import ./pipe
 import ./timetable { Timetable }

@@ -138,6 +138,20 @@ StaleForecast is Shown {
 // after its time. If any crossing can't be answered, this fails with the earliest.
 pub fn Planner.plan(self, forecast: Forecast, now: Moment, grace: Span = 1m) -> Plan
     fails Miss | StaleForecast {
+  claim (fails StaleForecast) == is_stale(forecast, now)
+  claim if succeeds {
+    @is_right(forecast, now, grace, result.steps, []) and result.done == 0
+  }
+
+  // It agrees with `plan_what_fits`.
+  claim if @plan_what_fits(forecast, now, grace) returns (fitted, left_out) {
+    if left_out.is_empty() {
+      succeeds and result.steps == fitted.steps
+    } else {
+      fails Miss(first) and first == left_out[0]
+    }
+  }
+
   (plan, misses) = @plan_what_fits(forecast, now, grace)
   if misses.first() is some(miss) { fail miss }
   plan
@@ -150,24 +164,67 @@ pub fn Planner.plan_what_fits(
   now: Moment,
   grace: Span = 1m,
 ) -> (Plan, List<Miss>) fails StaleForecast {
+  claim fails == is_stale(forecast, now)
+  claim if succeeds {
+    @is_right(forecast, now, grace, result.0.steps, result.1) and result.0.done == 0
+  }
+
   this_hour = max(0, (now - forecast.start) / 1h)
   if this_hour >= forecast.hours.size { fail StaleForecast {} }
 
-  outlook = Outlook(@plant, forecast)
-  var crossings = List<Crossing>()
-  for _, district in @districts { crossings.append(outlook.crossings(district, this_hour)) }
-
-  // Equipment deals with gas in the order that it leaves the plant. Gas with no known delay gets no
-  // steps, so its place doesn't matter.
-  crossings.sort_by(crossing => crossing.at - (crossing.delay else 0s))
-
+  crossings = @crossings(forecast, this_hour)
   var times = Timetable(now, grace), misses = List<Miss>()
-  for crossing in reverse crossings {
+  for at, crossing in reverse crossings {
+    invariant every done in crossings[at..] { @is_dealt_with(done, times.steps, misses) }
+    invariant every step in times.steps { crossings[at..].has(step.crossing) }
+    invariant every miss in misses { crossings[at..].has(miss.crossing) }
+    invariant if are_distinct(crossings) {
+      every miss in misses {
+        every step in times.steps { step.crossing != miss.crossing }
+      }
+    }
+
+    invariant if are_distinct(crossings) {
+      every j in 0..times.steps.size {
+        every i in 0..j { @may_precede(times.steps[j], times.steps[i]) }
+      }
+    }
+
     actions = @actions.get((crossing.district, crossing.limit)) else []
     if times.add(crossing, actions) is some(reason) { misses.push(Miss { crossing, reason }) }
   }
 
   misses.reverse()
   misses.sort_by(miss => miss.crossing.at)
-  (Plan { steps: times.into_steps(), commands: @commands }, misses)
+  steps = times.into_steps()
+  prove every crossing in crossings { @is_dealt_with(crossing, steps, misses) }
+  (Plan { steps, commands: @commands }, misses)
+}
+
+// Lists every district's crossings from the hour `first` on, in the order that their gas sets out.
+fn Planner.crossings(self, forecast: Forecast, first: Size) -> List<Crossing> {
+  claim every crossing in result { @foresees(forecast, first, crossing) }
+  claim every _, district in @districts {
+    every hour in 0..forecast.hours.size {
+      if begins_spell(@plant, forecast, district, first, hour) {
+        any crossing in result { crossing.describes(@plant, forecast, district, hour) }
+      }
+    }
+  }
+
+  claim if forecast.fits_calendar() { are_distinct(result) }
+
+  outlook = Outlook(@plant, forecast)
+  var crossings = List<Crossing>()
+  for _, district in @districts {
+    invariant every crossing in crossings { not _rest.has(crossing.district) }
+    invariant if forecast.fits_calendar() { are_distinct(crossings) }
+
+    crossings.append(outlook.crossings(district, first))
+  }
+
+  // Equipment deals with gas in the order that it leaves the plant. Gas with no known delay gets no
+  // steps, so its place doesn't matter.
+  crossings.sort_by(crossing => crossing.at - (crossing.delay else 0s))
+  crossings
 }

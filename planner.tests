@@ -29,6 +29,65 @@ test "a farther district's actions fire earlier, longest lead first" {
   })
 }
 
+test "the delay is that of a district's whole route" {
+  runs.keeping(() => {
+    short = sample_district("far", 4_000)
+    var planner =
+      Planner(sample_plant(), [District { ..short, route: List.filled(5, short.route[0]) }])
+    planner.add(sample_action("open", "far", "valve", 15m), _ => {})
+    expect times(planner.plan(sample_forecast(lean_at_five), at(0h)))
+      == [("open", 5h - 7_067s - 16m)]
+  })
+}
+
+test "every step gets the grace that was asked for" {
+  runs.keeping(() => {
+    (planner, forecast) = (two_districts(), sample_forecast(lean_at_five))
+    grace = each(0s, 1us, 61s, 1h)
+    plan = planner.plan(forecast, at(0h), grace)
+    expect plan.steps.map(step => step.grace) == [grace, grace, grace]
+    expect times(plan)[2] == ("open near", 5h - 15m - grace)
+    expect planner.plan_what_fits(forecast, at(0h), grace).0.steps == plan.steps
+  })
+}
+
+test "a spell that's over needs no steps, and isn't reported" {
+  runs.keeping(() => {
+    (planner, forecast) = (two_districts(), sample_forecast([:peak, :lean, :normal]))
+    expect planner.plan(forecast, at(2h)).steps == []
+    expect planner.plan_what_fits(forecast, at(2h - 1us)).1.map(miss => miss.crossing.at)
+      == [at(1h), at(1h)]
+  })
+}
+
+test "a plan fails with the earliest miss, even if a later one's gas sets out first" {
+  runs.keeping(() => {
+    // Only "near" minds the peak at 3h. The lean gas that reaches "far" at 4h sets out before that.
+    far = District {
+      ..sample_district("far", 30_000),
+      limits: Limits { lower: 36_000, upper: 50_000 },
+    }
+
+    planner = Planner(sample_plant(), [far, sample_district("near", 0)])
+    forecast = sample_forecast([:normal, :normal, :normal, :peak, :lean])
+    expect planner.plan(forecast, at(0h)) fails Miss {
+      crossing: Crossing { district: "near", limit: :upper, .. },
+      ..,
+    }
+  })
+}
+
+test "spells past the end of the calendar are still answered" {
+  runs.keeping(() => {
+    var planner = Planner(sample_plant(), [sample_district("near", 0)])
+    planner.add(sample_action("open", "near", "valve", 15m), _ => {})
+
+    last = Moment.checked_from_micros(1 << 59) else panic("that's the last moment")
+    forecast = Forecast { ..sample_forecast([:normal, :lean, :normal, :lean]), start: last - 1h }
+    expect planner.plan(forecast, last - 1h).steps.map(step => last - step.fires_at) == [27m, 16m]
+  })
+}
+
 test "a forecast that stays inside the limits needs no steps" {
   runs.keeping(() => {
     expect two_districts().plan(sample_forecast([:normal, :normal]), at(0h)).steps == []

@@ -52,7 +52,7 @@ pub spec fn is_safe(steps: [Step]) -> Bool {
   }
 }
 
-spec fn ready_at(step: Step) -> Int { step.fires_at.micros() + step.action.lead.micros() }
+pub spec fn ready_at(step: Step) -> Int { step.fires_at.micros() + step.action.lead.micros() }
 
 // The steps are these actions in reverse, and each is ahead of those that follow it by at least the
 // difference in their leads.
@@ -77,7 +77,7 @@ pub type Timetable {
   busy_from: Map<Text, Int> = Map(),
 }
   claim is_safe(@steps)
-  claim every step in @steps { step.fires_at >= @not_before }
+  claim every step in @steps { step.fires_at >= @not_before and step.grace == @grace }
   claim covers(@busy_from, @steps)
 
 spec fn covers(busy_from: Map<Text, Int>, steps: [Step]) -> Bool {
@@ -87,6 +87,8 @@ spec fn covers(busy_from: Map<Text, Int>, steps: [Step]) -> Bool {
 }
 
 pub fn Timetable.new(not_before: Moment, grace: Span) -> Timetable {
+  claim result.not_before == not_before and result.grace == grace and result.steps.is_empty()
+
   Timetable { not_before, grace }
 }
 
@@ -97,6 +99,10 @@ pub fn Timetable.add(edit self, crossing: Crossing, actions: [Action]) -> Reason
   claim if result is none {
     (old @steps).is_prefix_of(@steps) and answers(@steps[old @steps.size..], crossing, actions)
   }
+
+  claim @not_before == old @not_before and @grace == old @grace
+  claim (result == :no_action) == actions.is_empty()
+  claim (result == :forecast_starts_too_late) == (not actions.is_empty() and crossing.delay is none)
 
   if actions.is_empty() { return :no_action }
   delay = crossing.delay else return :forecast_starts_too_late
@@ -113,7 +119,7 @@ pub fn Timetable.add(edit self, crossing: Crossing, actions: [Action]) -> Reason
       if @busy_from.get(name) is some(was) { time <= was }
     }
 
-    invariant every step in added { step.fires_at >= @not_before }
+    invariant every step in added { step.fires_at >= @not_before and step.grace == @grace }
     invariant 0 <= moved_by
 
     latest = crossing.at.micros() - delay.micros() - action.lead.micros() - @grace.micros()
@@ -150,6 +156,13 @@ pub fn Timetable.add(edit self, crossing: Crossing, actions: [Action]) -> Reason
 // Returns the steps in the order that they fire.
 pub fn Timetable.into_steps(take self) -> List<Step> {
   claim is_safe(result) and is_permutation(result, old @steps)
+  claim every j in 0..result.size {
+    every i in 0..j {
+      result[i].fires_at < result[j].fires_at
+        or (result[i].fires_at == result[j].fires_at
+          and appears_before(old @steps, result[j], result[i]))
+    }
+  }
 
   // Steps that tie have to stay in the order of their actions, which is the reverse of this one.
   var steps = take @steps
