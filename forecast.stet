@@ -98,6 +98,32 @@ pub spec fn begins_spell(
     and (hour == first or limit != limit_broken(plant, forecast, district, hour - 1))
 }
 
+// No hour of bad gas is outside every spell, so whoever answers each spell has overlooked none.
+pub proof fn bad_gas_is_in_a_spell(
+  plant: Plant,
+  forecast: Forecast,
+  district: District,
+  first: Int,
+  hour: Int,
+) {
+  require 0 <= first <= hour < forecast.hours.size
+
+  spec value = blend_value(plant, forecast.hours[hour])
+
+  require not (district.limits.lower <= value <= district.limits.upper)
+
+  claim any began in first..=hour {
+    begins_spell(plant, forecast, district, first, began) and every since in began..=hour {
+      limit_broken(plant, forecast, district, since)
+        == limit_broken(plant, forecast, district, hour)
+    }
+  }
+
+  if not begins_spell(plant, forecast, district, first, hour) {
+    bad_gas_is_in_a_spell(plant, forecast, district, first, hour - 1)
+  }
+}
+
 // Whether the crossing describes the gas that reaches this district as this hour starts.
 pub spec fn Crossing.describes(
   self,

@@ -177,6 +177,10 @@ pub fn Planner.plan_what_fits(
   for at, crossing in reverse crossings {
     invariant every done in crossings[at..] { @is_dealt_with(done, times.steps, misses) }
     invariant every step in times.steps { crossings[at..].has(step.crossing) }
+    invariant every miss in misses {
+      miss.reason != :too_late or @lacks_room(miss.crossing, now, grace, times.steps)
+    }
+
     invariant every miss in misses { crossings[at..].has(miss.crossing) }
     invariant if are_distinct(crossings) {
       every miss in misses {
@@ -213,6 +217,9 @@ fn Planner.crossings(self, forecast: Forecast, first: Size) -> List<Crossing> {
   }
 
   claim if forecast.fits_calendar() { are_distinct(result) }
+  claim every j in 0..result.size {
+    every i in 0..j { sets_out(result[i]) <= sets_out(result[j]) }
+  }
 
   outlook = Outlook(@plant, forecast)
   var crossings = List<Crossing>()

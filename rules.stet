@@ -26,6 +26,9 @@ spec fn Planner.is_right(
     and (every miss in misses {
       @foresees(forecast, first, miss.crossing) and @has_true_reason(miss)
     })
+    and (every miss in misses {
+      miss.reason != :too_late or @lacks_room(miss.crossing, now, grace, steps)
+    })
     and @overlooks_nothing(forecast, first, steps, misses)
     and are_in_time_order(steps, misses)
     and (not forecast.fits_calendar() or @is_all_or_none_in_order(steps, misses))
@@ -53,6 +56,24 @@ spec fn Planner.has_true_reason(self, miss: Miss) -> Bool {
     :too_late => not actions.is_empty() and miss.crossing.delay is not none
   }
 }
+
+// The crossing's actions can't each fire as late as their leads allow. They would be in the past,
+// clash with each other, or clash with a step for gas that sets out no sooner.
+spec fn Planner.lacks_room(
+  self,
+  crossing: Crossing,
+  now: Moment,
+  grace: Span,
+  steps: [Step],
+) -> Bool {
+  actions = @actions_for(crossing.district, crossing.limit)
+  not timetable.fits_alone(crossing, actions, now, grace) or any step in steps {
+    sets_out(step.crossing) >= sets_out(crossing)
+      and timetable.is_in_the_way(step, crossing, actions)
+  }
+}
+
+spec fn sets_out(crossing: Crossing) -> Moment { crossing.at - (crossing.delay else 0s) }
 
 spec fn Planner.overlooks_nothing(
   self,

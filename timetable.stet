@@ -64,6 +64,33 @@ spec fn answers(steps: [Step], crossing: Crossing, actions: [Action]) -> Bool {
   }
 }
 
+spec fn latest_start(crossing: Crossing, action: Action, grace: Span) -> Int {
+  crossing.at.micros() - (crossing.delay else 0s).micros() - action.lead.micros() - grace.micros()
+}
+
+// When the action would free its equipment, if it fired as late as it can.
+spec fn frees_at(crossing: Crossing, action: Action, grace: Span) -> Int {
+  latest_start(crossing, action, grace) + grace.micros() + action.duration.micros()
+}
+
+// There's time for each action to fire as late as it can, and then none of them clash.
+pub spec fn fits_alone(crossing: Crossing, actions: [Action], now: Moment, grace: Span) -> Bool {
+  every j in 0..actions.size {
+    start = latest_start(crossing, actions[j], grace)
+    start >= now.micros() and every i in 0..j {
+      actions[i].equipment != actions[j].equipment or frees_at(crossing, actions[i], grace) <= start
+    }
+  }
+}
+
+// The step needs some equipment before one of these actions would be done with it.
+pub spec fn is_in_the_way(step: Step, crossing: Crossing, actions: [Action]) -> Bool {
+  any action in actions {
+    action.equipment == step.action.equipment
+      and step.fires_at.micros() < frees_at(crossing, action, step.grace)
+  }
+}
+
 // Why a crossing has no steps.
 pub type Reason = no_action | too_late | forecast_starts_too_late
 
@@ -78,11 +105,19 @@ pub type Timetable {
 }
   claim is_safe(@steps)
   claim every step in @steps { step.fires_at >= @not_before and step.grace == @grace }
-  claim covers(@busy_from, @steps)
+  claim covers(@busy_from, @steps) and is_needed(@busy_from, @steps)
 
 spec fn covers(busy_from: Map<Text, Int>, steps: [Step]) -> Bool {
   every step in steps {
     busy_from.get(step.action.equipment) is some(first) and first <= step.fires_at.micros()
+  }
+}
+
+spec fn is_needed(busy_from: Map<Text, Int>, steps: [Step]) -> Bool {
+  every name, first in busy_from {
+    any step in steps {
+      step.action.equipment == name and step.fires_at.micros() == first
+    }
   }
 }
 
@@ -104,6 +139,10 @@ pub fn Timetable.add(edit self, crossing: Crossing, actions: [Action]) -> Reason
   claim (result == :no_action) == actions.is_empty()
   claim (result == :forecast_starts_too_late) == (not actions.is_empty() and crossing.delay is none)
 
+  spec has_room = fits_alone(crossing, actions, old @not_before, old @grace)
+    and not any step in old @steps { is_in_the_way(step, crossing, actions) }
+  claim if has_room { result != :too_late }
+
   if actions.is_empty() { return :no_action }
   delay = crossing.delay else return :forecast_starts_too_late
 
@@ -113,14 +152,21 @@ pub fn Timetable.add(edit self, crossing: Crossing, actions: [Action]) -> Reason
   // Once an action has been moved earlier, those before it move as far, so that a vaporizer keeps
   // its head start on a valve.
   var moved_by = 0
-  for action in reverse actions {
+  for at, action in reverse actions {
     invariant is_safe(@steps + added) and covers(booked, added)
     invariant every name, time in booked {
       if @busy_from.get(name) is some(was) { time <= was }
     }
 
     invariant every step in added { step.fires_at >= @not_before and step.grace == @grace }
-    invariant 0 <= moved_by
+    invariant 0 <= moved_by and is_needed(booked, added)
+    invariant if has_room {
+      moved_by == 0 and every name, time in booked {
+        any j in at..actions.size {
+          actions[j].equipment == name and time == latest_start(crossing, actions[j], @grace)
+        }
+      }
+    }
 
     latest = crossing.at.micros() - delay.micros() - action.lead.micros() - @grace.micros()
     var start = latest - moved_by
