@@ -21,10 +21,24 @@ pub unique type Plan {
   // How many of the steps have been fired or given up.
   pub readonly done: Size = 0,
   commands: Map<ActionKey, Command>,
-  // The district and time of each crossing that had a step go wrong.
-  abandoned: Set<(Text, Moment)> = Set(),
+  // Each crossing that had a step go wrong.
+  abandoned: Set<Crossing> = Set(),
+  // The position of each step whose command was called and didn't fail.
+  carried_out: ProofOnly<List<Size>> = proof_only([]),
 }
   claim timetable.is_safe(@steps)
+  claim @done <= @steps.size and every position in @carried_out { position < @done }
+  claim every step in @steps { @commands.has(key_of(step.action)) }
+  claim every crossing: Crossing {
+    @abandoned.has(crossing) == went_wrong(crossing, @steps[..@done], @carried_out)
+  }
+
+// One of these steps is for the crossing, and wasn't carried out.
+spec fn went_wrong(crossing: Crossing, steps: [Step], carried_out: [Size]) -> Bool {
+  any position in 0..steps.size {
+    steps[position].crossing == crossing and not carried_out.has(position)
+  }
+}
 
 pub type Trouble = late(Step) | failed(Step, Fault) | interrupted
 
@@ -45,10 +59,57 @@ Trouble is Shown {
 // steps, since they may depend on it, and fails at once so that someone can be told. Call it again
 // to go on with the other crossings. After `:interrupted`, nothing has been given up.
 pub fn Plan.run(edit self) fails Trouble uses Clock, Timer, tasks {
+  claim @steps == old @steps and old @done <= @done
+  claim if succeeds { @done == @steps.size }
+  claim every position: Size {
+    @carried_out.has(position)
+      == ((old @carried_out).has(position) or fire(position: position) returned _)
+  }
+
+  // No step fires twice, in this call or a later one.
+  claim before fire(_, position, _, _) {
+    position >= old @done and fire(position: position) never called
+  }
+
+  claim every position: Size {
+    if position >= @done { fire(position: position) never called }
+  }
+
+  // A step fires only once each earlier step for its crossing has been carried out.
+  claim before fire(steps, position, _, _) {
+    steps == old @steps and position < steps.size and every earlier in 0..position {
+      steps[earlier].crossing != steps[position].crossing
+        or (old @carried_out).has(earlier)
+        or fire(position: earlier) returned _
+    }
+  }
+
+  // Its window is checked against the latest reading of the clock.
+  claim before fire(_, _, now, _) { last wait_until returned now }
+
+  // A step is given up only if it's reported, or follows one that went wrong for the same crossing.
+  claim every position in old @done..@done {
+    @carried_out.has(position)
+      or went_wrong(@steps[position].crossing, @steps[..position], @carried_out)
+      or (position == @done - 1 and (fails :late(_) or fails :failed(_, _)))
+  }
+
+  // What's reported is true.
+  claim if fails :late(step) {
+    @done > 0
+      and step == @steps[@done - 1]
+      and last wait_until returned now
+      and now.micros() > step.fires_at.micros() + step.grace.micros()
+  }
+
+  claim if fails :failed(step, fault) {
+    @done > 0 and step == @steps[@done - 1] and fire(position: @done - 1) failed fault
+  }
+
   while @done < @steps.size {
-    step = @steps[@done]
-    crossing = (step.crossing.district, step.crossing.at)
-    if @abandoned.has(crossing) {
+    position = @done
+    step = @steps[position]
+    if @abandoned.has(step.crossing) {
       @done += 1
       continue
     }
@@ -56,21 +117,24 @@ pub fn Plan.run(edit self) fails Trouble uses Clock, Timer, tasks {
     now = wait_until(step.fires_at)
     @done += 1
     if now - step.fires_at > step.grace {
-      @abandoned.add(crossing)
+      @abandoned.add(step.crossing)
       fail :late(step)
     }
 
     command = @commands.get(key_of(step.action)) else panic("every action has a command")
-    fire(step, now, command) catch fault {
-      @abandoned.add(crossing)
+    fire(@steps, position, now, command) catch fault {
+      @abandoned.add(step.crossing)
       fail :failed(step, fault)
     }
+
+    @carried_out = proof_only(@carried_out + [position])
   }
 }
 
 // Returns the time on waking. It's checked again because the clock may have been set back.
 fn wait_until(moment: Moment) -> Moment fails Trouble {
-  claim if succeeds { result >= moment }
+  claim if succeeds { result >= moment and last Clock.now returned result }
+  claim succeeds or fails :interrupted
 
   loop {
     if clock.sleep_until(moment) is not :woke or tasks.is_canceled() { fail :interrupted }
@@ -80,8 +144,10 @@ fn wait_until(moment: Moment) -> Moment fails Trouble {
 }
 
 // This is the only place that calls a command. `now` is the latest reading of the clock.
-fn fire(step: Step, now: Moment, command: Command) fails Fault {
-  proved require timetable.allows(step, now) and timetable.is_in_time(step, now)
+fn fire(steps: [Step], position: Size, now: Moment, command: Command) fails Fault {
+  proved require position < steps.size
+  proved require timetable.allows(steps[position], now)
+    and timetable.is_in_time(steps[position], now)
 
-  command(step)
+  command(steps[position])
 }

@@ -71,6 +71,31 @@ test "a step fires until the end of its grace" {
   })
 }
 
+test "a step still fires at the last instant of its grace" {
+  runs.keeping(() => {
+    var plan = two_spells()
+    _ = tasks.sleep(75m)
+    expect Clock.now() == plan.steps[0].fires_at + 1m
+    plan.run()
+    expect Equipment.taken[0] == ("start", 75m)
+  })
+}
+
+test "a failed step doesn't stop another district that crosses in the same hour"
+    with Equipment = FakeEquipment { refusals: 1 } {
+  runs.keeping(() => {
+    var planner = Planner(sample_plant(), [sample_district("east", 0), sample_district("west", 0)])
+    planner.add(sample_action("start", "east", "vaporizer", 45m), _ => order("start east"))
+    planner.add(sample_action("open", "east", "valve", 15m), _ => order("open east"))
+    planner.add(sample_action("open", "west", "bypass", 15m), _ => order("open west"))
+
+    var plan = planner.plan(sample_forecast([:normal, :normal, :lean]), at(0h))
+    expect plan.run() fails :failed(_, _)
+    plan.run()
+    expect Equipment.taken == [("open west", 104m)]
+  })
+}
+
 test "a step that's past its grace is given up, with the rest of its crossing" {
   runs.keeping(() => {
     var plan = two_spells()
