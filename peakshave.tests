@@ -131,3 +131,15 @@ test "a step is early only because of another" (weather: [Weather; 8], orders: [
     })
   }
 }
+
+test "crossings fit until the instant that their first step is due" (
+  weather: [Weather; 8],
+  orders: [Order],
+) {
+  (hours, actions) = (quiet_start + weather.list(), actions_for(orders))
+  (steps, _) = plan_for(hours, actions, at(-10_000h))
+  first = steps.first() else return
+
+  expect plan_for(hours, actions, first.fires_at).0 == steps
+  expect plan_for(hours, actions, first.fires_at + 1us).1.any(miss => miss.reason is :too_late)
+}

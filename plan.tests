@@ -1,7 +1,7 @@
 import clock { FakeClock }
 import runs
 import sim
-import ./samples { at, sample_action, sample_district, sample_forecast, sample_plant }
+import ./samples { Weather, at, sample_action, sample_district, sample_forecast, sample_plant }
 
 port Equipment {
   order(name: Str, time: Moment) -> Bool
@@ -160,4 +160,87 @@ test "whatever wakes late, an order is in its window and follows the one that it
 
   expect positions == [0, 1, 2, 3].list().filter(position => positions.has(position))
   expect positions.all(position => position % 2 == 0 or positions.has(position - 1))
+}
+
+// How a command behaves: whether it then fails, and how many minutes it takes first.
+data Conduct { is_jammed: Bool, minutes: u8 }
+
+type Event = ordered(Step, Moment) | late(Step) | failed(Step)
+
+// Goes down the steps as a dispatcher with a watch would.
+fn expected_events(steps: [Step], conduct: [Conduct]) -> List<Event> {
+  var events = List<Event>(), gone_wrong = List<Crossing>(), now = at(0h), orders = 0
+  for step in steps {
+    if gone_wrong.has(step.crossing) { continue }
+
+    now = max(now, step.fires_at)
+    if now > step.fires_at + step.grace {
+      events.push(:late(step))
+      gone_wrong.push(step.crossing)
+      continue
+    }
+
+    events.push(:ordered(step, now))
+    now += 1m * Int(conduct[orders].minutes)
+    if conduct[orders].is_jammed {
+      events.push(:failed(step))
+      gone_wrong.push(step.crossing)
+    }
+
+    orders += 1
+  }
+
+  events
+}
+
+port Diary {
+  note(event: Event)
+  count_orders() -> Size
+}
+
+shared type FakeDiary { events: List<Event> = [] }
+
+FakeDiary is Diary {
+  fn note(edit self, event: Event) { @events.push(event) }
+  fn count_orders(self) -> Size { @events.count(event => event is :ordered(_, _)) }
+}
+
+test "a run agrees with a dispatcher's, whichever commands are slow or fail" (
+  conduct: [Conduct; 12],
+  grace_minutes: u8,
+) with Diary = FakeDiary {} {
+  runs.keeping(() => {
+    districts = [sample_district("east", 0), sample_district("west", 4_000)]
+    var planner = Planner(sample_plant(), districts)
+    for district in districts {
+      for limit in Limit.all {
+        for (equipment, lead) in [("vaporizer", 45m), ("valve", 15m)] {
+          action = Action { ..sample_action(equipment, district.name, equipment, lead), limit }
+          planner.add(action, step => {
+            expect step.action == action
+            turn = conduct[Diary.count_orders()]
+            Diary.note(:ordered(step, Clock.now()))
+            _ = tasks.sleep(1m * Int(turn.minutes))
+            if turn.is_jammed { fail Fault { reason: "it's jammed" } }
+          })
+        }
+      }
+    }
+
+    forecast = sample_forecast(List.filled(48, Weather.normal) + [:lean, :peak, :lean])
+    var plan = planner.plan(forecast, at(0h), 1m * Int(grace_minutes))
+    expect plan.steps.size == 12
+
+    while plan.done < plan.steps.size {
+      plan.run() catch trouble {
+        match trouble {
+          :late(step) => Diary.note(:late(step))
+          :failed(step, _) => Diary.note(:failed(step))
+          :interrupted => panic("nothing interrupts it")
+        }
+      }
+    }
+
+    expect Diary.events == expected_events(plan.steps, conduct)
+  })
 }
