@@ -124,6 +124,24 @@ test "an interrupted run loses nothing" {
   })
 }
 
+test "a run that has been canceled doesn't fire a step that's already due" {
+  runs.keeping(() => {
+    var plan = two_spells()
+    _ = tasks.sleep(74m)
+    expect tasks.limit_waits(0s, () => plan.run()) fails :interrupted
+    expect Equipment.taken == [] and plan.done == 0
+  })
+}
+
+test "trouble says which step it was with" {
+  runs.keeping(() => {
+    step = two_spells().steps[0]
+    expect "{Trouble.late(step)}" == "it's too late to start for near"
+    jammed = Trouble.failed(step, Fault { reason: "it's jammed" })
+    expect "{jammed}" == "couldn't start for near: it's jammed"
+  })
+}
+
 test "setting the clock back doesn't fire anything early or twice" {
   Clock.jump_after(80m, -1h)
   runs.keeping(() => {
