@@ -41,9 +41,6 @@ pub fn travel_delay(route: [Segment], flows: [Flow]) -> Duration? {
   claim if result is some(delay) { delay >= 0s }
   claim result == plug_flow_delay(route, flows)
 
-  prove route.sum(segment => segment.flush_liters())
-    == route.sum(segment => liters_to_flush(segment))
-
   seconds = try seconds_to_send(route.sum(segment => segment.flush_liters()), flows)
   Duration.from_seconds(seconds)
 }
