@@ -38,6 +38,8 @@
 - Each district's actions fire on their own, even if another district's have just done the same.
 - A step holds its equipment for its grace and its duration. With no grace, a real clock will find
   nearly every step late.
+- A step that fires late in its grace doesn't hold back the next. So a vaporizer's head start on its
+  valve can shrink by up to the grace, though their order and their lead times hold.
 - An analysis that adds up to within 1% of 1 is scaled to 1, and any other is refused. Heating values
   are rounded to whole kJ.
 - Names are compared exactly. An action's district and equipment have to be declared, and its name

@@ -70,18 +70,48 @@ meters an hour, and pressures are absolute. A plan lives in memory and knows not
 So run one at a time, and when you plan again, pass a `now` that's after any action still under way.
 
 ## What's proved
-- A blend's heating value lies between the lowest and the highest of the gases in it.
-- A travel delay is never negative, and never shrinks when a segment is lengthened at the same flows.
-- Every step of a plan is at least its lead time and its delay ahead of its crossing, even at the
-  end of its grace. Finding the crossing's time and delay from your forecast is only tested.
-- No two steps of a plan overlap on one piece of equipment, wherever in its grace each one fires,
-  given the durations that you state.
+**Gas and pipe**
+- An analysis is accepted just when no fraction is negative and they add up to between 0.99 and 1.01.
+- A blend's heating value is the mean of its gases' by volume, so it lies between the lowest and
+  the highest of them.
+- A travel delay is the first whole second in which the plant sends out enough gas to flush every
+  segment of the route. It's never negative, and never shrinks when a segment is lengthened at the
+  same flows.
 
-As a plan runs, each step is checked against the clock just before its command is called.
+**A plan,** from `plan` or `plan_what_fits`, for the districts and actions that you gave the planner
+- Every spell of bad gas from the current hour on has a step for each of its actions, or is a `Miss`.
+- Every step and miss is for such a spell, with the time that it begins in your forecast and the
+  delay along that district's route. A step has one of that district's actions for that limit.
+- Every step has the grace that you asked for, isn't before `now`, and is at least its lead time and
+  its delay ahead of its crossing, even at the end of its grace.
+- No two steps overlap on one piece of equipment, wherever in its grace each one fires, given the
+  durations that you state.
+- A crossing that's missed has no steps. Any other has each action once, longest lead first. This
+  one leaves out a forecast that runs past the last `Moment`, at about the year 20,000.
+- A crossing is only too late if its actions can't each fire as late as their leads allow. That
+  moving them earlier is then tried as far back as `now` is only tested.
+- `plan` gives the same steps as `plan_what_fits`, or fails with the earliest miss. Both refuse a
+  forecast as stale just when it has no hours left.
+
+**A run,** over any number of calls of `run` on one plan
+- No step fires twice, or before each earlier step for its crossing has been carried out.
+- A step is given up only if `run` fails with it, or an earlier step for the same crossing went
+  wrong. It's only called late once its grace is over.
+
+Those two are about calls of `fire` in plan.stet, whose one line calls a step's command. The proofs
+don't see that line, or what your command does.
+
+## What's checked as it runs
+The clock is read just before each command is called, and a step that's outside its window isn't
+fired. It's proved that no call of `fire` gets round that check. A jump of the clock just after it
+isn't seen.
 
 ## What's only tested
-- Heating values and delays agree with hand calculations, and with following a parcel of gas.
-- Every spell of bad gas has all of its actions, in order, or is reported as a `Miss`.
-- A step is earlier than its lead calls for only when another step forces that.
-- No step fires twice, or after an earlier step for its crossing has gone wrong.
+- An analysis's heating value, a blend's composition, and the formula for the gas that a segment
+  holds. They agree with hand calculations, and with following a parcel of gas.
+- A step is earlier than its lead calls for only when another step forces that, and equipment takes
+  crossings in the order that their gas sets out.
+- A step calls its own command, once, and that command's failure is reported.
+- A run fires each step as soon as it's due, and stops when it's canceled.
+- A caller can't copy or rewind a plan.
 - A winter of hourly forecasts for 500 districts, about a million steps, is planned in full.
