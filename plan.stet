@@ -95,6 +95,7 @@ pub fn Plan.run(edit self) fails Trouble uses Clock, Timer, tasks {
   }
 
   // What's reported is true.
+  claim if fails :interrupted { wait_until failed _ }
   claim if fails :late(step) {
     @done > 0
       and step == @steps[@done - 1]
