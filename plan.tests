@@ -161,6 +161,35 @@ test "setting the clock forward doesn't fire anything late" {
   })
 }
 
+// Two districts share a valve. "east" has it at 93m and "west" at 104m, each for 10m.
+fn one_valve(east_takes: Duration = 0s) -> Plan {
+  var planner = Planner(sample_plant(), [sample_district("east", 0), sample_district("west", 0)])
+  planner.add(sample_action("open", "west", "valve", 15m), _ => order("west"))
+  planner.add(sample_action("open", "east", "valve", 15m), _ => {
+    _ = tasks.sleep(east_takes)
+    order("east")
+  })
+
+  planner.plan(sample_forecast([:normal, :normal, :lean]), at(0h))
+}
+
+test "setting the clock forward doesn't send an order to a valve that's still moving" {
+  Clock.jump_after(94m, 8m)
+  runs.keeping(() => {
+    var plan = one_valve()
+    expect plan.run() fails _
+    expect Equipment.taken == [("east", 93m)]
+  })
+}
+
+test "an order that's slow to get through isn't cut short by the next" {
+  runs.keeping(() => {
+    var plan = one_valve(east_takes: 5m)
+    expect plan.run() fails _
+    expect Equipment.taken == [("east", 98m)]
+  })
+}
+
 test "whatever wakes late, an order is in its window and follows the one that it needs" {
   // The date could jump between the plan's reading of the clock and the command's, which no plan
   // can see. The two tests above cover a jump at any other time.
