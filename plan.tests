@@ -291,3 +291,59 @@ test "a run agrees with a dispatcher's, whichever commands are slow or fail" (
     expect Diary.events == expected_events(plan.steps, conduct)
   })
 }
+
+// When a piece of equipment took an order, on a clock that nobody can set, and for how long.
+data Job { equipment: Text, began: MonotonicTime, duration: Span }
+
+port Workshop {
+  begin(job: Job)
+  count_jobs() -> Size
+}
+
+shared type FakeWorkshop { jobs: List<Job> = [] }
+
+FakeWorkshop is Workshop {
+  fn begin(edit self, job: Job) { @jobs.push(job) }
+  fn count_jobs(self) -> Size { @jobs.size }
+}
+
+// How long an order takes to get through, and how far the clock is set just after it has.
+data Upset { seconds: u8, jump_minutes: i8 }
+
+test "equipment finishes one action before it gets the next, whatever the clock and commands do" (
+  upsets: [Upset; 6],
+  grace_seconds: u8,
+) with Workshop = FakeWorkshop {} {
+  runs.keeping(() => {
+    districts = ["east", "north", "west"].map(name => sample_district(name, 0))
+    var planner = Planner(sample_plant(), districts)
+    for district in districts {
+      for (equipment, lead) in [("vaporizer", 30m), ("valve", 15m)] {
+        planner.add(sample_action(equipment, district.name, equipment, lead), step => {
+          upset = upsets[Workshop.count_jobs()]
+          _ = tasks.sleep(1s * Int(upset.seconds))
+          Workshop.begin(Job {
+            equipment,
+            began: Clock.monotonic(),
+            duration: step.action.duration,
+          })
+
+          Clock.ms += 60_000 * Int(upset.jump_minutes)
+        })
+      }
+    }
+
+    forecast = sample_forecast([:normal, :normal, :lean])
+    var plan = planner.plan(forecast, at(0h), 1s * Int(grace_seconds))
+    while plan.done < plan.steps.size {
+      plan.run() catch _ {}
+    }
+  })
+
+  expect Workshop.jobs != []
+  for _, jobs in Workshop.jobs.group_by(job => job.equipment) {
+    for i in 1..jobs.size {
+      expect jobs[i - 1].began + jobs[i - 1].duration <= jobs[i].began
+    }
+  }
+}
