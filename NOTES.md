@@ -16,7 +16,7 @@
 2. The travel delay along a route is never negative, and never shrinks when a segment is
    lengthened at the same flow.
 3. Every action fires at least its lead time, plus the travel delay, before its district's crossing.
-4. Two actions never overlap on one piece of equipment.
+4. Two actions never overlap on one piece of equipment, in a plan or in real time as it runs.
 5. No district gets gas outside its limits without either its actions being planned or the
    dispatcher being told.
 6. A valve never opens without the vaporizer that comes before it: a crossing's actions are planned
@@ -38,6 +38,9 @@
 - Each district's actions fire on their own, even if another district's have just done the same.
 - A step holds its equipment for its grace and its duration. With no grace, a real clock will find
   nearly every step late.
+- In a run, an action's duration counts from when its command returns, and a command that fails
+  leaves its equipment free. A step waits for equipment that will be free within its grace, and
+  otherwise is given up as `:busy`.
 - A step that fires late in its grace doesn't hold back the next. So a vaporizer's head start on its
   valve can shrink by up to the grace, though their order and their lead times hold.
 - An analysis that adds up to within 1% of 1 is scaled to 1, and any other is refused. Heating values

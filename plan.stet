@@ -23,6 +23,9 @@ pub unique type Plan {
   commands: Map<ActionKey, Command>,
   // Each crossing that had a step go wrong.
   abandoned: Set<Crossing> = Set(),
+  // When each piece of equipment finishes its latest action. The steps' times can't say, since a
+  // command may be slow, and the wall clock may be set forward.
+  free_at: Map<Text, MonotonicTime> = Map(),
   // The position of each step whose command was called and didn't fail.
   carried_out: ProofOnly<List<Size>> = proof_only([]),
 }
@@ -40,12 +43,14 @@ spec fn went_wrong(crossing: Crossing, steps: [Step], carried_out: [Size]) -> Bo
   }
 }
 
-pub type Trouble = late(Step) | failed(Step, Fault) | interrupted
+pub type Trouble = late(Step) | busy(Step) | failed(Step, Fault) | interrupted
 
 Trouble is Shown {
   fn text(self) -> Text {
     match self {
       :late(step) => "it's too late to {step.action.name} for {step.action.district}"
+      :busy(step) =>
+        "couldn't {step.action.name} for {step.action.district}: {step.action.equipment} is busy"
       :failed(step, fault) =>
         "couldn't {step.action.name} for {step.action.district}: {fault.reason}"
       :interrupted => "the wait for the next step was interrupted"
@@ -55,9 +60,10 @@ Trouble is Shown {
 
 // Waits for each step's time and calls its command, until none are left.
 //
-// If a step's grace has run out or its command fails, this gives up the rest of that crossing's
-// steps, since they may depend on it, and fails at once so that someone can be told. Call it again
-// to go on with the other crossings. After `:interrupted`, nothing has been given up.
+// If a step's grace has run out, its equipment won't be free within it, or its command fails, this
+// gives up the rest of that crossing's steps, since they may depend on it, and fails at once so
+// that someone can be told. Call it again to go on with the other crossings. After `:interrupted`,
+// nothing has been given up.
 pub fn Plan.run(edit self) fails Trouble uses Clock, Timer, tasks {
   claim @steps == old @steps and old @done <= @done
   claim if succeeds { @done == @steps.size }
@@ -87,11 +93,16 @@ pub fn Plan.run(edit self) fails Trouble uses Clock, Timer, tasks {
   // Its window is checked against the latest reading of the clock.
   claim before fire(_, _, now, _) { last wait_until returned now }
 
+  // Its equipment has just been found free.
+  claim before fire(steps, position, _, _) {
+    last wait_for_turn(step: steps[position]) returned (_, true)
+  }
+
   // A step is given up only if it's reported, or follows one that went wrong for the same crossing.
   claim every position in old @done..@done {
     @carried_out.has(position)
       or went_wrong(@steps[position].crossing, @steps[..position], @carried_out)
-      or (position == @done - 1 and (fails :late(_) or fails :failed(_, _)))
+      or (position == @done - 1 and (fails :late(_) or fails :busy(_) or fails :failed(_, _)))
   }
 
   // What's reported is true.
@@ -101,6 +112,10 @@ pub fn Plan.run(edit self) fails Trouble uses Clock, Timer, tasks {
       and step == @steps[@done - 1]
       and last wait_until returned now
       and now.micros() > step.fires_at.micros() + step.grace.micros()
+  }
+
+  claim if fails :busy(step) {
+    @done > 0 and step == @steps[@done - 1] and last wait_for_turn(step: step) returned (_, false)
   }
 
   claim if fails :failed(step, fault) {
@@ -115,11 +130,17 @@ pub fn Plan.run(edit self) fails Trouble uses Clock, Timer, tasks {
       continue
     }
 
-    now = wait_until(step.fires_at)
+    free_at = @free_at.get(step.action.equipment) else MonotonicTime.distant_past()
+    (now, is_free) = wait_for_turn(step, free_at)
     @done += 1
     if now - step.fires_at > step.grace {
       @abandoned.add(step.crossing)
       fail :late(step)
+    }
+
+    if not is_free {
+      @abandoned.add(step.crossing)
+      fail :busy(step)
     }
 
     command = @commands.get(key_of(step.action)) else panic("every action has a command")
@@ -128,7 +149,34 @@ pub fn Plan.run(edit self) fails Trouble uses Clock, Timer, tasks {
       fail :failed(step, fault)
     }
 
+    // The order may only just have got through, so the action is timed from here.
+    @free_at[step.action.equipment] = Clock.monotonic() + step.action.duration
     @carried_out = proof_only(@carried_out + [position])
+  }
+}
+
+// Waits for a step's time, and then for its equipment. Returns the time, and whether the equipment
+// is free. It doesn't wait for equipment that's busy past the step's grace, since that would make
+// other steps late too.
+fn wait_for_turn(step: Step, free_at: MonotonicTime) -> (Moment, Bool) fails Trouble {
+  claim if succeeds {
+    result.0 >= step.fires_at and last wait_until returned now and now == result.0
+  }
+
+  claim if succeeds {
+    last Clock.monotonic returned reading and result.1 == (reading >= free_at)
+  }
+
+  claim succeeds or (fails :interrupted and wait_until failed _)
+
+  loop {
+    now = wait_until(step.fires_at)
+    busy_for = free_at - Clock.monotonic()
+    if busy_for <= 0s { return (now, true) }
+    if now + busy_for - step.fires_at > step.grace { return (now, false) }
+
+    // If this is interrupted, so is the next `wait_until`.
+    _ = Timer.sleep(busy_for)
   }
 }
 

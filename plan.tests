@@ -137,6 +137,7 @@ test "trouble says which step it was with" {
   runs.keeping(() => {
     step = two_spells().steps[0]
     expect "{Trouble.late(step)}" == "it's too late to start for near"
+    expect "{Trouble.busy(step)}" == "couldn't start for near: vaporizer is busy"
     jammed = Trouble.failed(step, Fault { reason: "it's jammed" })
     expect "{jammed}" == "couldn't start for near: it's jammed"
   })
@@ -177,7 +178,7 @@ test "setting the clock forward doesn't send an order to a valve that's still mo
   Clock.jump_after(94m, 8m)
   runs.keeping(() => {
     var plan = one_valve()
-    expect plan.run() fails _
+    expect plan.run() fails :busy(_)
     expect Equipment.taken == [("east", 93m)]
   })
 }
@@ -185,8 +186,30 @@ test "setting the clock forward doesn't send an order to a valve that's still mo
 test "an order that's slow to get through isn't cut short by the next" {
   runs.keeping(() => {
     var plan = one_valve(east_takes: 5m)
-    expect plan.run() fails _
+    expect plan.run() fails :busy(_)
     expect Equipment.taken == [("east", 98m)]
+
+    // That's known as soon as the step is due, so it holds up no other.
+    expect Clock.now() == at(104m)
+  })
+}
+
+test "a step waits for equipment that will be free within its grace" {
+  takes = each(61s, 2m)
+  runs.keeping(() => {
+    var plan = one_valve(east_takes: takes)
+    plan.run()
+    expect Equipment.taken == [("east", 93m + takes), ("west", 103m + takes)]
+  })
+}
+
+test "a wait for equipment can be interrupted, and loses nothing" {
+  runs.keeping(() => {
+    var plan = one_valve(east_takes: 90s)
+    expect tasks.limit_waits(104m + 10s, () => plan.run()) fails :interrupted
+    expect plan.done == 1
+    plan.run()
+    expect Equipment.taken == [("east", 94m + 30s), ("west", 104m + 30s)]
   })
 }
 
@@ -212,11 +235,12 @@ test "whatever wakes late, an order is in its window and follows the one that it
 // How a command behaves: whether it then fails, and how many minutes it takes first.
 data Conduct { is_jammed: Bool, minutes: u8 }
 
-type Event = ordered(Step, Moment) | late(Step) | failed(Step)
+type Event = ordered(Step, Moment) | late(Step) | busy(Step) | failed(Step)
 
 // Goes down the steps as a dispatcher with a watch would.
 fn expected_events(steps: [Step], conduct: [Conduct]) -> List<Event> {
   var events = List<Event>(), gone_wrong = List<Crossing>(), now = at(0h), orders = 0
+  var free_at = Map<Text, Moment>()
   for step in steps {
     if gone_wrong.has(step.crossing) { continue }
 
@@ -227,11 +251,21 @@ fn expected_events(steps: [Step], conduct: [Conduct]) -> List<Event> {
       continue
     }
 
+    turn = max(now, free_at.get(step.action.equipment) else now)
+    if turn > step.fires_at + step.grace {
+      events.push(:busy(step))
+      gone_wrong.push(step.crossing)
+      continue
+    }
+
+    now = turn
     events.push(:ordered(step, now))
     now += 1m * Int(conduct[orders].minutes)
     if conduct[orders].is_jammed {
       events.push(:failed(step))
       gone_wrong.push(step.crossing)
+    } else {
+      free_at[step.action.equipment] = now + step.action.duration
     }
 
     orders += 1
@@ -282,6 +316,7 @@ test "a run agrees with a dispatcher's, whichever commands are slow or fail" (
       plan.run() catch trouble {
         match trouble {
           :late(step) => Diary.note(:late(step))
+          :busy(step) => Diary.note(:busy(step))
           :failed(step, _) => Diary.note(:failed(step))
           :interrupted => panic("nothing interrupts it")
         }
