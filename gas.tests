@@ -23,6 +23,11 @@ test "an analysis that's slightly off is scaled to 1" {
   expect Gas(Composition { methane: each(0.99, 1.01) }) == Gas(Composition { methane: 1.0 })
 }
 
+test "an analysis that adds up to exactly 99% or 101% is accepted" {
+  expect Gas(Composition { methane: 0.82, ethane: 0.06, nitrogen: 0.11 }).heating_value == 35_235
+  expect Gas(Composition { methane: 0.81, ethane: 0.06, nitrogen: 0.14 }).heating_value == 34_164
+}
+
 test "an analysis that can't be right is refused" {
   expect Gas(Composition {}) fails :wrong_total(_)
   expect Gas(Composition { methane: 95.0, ethane: 5.0 }) fails :wrong_total(_)
