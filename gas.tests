@@ -61,6 +61,21 @@ test "every component counts toward the total, and none may be negative" {
   expect Gas(other * 1.001 - pure * 0.001) fails :not_a_fraction
 }
 
+// A lab's figures are decimals, so this adds them up exactly, in parts per million.
+test "an analysis is judged by the total of its figures as they're written" (others: [u16; 8]) {
+  total = each(989_999, 990_000, 1_000_000, 1_010_000, 1_010_001)
+  parts = [total - others.sum(part => Int(part))].list() + others.map(part => Int(part))
+
+  var analysis = Composition {}
+  for index, part in parts { analysis += pure_gases[index] * (F64(part) / 1_000_000.0) }
+
+  if 990_000 <= total <= 1_010_000 {
+    _ = Gas(analysis)
+  } else {
+    expect Gas(analysis) fails :wrong_total(_)
+  }
+}
+
 test "gases blend component by component" {
   methane = Gas(Composition { methane: 1.0 })
   propane_air = Gas(Composition { propane: 0.5, air: 0.5 })
