@@ -71,7 +71,8 @@ So run one at a time, and when you plan again, pass a `now` that's after any act
 
 ## What's proved
 **Gas and pipe**
-- An analysis is accepted just when no fraction is negative and they add up to between 0.99 and 1.01.
+- An analysis is accepted just when no fraction is negative and they add up to between 0.99 and 1.01,
+  give or take a billionth for rounding.
 - A blend's heating value is the mean of its gases' by volume, so it lies between the lowest and
   the highest of them.
 - A travel delay is the first whole second in which the plant sends out enough gas to flush every

@@ -50,10 +50,15 @@ pub type Gas { pub readonly composition: Composition, pub readonly heating_value
 
 pub Gas is Equal
 
+// Decimal fractions aren't exact as floats, so 0.82 + 0.06 + 0.11 comes to just under 0.99. This is
+// far more than such an error, and far less than any analysis measures.
+const rounding_slack = 1e-9
+
 // An analysis seldom adds up to exactly 1, so one that's within 1% is scaled to it. One that's
 // further off is in the wrong unit or has lost a component, and would give a wrong heating value.
 pub fn Gas.new(analysis: Composition) -> Gas fails BadComposition {
-  claim succeeds == (has_only_fractions(analysis) and 0.99 <= total_fraction(analysis) <= 1.01)
+  claim succeeds
+    == (has_only_fractions(analysis) and 0.99 - 1e-9 <= total_fraction(analysis) <= 1.01 + 1e-9)
 
   var total = 0.0
   for fraction in analysis.fractions() {
@@ -61,7 +66,7 @@ pub fn Gas.new(analysis: Composition) -> Gas fails BadComposition {
     total += fraction
   }
 
-  if total < 0.99 or total > 1.01 { fail :wrong_total(total) }
+  if total < 0.99 - rounding_slack or total > 1.01 + rounding_slack { fail :wrong_total(total) }
 
   composition = analysis / total
   kilojoules = composition.kilojoules().round().to_int() else panic("each fraction is at most 1")
