@@ -25,7 +25,7 @@ fn order(name: Str) fails Fault {
 }
 
 // Two lean spells, at 2h and 4h. Each is answered by "start" at 46m ahead, and "open" at 16m.
-fn two_spells(start_takes: Duration = 0s) -> Plan {
+fn two_spells(start_takes: Duration = 0s, grace: Span = 1m) -> Plan {
   var planner = Planner(sample_plant(), [sample_district("near", 0)])
   planner.add(sample_action("open", "near", "valve", 15m), _ => order("open"))
   planner.add(sample_action("start", "near", "vaporizer", 45m), _ => {
@@ -33,7 +33,7 @@ fn two_spells(start_takes: Duration = 0s) -> Plan {
     _ = tasks.sleep(start_takes)
   })
 
-  planner.plan(sample_forecast([:normal, :normal, :lean, :normal, :lean]), at(0h))
+  planner.plan(sample_forecast([:normal, :normal, :lean, :normal, :lean]), at(0h), grace)
 }
 
 const on_time: List<(Text, Duration)> = [
@@ -159,6 +159,16 @@ test "setting the clock forward doesn't fire anything late" {
     expect plan.run() fails :late(_)
     plan.run()
     expect Equipment.taken == on_time[2..]
+  })
+}
+
+test "setting the clock a little forward doesn't make a run sleep through a short grace" {
+  // The first step is due from 74m 50s until 75m, and the clock is set to 74m 25s.
+  Clock.jump_after(74m + 5s, 20s)
+  runs.keeping(() => {
+    var plan = two_spells(grace: 10s)
+    plan.run()
+    expect Equipment.taken.size == 4
   })
 }
 
