@@ -172,6 +172,21 @@ test "setting the clock a little forward doesn't make a run sleep through a shor
   })
 }
 
+test "no step is lost to a change of the clock that leaves its time still to come" (
+  grace_seconds: u8,
+  seconds_to_go: u8,
+  jump_seconds: i8,
+) {
+  grace = 1s + 1s * Int(grace_seconds)
+  jump = 1s * Int(jump_seconds)
+  Clock.jump_after(75m - grace - 1s * Int(seconds_to_go) - jump, jump)
+  runs.keeping(() => {
+    var plan = two_spells(grace: grace)
+    plan.run()
+    expect Equipment.taken.size == 4
+  })
+}
+
 // Two districts share a valve. "east" has it at 93m and "west" at 104m, each for 10m.
 fn one_valve(east_takes: Duration = 0s) -> Plan {
   var planner = Planner(sample_plant(), [sample_district("east", 0), sample_district("west", 0)])
