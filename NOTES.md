@@ -37,7 +37,7 @@
   would fit. Where two crossings can't both fit, the earlier one is the miss.
 - Each district's actions fire on their own, even if another district's have just done the same.
 - A step holds its equipment for its grace and its duration. With no grace, a real clock will find
-  nearly every step late.
+  nearly every step late. With under a second's, a run can sleep through a step if the clock is set.
 - In a run, an action's duration counts from when its command returns, and a command that fails
   leaves its equipment free. A step waits for equipment that will be free within its grace, and
   otherwise is given up as `:busy`.

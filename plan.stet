@@ -170,7 +170,7 @@ fn wait_for_turn(step: Step, free_at: MonotonicTime) -> (Moment, Bool) fails Tro
   claim succeeds or (fails :interrupted and wait_until failed _)
 
   loop {
-    now = wait_until(step.fires_at)
+    now = wait_until(step.fires_at, step.grace)
     busy_for = free_at - Clock.monotonic()
     if busy_for <= 0s { return (now, true) }
     if now + busy_for - step.fires_at > step.grace { return (now, false) }
@@ -181,12 +181,18 @@ fn wait_for_turn(step: Step, free_at: MonotonicTime) -> (Moment, Bool) fails Tro
 }
 
 // Returns the time on waking. It's checked again because the clock may have been set back.
-fn wait_until(moment: Moment) -> Moment fails Trouble {
+fn wait_until(moment: Moment, grace: Span) -> Moment fails Trouble {
   claim if succeeds { result >= moment and last Clock.now returned result }
   claim succeeds or fails :interrupted
 
+  // If the clock is set forward, that has to be noticed before the grace is over.
+  check_every = min(max(grace / 2, 1s), 1m)
+
   loop {
-    if clock.sleep_until(moment) is not :woke or tasks.is_canceled() { fail :interrupted }
+    if clock.sleep_until(moment, check_every) is not :woke or tasks.is_canceled() {
+      fail :interrupted
+    }
+
     now = Clock.now()
     if now >= moment { return now }
   }
