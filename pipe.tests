@@ -67,6 +67,13 @@ fn trace_parcel(route: [Segment], flows: [Flow]) -> F64 {
   seconds
 }
 
+test "a delay of many hours is still rounded up to the very next second" {
+  branch = Segment { length_m: 59_246, bore_mm: 302, pressure_kpa: 970, share_per_mille: 265 }
+  cycle: List<Flow> = [35_603, 10_878, 10_004, 10_003, 10_356, 10_010, 10_003]
+  (route, flows) = (List.filled(3, branch), List.filled_by(200, hour => cycle[hour % 7]))
+  expect travel_delay(route, flows)?.float_seconds() == trace_parcel(route, flows).ceil()
+}
+
 test "the delay agrees with following a parcel" (pipes: [(u16, u8, u8, u8); 3], draws: [u16; 7]) {
   route = pipes.map(((length, bore, pressure, share)) => Segment {
     length_m: length,
