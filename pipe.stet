@@ -21,17 +21,18 @@ fn Segment.flush_liters(self) -> i128 {
   claim 0 <= result <= 1 << 74
   claim result == liters_to_flush(self)
 
-  // Pi / 4 is taken as 355 / 452, which is a little over, and standard pressure is 101,325 Pa.
-  per_meter = i128(@bore_mm) * @bore_mm * @pressure_kpa * 355 * 1_000
-  divisor = i128(@share_per_mille) * 452 * 101_325
+  // Pi / 4 is taken as 26,087 / 33,215, which is a little over. Standard pressure is 101,325 Pa.
+  per_meter = i128(@bore_mm) * @bore_mm * @pressure_kpa * 26_087 * 1_000
+  divisor = i128(@share_per_mille) * 33_215 * 101_325
   (per_meter * @length_m + divisor - 1) / divisor
 }
 
 // Pi / 4 * bore² * length * (pressure / standard pressure) / share.
 spec fn liters_to_flush(segment: Segment) -> Int {
   (
-    355 * Int(segment.bore_mm) * segment.bore_mm * segment.length_m * segment.pressure_kpa * 1_000
-  ).ceil_div(452 * 101_325 * segment.share_per_mille)
+    26_087 * Int(segment.bore_mm) * segment.bore_mm * segment.length_m * segment.pressure_kpa
+      * 1_000
+  ).ceil_div(33_215 * 101_325 * segment.share_per_mille)
 }
 
 // Returns how long the gas that leaves the end of a route has been in it, rounded up to a second.
