@@ -5,11 +5,31 @@
    earlier. A forecast hour is taken as the hour in which customers get that gas, and the equipment
    as being at the plant, so an action fires by `crossing - delay - lead`. If the hours are meant as
    the time that gas leaves the plant, every action still meets its lead time, but is earlier than
-   it need be.
+   it need be, and bad gas that's already in the pipe isn't reported.
 2. **How much propane-air is in the blend?** The forecast has only send-out and supply. Here the
    plant has a limit on its pipeline supply, and propane-air makes up any send-out above that.
 3. **Is coming back inside the limits a crossing?** Here it isn't, since an action that ramped down
    ahead of it would do so while the gas was still bad. A ramp-down answers the upper limit.
+4. **How early is too early?** Here a clash can move an action as far back as `now`, with no warning.
+   With 20 districts on one valve, lean gas from 12:00 and a peak at 14:00, the ramp-downs begin at
+   10:15, before the lean gas arrives. An action could have an earliest time, past which it's a
+   miss, or one firing could serve several districts.
+5. **Should a valve be held back for its vaporizer?** Here only their order is kept as a plan runs.
+   A late start, a slow command or a clock that's set forward shortens the head start, and with 30
+   minutes' grace both can fire in the same instant. Holding the valve back would sometimes mean
+   giving it up.
+6. **May one crossing's actions come between another's?** Here they may, so a plan can start a
+   vaporizer, stop it for the next crossing, and only then open the valve. A crossing could instead
+   hold its equipment from its first step to its last.
+7. **Should a new plan know what the last one did?** Here it doesn't. Plan again between a vaporizer
+   and its valve, and that crossing is a miss, so the valve never opens. An action that a clash had
+   moved earlier can fire again in the new plan.
+8. **Should the pipe's figures be checked, or given a margin?** Here they're taken as given. A gauge
+   pressure of 7 kPa, entered in place of 108 absolute, gives a delay of 88 s and not 1,357 s. Real
+   gas is also denser than ideal gas at 15 °C when it's cold or at high pressure. Both make actions
+   late, with no warning. A pressure below 101 kPa could be refused.
+9. **May commands be called side by side?** Here it's one at a time, and a plan doesn't allow for
+   that. If 500 steps are due together and each command takes 200 ms, 199 are reported late.
 
 ## Rules that must always hold
 1. A blend's heating value lies between the lowest and the highest of the gases in it.
@@ -21,14 +41,15 @@
    dispatcher being told.
 6. A valve never opens without the vaporizer that comes before it: a crossing's actions are planned
    all or none, in order of lead time, and stop at the first that goes wrong.
-7. No planned action fires twice.
+7. No step of a plan fires twice.
 
 ## Other rules
 - Forecast values hold for their whole hour, so a crossing is at the start of the first bad hour. A
   value that's exactly at a limit is inside it. An hour with no send-out is judged by its supply.
 - The forecast is of what happens if nobody acts. Actions don't change it.
 - Past hours count only toward the delay. Gas that's already bad in the current hour counts as a
-  crossing, and is reported. A forecast with no hours left is refused.
+  crossing at the start of that hour. That's a miss, unless `now` is that very instant and its
+  actions need no time. A forecast with no hours left is refused.
 - The delay follows each hour's flow back from the crossing, at 15 °C, for an ideal gas. If that
   reaches back before the forecast starts, the crossing is a miss, since the flow then is unknown.
 - A crossing that has no action is a miss.
@@ -41,8 +62,7 @@
 - In a run, an action's duration counts from when its command returns, and a command that fails
   leaves its equipment free. A step waits for equipment that will be free within its grace, and
   otherwise is given up as `:busy`.
-- A step that fires late in its grace doesn't hold back the next. So a vaporizer's head start on its
-  valve can shrink by up to the grace, though their order and their lead times hold.
+- A step that fires late doesn't hold back one on other equipment (question 5).
 - An analysis that adds up to within 1% of 1 is scaled to 1, and any other is refused. Heating values
   are rounded to whole kJ.
 - Names are compared exactly. An action's district and equipment have to be declared, and its name

@@ -68,6 +68,7 @@ minute's grace for waking late. demo/main.stet plans a whole day for two distric
 Heating values are gross kJ per standard cubic meter (15 °C, 101.325 kPa), flows are standard cubic
 meters an hour, and pressures are absolute. A plan lives in memory and knows nothing of other plans.
 So run one at a time, and when you plan again, pass a `now` that's after any action still under way.
+A crossing whose first step has fired is then usually a `Miss`, and its other steps are left to you.
 
 ## What's proved
 **Gas and pipe**
@@ -82,11 +83,12 @@ So run one at a time, and when you plan again, pass a `now` that's after any act
 **A plan,** from `plan` or `plan_what_fits`, for the districts and actions that you gave the planner
 - Every spell of bad gas from the current hour on has a step for each of its actions, or is a `Miss`.
 - Every step and miss is for such a spell, with the time that it begins in your forecast and the
-  delay along that district's route. A step has one of that district's actions for that limit.
+  delay along that district's route. A spell that's already under way is dated from the start of the
+  current hour. A step has one of that district's actions for that limit.
 - Every step has the grace that you asked for, isn't before `now`, and is at least its lead time and
   its delay ahead of its crossing, even at the end of its grace.
-- No two steps overlap on one piece of equipment, wherever in its grace each one fires, given the
-  durations that you state.
+- No two steps' planned times overlap on one piece of equipment, wherever in its grace each one
+  fires, given the durations that you state.
 - A crossing that's missed has no steps. Any other has each action once, longest lead first. This
   one leaves out a forecast that runs past the last `Moment`, at about the year 20,000.
 - A crossing is only too late if its actions can't each fire as late as their leads allow. That
@@ -99,8 +101,11 @@ So run one at a time, and when you plan again, pass a `now` that's after any act
 - A step is given up only if `run` fails with it, or an earlier step for the same crossing went
   wrong. It's only called late once its grace is over.
 
-Those two are about calls of `fire` in plan.stet, whose one line calls a step's command. The proofs
-don't see that line, or what your command does.
+Nothing limits how early a clash can move a step, and a run doesn't keep the planned gap between
+steps on different equipment. See the open questions in NOTES.md.
+
+The two rules for a run are about calls of `fire` in plan.stet, whose one line calls a step's
+command. The proofs don't see that line, or what your command does.
 
 ## What's checked as it runs
 The clock is read just before each command is called, and a step that's outside its window isn't
@@ -116,5 +121,6 @@ that no call of `fire` gets round those checks. A jump of the clock just after t
 - Equipment counts as busy for an action's whole duration in real time, even if the clock is set or
   a command is slow.
 - A run fires each step as soon as it's due and its equipment is free, and stops when it's canceled.
+  It notices a change of the clock in time, if the grace is a second or more.
 - A caller can't copy or rewind a plan.
 - A winter of hourly forecasts for 500 districts, about a million steps, is planned in full.
