@@ -187,6 +187,44 @@ test "no step is lost to a change of the clock that leaves its time still to com
   })
 }
 
+test "a late start holds the valve back for the whole head start" {
+  runs.keeping(() => {
+    var plan = two_spells(grace: 30m)
+    expect plan.steps[..2].map(step => step.fires_at) == [at(45m), at(75m)]
+    _ = tasks.sleep(70m)
+    plan.run()
+    expect Equipment.taken[..2] == [("start", 70m), ("open", 100m)]
+  })
+}
+
+test "a slow start holds the valve back, until the last instant of its grace" {
+  takes = each(30s, 1m)
+  runs.keeping(() => {
+    var plan = two_spells(start_takes: takes)
+    plan.run()
+    expect Equipment.taken[..2] == [("start", 74m), ("open", 104m + takes)]
+  })
+}
+
+test "a valve whose head start would outlast its grace is given up as soon as it's due" {
+  takes = each(1m + 1ms, 5m)
+  runs.keeping(() => {
+    var plan = two_spells(start_takes: takes)
+    expect plan.run() fails _
+    expect Equipment.taken == on_time[..1] and Clock.now() == at(104m)
+  })
+}
+
+test "setting the clock forward doesn't shorten a head start" {
+  Clock.jump_after(80m, 20m)
+  runs.keeping(() => {
+    var plan = two_spells()
+    expect plan.run() fails _
+    plan.run()
+    expect Equipment.taken == on_time[..1] + on_time[2..]
+  })
+}
+
 // Two districts share a valve. "east" has it at 93m and "west" at 104m, each for 10m.
 fn one_valve(east_takes: Duration = 0s) -> Plan {
   var planner = Planner(sample_plant(), [sample_district("east", 0), sample_district("west", 0)])
