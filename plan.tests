@@ -445,3 +445,66 @@ test "equipment finishes one action before it gets the next, whatever the clock 
     }
   }
 }
+
+// When a step's command was called and when it returned, on a clock that nobody can set.
+data Call { step: Step, began: MonotonicTime, ended: MonotonicTime }
+
+port Switchboard {
+  note(call: Call)
+  count_calls() -> Size
+}
+
+shared type FakeSwitchboard { calls_made: List<Call> = [] }
+
+FakeSwitchboard is Switchboard {
+  fn note(edit self, call: Call) { @calls_made.push(call) }
+  fn count_calls(self) -> Size { @calls_made.size }
+}
+
+test "a step has its whole head start on each later one, whatever the clock and commands do" (
+  lead_minutes: [u8; 3],
+  upsets: [Upset; 6],
+  jumps: [(u8, i8); 2],
+  grace_minutes: u8,
+  patience_minutes: u8,
+) with Switchboard = FakeSwitchboard {} {
+  runs.keeping(() => {
+    districts = [sample_district("east", 0), sample_district("west", 4_000)]
+    var planner = Planner(sample_plant(), districts)
+    for district in districts {
+      for i, equipment in sample_plant().equipment {
+        lead = 1m * Int(lead_minutes[i])
+        planner.add(sample_action(equipment, district.name, equipment, lead), step => {
+          (upset, began) = (upsets[Switchboard.count_calls()], Clock.monotonic())
+          _ = tasks.sleep(1s * Int(upset.seconds))
+          Clock.ms += 60_000 * Int(upset.jump_minutes)
+          Switchboard.note(Call { step, began, ended: Clock.monotonic() })
+        })
+      }
+    }
+
+    forecast = sample_forecast(List.filled(24, Weather.normal) + [:lean])
+    var plan = planner.plan(forecast, at(0h), 1m + 1m * Int(grace_minutes))
+
+    // The clock is also set between commands, and the run is interrupted and taken up again.
+    for (after_minutes, by_minutes) in jumps {
+      Clock.jump_after(
+        plan.steps[0].fires_at - at(0h) + 1m + 1m * Int(after_minutes),
+        1m * Int(by_minutes),
+      )
+    }
+
+    while plan.done < plan.steps.size {
+      tasks.limit_waits(1m + 1m * Int(patience_minutes), () => plan.run()) catch _ {}
+    }
+  })
+
+  expect Switchboard.calls_made != []
+  for j, later in Switchboard.calls_made {
+    for earlier in Switchboard.calls_made[..j] {
+      if earlier.step.crossing == later.step.crossing {
+        expect later.began - earlier.ended >= earlier.step.action.lead - later.step.action.lead
+      }
+    }
+  }
+}
