@@ -14,10 +14,6 @@
    With 20 districts on one valve, lean gas from 12:00 and a peak at 14:00, the ramp-downs begin at
    10:15, before the lean gas arrives. An action could have an earliest time, past which it's a
    miss, or one firing could serve several districts.
-5. **Should a valve be held back for its vaporizer?** Here only their order is kept as a plan runs.
-   A late start, a slow command or a clock that's set forward shortens the head start, and with 30
-   minutes' grace both can fire in the same instant. Holding the valve back would sometimes mean
-   giving it up.
 6. **May one crossing's actions come between another's?** Here they may, so a plan can start a
    vaporizer, stop it for the next crossing, and only then open the valve. A crossing could instead
    hold its equipment from its first step to its last.
@@ -42,6 +38,8 @@
 6. A valve never opens without the vaporizer that comes before it: a crossing's actions are planned
    all or none, in order of lead time, and stop at the first that goes wrong.
 7. No step of a plan fires twice.
+8. A valve never opens until its vaporizer has had its whole head start, whatever the clock and the
+   commands do.
 
 ## Other rules
 - Forecast values hold for their whole hour, so a crossing is at the start of the first bad hour. A
@@ -62,7 +60,11 @@
 - In a run, an action's duration counts from when its command returns, and a command that fails
   leaves its equipment free. A step waits for equipment that will be free within its grace, and
   otherwise is given up as `:busy`.
-- A step that fires late doesn't hold back one on other equipment (question 5).
+- In a run, a step waits until the difference in their leads has passed, in real time, since the
+  command of its crossing's previous step returned. If that's within its grace, the last instant
+  included, it fires then. Otherwise it's given up as soon as it's due, as `:no_head_start`. A step
+  that's also late is `:late`, and one whose equipment is busy past its grace is `:busy`.
+- A run takes steps in the plan's order, so one that's waiting holds up those behind it.
 - An analysis that adds up to within 1% of 1 is scaled to 1, and any other is refused. Heating values
   are rounded to whole kJ.
 - Names are compared exactly. An action's district and equipment have to be declared, and its name

@@ -63,7 +63,7 @@ minute's grace for waking late. demo/main.stet plans a whole day for two distric
 | `planner.add(action, command)` | Stores an action. Its command should send the order and return, or fail with a `Fault`. |
 | `planner.plan(forecast, now, grace = 1m)` | Times the actions for every crossing, or fails with the first `Miss`. |
 | `planner.plan_what_fits(…)` | Returns a plan for the crossings that can be answered, and a list of the rest. |
-| `plan.run()` | Fires each step at its time. If one is late, finds its equipment busy or fails, it gives up that crossing and fails. Call it again to go on. |
+| `plan.run()` | Fires each step at its time. If one is late, finds its equipment busy, can't leave the step before it a whole head start, or fails, it gives up that crossing and fails. Call it again to go on. |
 
 Heating values are gross kJ per standard cubic meter (15 °C, 101.325 kPa), flows are standard cubic
 meters an hour, and pressures are absolute. A plan lives in memory and knows nothing of other plans.
@@ -101,16 +101,16 @@ A crossing whose first step has fired is then usually a `Miss`, and its other st
 - A step is given up only if `run` fails with it, or an earlier step for the same crossing went
   wrong. It's only called late once its grace is over.
 
-Nothing limits how early a clash can move a step, and a run doesn't keep the planned gap between
-steps on different equipment. See the open questions in NOTES.md.
+Nothing limits how early a clash can move a step. See the open questions in NOTES.md.
 
 The two rules for a run are about calls of `fire` in plan.stet, whose one line calls a step's
 command. The proofs don't see that line, or what your command does.
 
 ## What's checked as it runs
 The clock is read just before each command is called, and a step that's outside its window isn't
-fired. Nor is one whose equipment is still busy with an earlier step of the same plan. It's proved
-that no call of `fire` gets round those checks. A jump of the clock just after them isn't seen.
+fired. Nor is one whose equipment is still busy with an earlier step of the same plan, or whose
+crossing's previous step hasn't had its head start, which is the difference in their leads. It's
+proved that no call of `fire` gets round those checks. A jump of the clock just after them isn't seen.
 
 ## What's only tested
 - An analysis's heating value, a blend's composition, and the formula for the gas that a segment
@@ -118,9 +118,9 @@ that no call of `fire` gets round those checks. A jump of the clock just after t
 - A step is earlier than its lead calls for only when another step forces that, and equipment takes
   crossings in the order that their gas sets out.
 - A step calls its own command, once, and that command's failure is reported.
-- Equipment counts as busy for an action's whole duration in real time, even if the clock is set or
-  a command is slow.
-- A run fires each step as soon as it's due and its equipment is free, and stops when it's canceled.
+- An action's duration and its head start count from when its command returns, in real time, even if
+  the clock is set or a command is slow.
+- A run fires each step as soon as it's due and passes those checks, and stops when it's canceled.
   It notices a change of the clock in time, if the grace is a second or more.
 - A caller can't copy or rewind a plan.
 - A winter of hourly forecasts for 500 districts, about a million steps, is planned in full.

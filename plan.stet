@@ -14,6 +14,9 @@ type ActionKey = (Text, Limit, Text)
 
 fn key_of(action: Action) -> ActionKey { (action.district, action.limit, action.name) }
 
+// A step that has been carried out: its lead, and when its command returned.
+data Sent { lead: Span, returned_at: MonotonicTime }
+
 // It's unique because a copy would fire the same steps again.
 pub unique type Plan {
   // In the order that they fire.
@@ -26,6 +29,8 @@ pub unique type Plan {
   // When each piece of equipment finishes its latest action. The steps' times can't say, since a
   // command may be slow, and the wall clock may be set forward.
   free_at: Map<Text, MonotonicTime> = Map(),
+  // Each crossing's latest step, which its next one has to leave a head start.
+  last_sent: Map<Crossing, Sent> = Map(),
   // The position of each step whose command was called and didn't fail.
   carried_out: ProofOnly<List<Size>> = proof_only([]),
 }
@@ -35,6 +40,19 @@ pub unique type Plan {
   claim every crossing: Crossing {
     @abandoned.has(crossing) == went_wrong(crossing, @steps[..@done], @carried_out)
   }
+  claim every position in @done..@steps.size {
+    crossing = @steps[position].crossing
+    @abandoned.has(crossing) or is_latest(@last_sent.get(crossing), crossing, @steps[..@done])
+  }
+
+// It has the lead of the crossing's last step among these, if there is one.
+spec fn is_latest(sent: Sent?, crossing: Crossing, steps: [Step]) -> Bool {
+  every i in 0..steps.size {
+    steps[i].crossing != crossing
+      or (sent is some(latest) and latest.lead == steps[i].action.lead)
+      or any j in i + 1..steps.size { steps[j].crossing == crossing }
+  }
+}
 
 // One of these steps is for the crossing, and wasn't carried out.
 spec fn went_wrong(crossing: Crossing, steps: [Step], carried_out: [Size]) -> Bool {
@@ -43,7 +61,7 @@ spec fn went_wrong(crossing: Crossing, steps: [Step], carried_out: [Size]) -> Bo
   }
 }
 
-pub type Trouble = late(Step) | busy(Step) | failed(Step, Fault) | interrupted
+pub type Trouble = late(Step) | busy(Step) | no_head_start(Step) | failed(Step, Fault) | interrupted
 
 Trouble is Shown {
   fn text(self) -> Text {
@@ -51,6 +69,8 @@ Trouble is Shown {
       :late(step) => "it's too late to {step.action.name} for {step.action.district}"
       :busy(step) =>
         "couldn't {step.action.name} for {step.action.district}: {step.action.equipment} is busy"
+      :no_head_start(step) =>
+        "couldn't {step.action.name} for {step.action.district}: the step before it needs more time"
       :failed(step, fault) =>
         "couldn't {step.action.name} for {step.action.district}: {fault.reason}"
       :interrupted => "the wait for the next step was interrupted"
@@ -60,7 +80,8 @@ Trouble is Shown {
 
 // Waits for each step's time and calls its command, until none are left.
 //
-// If a step's grace has run out, its equipment won't be free within it, or its command fails, this
+// A step also waits for its equipment, and for its crossing's previous step to have a head start of
+// the difference in their leads. If it can't fire within its grace, or its command fails, this
 // gives up the rest of that crossing's steps, since they may depend on it, and fails at once so
 // that someone can be told. Call it again to go on with the other crossings. After `:interrupted`,
 // nothing has been given up.
@@ -93,16 +114,18 @@ pub fn Plan.run(edit self) fails Trouble uses Clock, Timer, tasks {
   // Its window is checked against the latest reading of the clock.
   claim before fire(_, _, now, _) { last wait_until returned now }
 
-  // Its equipment has just been found free.
+  // Its equipment has just been found free, and its crossing's previous step's head start over.
   claim before fire(steps, position, _, _) {
-    last wait_for_turn(step: steps[position]) returned (_, true)
+    last wait_for_turn(step: steps[position], previous: sent) returned (_, :ready)
+      and is_latest(sent, steps[position].crossing, steps[..position])
   }
 
   // A step is given up only if it's reported, or follows one that went wrong for the same crossing.
   claim every position in old @done..@done {
     @carried_out.has(position)
       or went_wrong(@steps[position].crossing, @steps[..position], @carried_out)
-      or (position == @done - 1 and (fails :late(_) or fails :busy(_) or fails :failed(_, _)))
+      or (position == @done - 1
+        and (fails :late(_) or fails :busy(_) or fails :no_head_start(_) or fails :failed(_, _)))
   }
 
   // What's reported is true.
@@ -115,7 +138,13 @@ pub fn Plan.run(edit self) fails Trouble uses Clock, Timer, tasks {
   }
 
   claim if fails :busy(step) {
-    @done > 0 and step == @steps[@done - 1] and last wait_for_turn(step: step) returned (_, false)
+    @done > 0 and step == @steps[@done - 1] and last wait_for_turn(step: step) returned (_, :busy)
+  }
+
+  claim if fails :no_head_start(step) {
+    @done > 0
+      and step == @steps[@done - 1]
+      and last wait_for_turn(step: step) returned (_, :no_head_start)
   }
 
   claim if fails :failed(step, fault) {
@@ -131,16 +160,16 @@ pub fn Plan.run(edit self) fails Trouble uses Clock, Timer, tasks {
     }
 
     free_at = @free_at.get(step.action.equipment) else MonotonicTime.distant_past()
-    (now, is_free) = wait_for_turn(step, free_at)
+    (now, turn) = wait_for_turn(step, free_at, @last_sent.get(step.crossing))
     @done += 1
     if now - step.fires_at > step.grace {
       @abandoned.add(step.crossing)
       fail :late(step)
     }
 
-    if not is_free {
+    if turn is not :ready {
       @abandoned.add(step.crossing)
-      fail :busy(step)
+      fail if turn is :busy { :busy(step) } else { :no_head_start(step) }
     }
 
     command = @commands.get(key_of(step.action)) else panic("every action has a command")
@@ -150,34 +179,54 @@ pub fn Plan.run(edit self) fails Trouble uses Clock, Timer, tasks {
     }
 
     // The order may only just have got through, so the action is timed from here.
-    @free_at[step.action.equipment] = Clock.monotonic() + step.action.duration
+    returned_at = Clock.monotonic()
+    @free_at[step.action.equipment] = returned_at + step.action.duration
+    @last_sent[step.crossing] = Sent { lead: step.action.lead, returned_at }
     @carried_out = proof_only(@carried_out + [position])
   }
 }
 
-// Waits for a step's time, and then for its equipment. Returns the time, and whether the equipment
-// is free. It doesn't wait for equipment that's busy past the step's grace, since that would make
-// other steps late too.
-fn wait_for_turn(step: Step, free_at: MonotonicTime) -> (Moment, Bool) fails Trouble {
+type Turn = ready | busy | no_head_start
+
+// Waits for a step's time, and then for its equipment and the previous step's head start. Returns
+// the time, and which of those stops the step, if either does. It doesn't begin a wait that would
+// end past the step's grace, since that would make other steps late too.
+fn wait_for_turn(step: Step, free_at: MonotonicTime, previous: Sent?) -> (Moment, Turn)
+    fails Trouble {
   claim if succeeds {
     result.0 >= step.fires_at and last wait_until returned now and now == result.0
   }
 
   claim if succeeds {
-    last Clock.monotonic returned reading and result.1 == (reading >= free_at)
+    last Clock.monotonic returned reading and match result.1 {
+      :ready => reading >= free_at and has_had_head_start(previous, step, reading)
+      :busy => reading < free_at
+      :no_head_start => not has_had_head_start(previous, step, reading)
+    }
   }
 
   claim succeeds or (fails :interrupted and wait_until failed _)
 
   loop {
     now = wait_until(step.fires_at, step.grace)
-    busy_for = free_at - Clock.monotonic()
-    if busy_for <= 0s { return (now, true) }
-    if now + busy_for - step.fires_at > step.grace { return (now, false) }
+    reading = Clock.monotonic()
+    busy_for = free_at - reading
+    head_start_left =
+      previous.map(sent => sent.lead - step.action.lead - (reading - sent.returned_at)) else 0s
+    if busy_for <= 0s and head_start_left <= 0s { return (now, :ready) }
+
+    grace_left = max(step.grace - (now - step.fires_at), 0s)
+    if busy_for > grace_left { return (now, :busy) }
+    if head_start_left > grace_left { return (now, :no_head_start) }
 
     // If this is interrupted, so is the next `wait_until`.
-    _ = Timer.sleep(busy_for)
+    _ = Timer.sleep(max(busy_for, head_start_left))
   }
+}
+
+spec fn has_had_head_start(previous: Sent?, step: Step, reading: MonotonicTime) -> Bool {
+  sent = previous else return true
+  (reading - sent.returned_at).micros() >= sent.lead.micros() - step.action.lead.micros()
 }
 
 // Returns the time on waking. It's checked again because the clock may have been set back.

@@ -138,6 +138,8 @@ test "trouble says which step it was with" {
     step = two_spells().steps[0]
     expect "{Trouble.late(step)}" == "it's too late to start for near"
     expect "{Trouble.busy(step)}" == "couldn't start for near: vaporizer is busy"
+    expect "{Trouble.no_head_start(step)}"
+      == "couldn't start for near: the step before it needs more time"
     jammed = Trouble.failed(step, Fault { reason: "it's jammed" })
     expect "{jammed}" == "couldn't start for near: it's jammed"
   })
@@ -210,7 +212,7 @@ test "a valve whose head start would outlast its grace is given up as soon as it
   takes = each(1m + 1ms, 5m)
   runs.keeping(() => {
     var plan = two_spells(start_takes: takes)
-    expect plan.run() fails _
+    expect plan.run() fails :no_head_start(_)
     expect Equipment.taken == on_time[..1] and Clock.now() == at(104m)
   })
 }
@@ -219,9 +221,40 @@ test "setting the clock forward doesn't shorten a head start" {
   Clock.jump_after(80m, 20m)
   runs.keeping(() => {
     var plan = two_spells()
-    expect plan.run() fails _
+    expect plan.run() fails :no_head_start(_)
     plan.run()
     expect Equipment.taken == on_time[..1] + on_time[2..]
+  })
+}
+
+test "a wait for a head start can be interrupted, and loses nothing" {
+  runs.keeping(() => {
+    var plan = two_spells(start_takes: 30s)
+    expect tasks.limit_waits(104m + 10s, () => plan.run()) fails :interrupted
+    expect plan.done == 1
+    plan.run()
+    expect Equipment.taken[1] == ("open", 104m + 30s)
+  })
+}
+
+test "a step that lacks its head start is only called busy if its equipment is, past its grace" {
+  // The head start lasts until 109m, and the grace until 105m.
+  (duration, is_busy) = each((26m, false), (26m + 1ms, true))
+  runs.keeping(() => {
+    var planner = Planner(sample_plant(), [sample_district("near", 0)])
+    planner.add(Action { ..sample_action("start", "near", "valve", 45m), duration }, _ => {
+      _ = tasks.sleep(5m)
+    })
+
+    planner.add(sample_action("open", "near", "valve", 15m), _ => order("open"))
+    var plan = planner.plan(sample_forecast([:normal, :normal, :lean]), at(0h))
+    if is_busy {
+      expect plan.run() fails :busy(_)
+    } else {
+      expect plan.run() fails :no_head_start(_)
+    }
+
+    expect Clock.now() == at(104m)
   })
 }
 
@@ -298,12 +331,12 @@ test "whatever wakes late, an order is in its window and follows the one that it
 // How a command behaves: whether it then fails, and how many minutes it takes first.
 data Conduct { is_jammed: Bool, minutes: u8 }
 
-type Event = ordered(Step, Moment) | late(Step) | busy(Step) | failed(Step)
+type Event = ordered(Step, Moment) | late(Step) | busy(Step) | no_head_start(Step) | failed(Step)
 
 // Goes down the steps as a dispatcher with a watch would.
 fn expected_events(steps: [Step], conduct: [Conduct]) -> List<Event> {
   var events = List<Event>(), gone_wrong = List<Crossing>(), now = at(0h), orders = 0
-  var free_at = Map<Text, Moment>()
+  var free_at = Map<Text, Moment>(), finished = List<(Step, Moment)>()
   for step in steps {
     if gone_wrong.has(step.crossing) { continue }
 
@@ -314,9 +347,20 @@ fn expected_events(steps: [Step], conduct: [Conduct]) -> List<Event> {
       continue
     }
 
-    turn = max(now, free_at.get(step.action.equipment) else now)
+    var turn = max(now, free_at.get(step.action.equipment) else now)
     if turn > step.fires_at + step.grace {
       events.push(:busy(step))
+      gone_wrong.push(step.crossing)
+      continue
+    }
+
+    if finished.last_where(((other, _)) => other.crossing == step.crossing)
+        is some((previous, time)) {
+      turn = max(turn, time + previous.action.lead - step.action.lead)
+    }
+
+    if turn > step.fires_at + step.grace {
+      events.push(:no_head_start(step))
       gone_wrong.push(step.crossing)
       continue
     }
@@ -329,6 +373,7 @@ fn expected_events(steps: [Step], conduct: [Conduct]) -> List<Event> {
       gone_wrong.push(step.crossing)
     } else {
       free_at[step.action.equipment] = now + step.action.duration
+      finished.push((step, now))
     }
 
     orders += 1
@@ -380,6 +425,7 @@ test "a run agrees with a dispatcher's, whichever commands are slow or fail" (
         match trouble {
           :late(step) => Diary.note(:late(step))
           :busy(step) => Diary.note(:busy(step))
+          :no_head_start(step) => Diary.note(:no_head_start(step))
           :failed(step, _) => Diary.note(:failed(step))
           :interrupted => panic("nothing interrupts it")
         }
