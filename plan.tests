@@ -309,6 +309,36 @@ test "a wait for equipment can be interrupted, and loses nothing" {
   })
 }
 
+// With 30m of grace, "first" is planned for 45m, "second" for 85m and "other" for 90m. "first" is
+// slow, so "second" waits until 114m, either for its equipment or for a head start.
+fn long_wait(is_for_equipment: Bool) -> Plan {
+  districts = ["north", "east", "west"].map(name => sample_district(name, 0))
+  var planner = Planner(sample_plant(), districts)
+  (district, equipment, takes) = if is_for_equipment {
+    ("north", "valve", 59m)
+  } else {
+    ("east", "vaporizer", 29m)
+  }
+
+  planner.add(sample_action("first", district, equipment, 45m), _ => { _ = tasks.sleep(takes) })
+  planner.add(sample_action("second", "east", "valve", 5m), _ => {})
+  planner.add(sample_action("other", "west", "bypass", 0s), _ => order("other"))
+  planner.plan_what_fits(sample_forecast([:normal, :normal, :lean]), at(0h), 30m).0
+}
+
+test "setting the clock forward while one step waits doesn't lose the next" {
+  Clock.jump_after(105m, 10m)
+  runs.keeping(() => {
+    var plan = long_wait(is_for_equipment: each(true, false))
+    expect plan.steps.map(step => step.fires_at) == [at(45m), at(85m), at(90m)]
+    while plan.done < plan.steps.size {
+      plan.run() catch _ {}
+    }
+
+    expect Equipment.taken.size == 1
+  })
+}
+
 test "whatever wakes late, an order is in its window and follows the one that it needs" {
   // The date could jump between the plan's reading of the clock and the command's, which no plan
   // can see. The two tests above cover a jump at any other time.
