@@ -339,6 +339,23 @@ test "setting the clock forward while one step waits doesn't lose the next" {
   })
 }
 
+test "no step is lost to a change of the clock, during a wait, that leaves it a minute of grace" (
+  is_for_equipment: Bool,
+  when: u8,
+  how_far: u8,
+) {
+  (set_at, set_to) = (104m + 2s * Int(when), 119m - 4s * Int(how_far))
+  Clock.jump_after(set_at, set_to - set_at)
+  runs.keeping(() => {
+    var plan = long_wait(is_for_equipment)
+    while plan.done < plan.steps.size {
+      plan.run() catch _ {}
+    }
+
+    expect Equipment.taken.size == 1
+  })
+}
+
 test "whatever wakes late, an order is in its window and follows the one that it needs" {
   // The date could jump between the plan's reading of the clock and the command's, which no plan
   // can see. The two tests above cover a jump at any other time.
