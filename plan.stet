@@ -220,7 +220,7 @@ fn wait_for_turn(step: Step, free_at: MonotonicTime, previous: Sent?) -> (Moment
     if head_start_left > grace_left { return (now, :no_head_start) }
 
     // If this is interrupted, so is the next `wait_until`.
-    _ = Timer.sleep(max(busy_for, head_start_left))
+    _ = Timer.sleep(min(max(busy_for, head_start_left), check_every(step.grace)))
   }
 }
 
@@ -234,11 +234,8 @@ fn wait_until(moment: Moment, grace: Span) -> Moment fails Trouble {
   claim if succeeds { result >= moment and last Clock.now returned result }
   claim succeeds or fails :interrupted
 
-  // If the clock is set forward, that has to be noticed before the grace is over.
-  check_every = min(max(grace / 2, 1s), 1m)
-
   loop {
-    if clock.sleep_until(moment, check_every) is not :woke or tasks.is_canceled() {
+    if clock.sleep_until(moment, check_every(grace)) is not :woke or tasks.is_canceled() {
       fail :interrupted
     }
 
@@ -246,6 +243,9 @@ fn wait_until(moment: Moment, grace: Span) -> Moment fails Trouble {
     if now >= moment { return now }
   }
 }
+
+// If the clock is set forward, that has to be noticed before a step's grace is over.
+fn check_every(grace: Span) -> Duration { min(max(grace / 2, 1s), 1m) }
 
 // This is the only place that calls a command. `now` is the latest reading of the clock.
 fn fire(steps: [Step], position: Size, now: Moment, command: Command) fails Fault {
