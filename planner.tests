@@ -1,6 +1,8 @@
 import clock { FakeClock }
 import runs
-import ./samples { Weather, at, sample_action, sample_district, sample_forecast, sample_plant }
+import ./samples {
+  Weather, at, sample_action, sample_district, sample_forecast, sample_hour, sample_plant,
+}
 
 const lean_at_five: List<Weather> = [:normal, :normal, :normal, :normal, :normal, :lean, :lean]
 
@@ -192,5 +194,43 @@ test "names have to be known, and can't repeat" {
       sample_action("open near", "near", "bypass", 0s),
       _ => {},
     ) fails :duplicate_action("open near")
+  })
+}
+
+// The supply is lean in the hours `lean`, and rich in the hours `rich`.
+fn lean_and_rich(lean: [Int], rich: [Int]) -> Forecast {
+  rich_hour = Hour { send_out: 20_000, supply: Gas(Composition { methane: 0.8, ethane: 0.2 }) }
+  hours = List.filled_by(24, hour => {
+    if rich.has(hour) {
+      rich_hour
+    } else {
+      sample_hour(if lean.has(hour) { :lean } else { :normal })
+    }
+  })
+
+  Forecast { start: at(0h), hours }
+}
+
+fn start_open_and_stop(route: [Segment] = []) -> Planner {
+  var planner = Planner(sample_plant(), [District { ..sample_district("near", 0), route }])
+  planner.add(sample_action("start", "near", "vaporizer", 45m), _ => {})
+  planner.add(Action { ..sample_action("open", "near", "valve", 15m), duration: 5m }, _ => {})
+  stop = Action { ..sample_action("stop", "near", "vaporizer", 90m), limit: :upper, duration: 5m }
+  planner.add(stop, _ => {})
+  planner
+}
+
+test "a valve has opened before its vaporizer is stopped for the next crossing" {
+  runs.keeping(() => {
+    expect times(start_open_and_stop().plan(lean_and_rich([2], [3]), at(0h)))
+      == [("start", 53m), ("open", 1h + 23m), ("stop", 1h + 29m)]
+  })
+}
+
+test "a crossing that can't be over before the opposite one needs its equipment is a miss" {
+  runs.keeping(() => {
+    (plan, misses) = start_open_and_stop().plan_what_fits(lean_and_rich([2], [3]), at(1h))
+    expect times(plan) == [("stop", 1h + 29m)]
+    expect misses.map(miss => (miss.crossing.limit, miss.reason)) == [(:lower, :too_late)]
   })
 }
