@@ -102,6 +102,15 @@ fn sets_out(step: Step) -> Moment {
   step.crossing.at - (step.crossing.delay else panic("a step's delay is known"))
 }
 
+// Equipment takes crossings in the order that their gas sets out, and then in that of the
+// districts.
+fn turn_of(crossing: Crossing) -> (Moment, Int) {
+  place = Place.from_name(crossing.district) else panic("each district is a place")
+  (crossing.at - (crossing.delay else panic("the delay is known")), Int(place))
+}
+
+fn end_of(step: Step) -> Moment { step.fires_at + step.grace + step.action.duration }
+
 test "equipment does one thing at a time, in the order that the gas sets out" (
   weather: [Weather; 8],
   orders: [Order],
@@ -111,6 +120,22 @@ test "equipment does one thing at a time, in the order that the gas sets out" (
     for i in 1..turns.size {
       expect turns[i - 1].fires_at + 1m + turns[i - 1].action.duration <= turns[i].fires_at
       expect sets_out(turns[i - 1]) <= sets_out(turns[i])
+    }
+  }
+}
+
+test "a crossing is over before a later one of the opposite limit uses any of its equipment" (
+  weather: [Weather; 8],
+  orders: [Order],
+) {
+  (steps, _) = plan_for(quiet_start + weather.list(), actions_for(orders), at(-24h))
+  for crossing, own in steps.group_by(step => step.crossing) {
+    for other in steps {
+      if other.crossing.limit != crossing.limit
+          and turn_of(other.crossing) > turn_of(crossing)
+          and own.any(step => step.action.equipment == other.action.equipment) {
+        expect own.all(step => end_of(step) <= other.fires_at)
+      }
     }
   }
 }

@@ -32,6 +32,7 @@ spec fn Planner.is_right(
     and @overlooks_nothing(forecast, first, steps, misses)
     and are_in_time_order(steps, misses)
     and (not forecast.fits_calendar() or @is_all_or_none_in_order(steps, misses))
+    and (not forecast.fits_calendar() or timetable.keeps_limits_apart(steps))
 }
 
 // The crossing is where a spell of bad gas begins in the forecast, with its own district's delay.

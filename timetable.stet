@@ -52,6 +52,21 @@ pub spec fn is_safe(steps: [Step]) -> Bool {
   }
 }
 
+// Once a crossing has used some equipment, no step for the opposite limit touches it until all of
+// that crossing's steps are over.
+pub spec fn keeps_limits_apart(steps: [Step]) -> Bool {
+  every used in steps {
+    every opposite in steps {
+      opposite.crossing.limit == used.crossing.limit
+        or opposite.action.equipment != used.action.equipment
+        or latest_end(opposite) <= used.fires_at.micros()
+        or every step in steps {
+          step.crossing != used.crossing or latest_end(step) <= opposite.fires_at.micros()
+        }
+    }
+  }
+}
+
 pub spec fn ready_at(step: Step) -> Int { step.fires_at.micros() + step.action.lead.micros() }
 
 // The steps are these actions in reverse, and each is ahead of those that follow it by at least the
