@@ -14,9 +14,6 @@
    With 20 districts on one valve, lean gas from 12:00 and a peak at 14:00, the ramp-downs begin at
    10:15, before the lean gas arrives. An action could have an earliest time, past which it's a
    miss, or one firing could serve several districts.
-6. **May one crossing's actions come between another's?** Here they may, so a plan can start a
-   vaporizer, stop it for the next crossing, and only then open the valve. A crossing could instead
-   hold its equipment from its first step to its last.
 7. **Should a new plan know what the last one did?** Here it doesn't. Plan again between a vaporizer
    and its valve, and that crossing is a miss, so the valve never opens. An action that a clash had
    moved earlier can fire again in the new plan.
@@ -40,6 +37,8 @@
 7. No step of a plan fires twice.
 8. A valve never opens until its vaporizer has had its whole head start, whatever the clock and the
    commands do.
+9. Once a crossing has used a piece of equipment, no action for the opposite limit touches it until
+   that crossing's steps are over.
 
 ## Other rules
 - Forecast values hold for their whole hour, so a crossing is at the start of the first bad hour. A
@@ -54,6 +53,9 @@
 - A clash only ever moves an action earlier, and the crossing's earlier actions move with it.
   Equipment takes crossings in the order that their gas leaves the plant, even if another order
   would fit. Where two crossings can't both fit, the earlier one is the miss.
+- It's also a clash if any step of a crossing isn't over, grace and duration included, when a later
+  crossing of the opposite limit, in any district, first uses any of its equipment. Crossings of the
+  same limit may come between each other's steps.
 - Each district's actions fire on their own, even if another district's have just done the same.
 - A step holds its equipment for its grace and its duration. With no grace, a real clock will find
   nearly every step late. With under a second's, a run can sleep through a step if the clock is set.

@@ -89,12 +89,15 @@ A crossing whose first step has fired is then usually a `Miss`, and its other st
   its delay ahead of its crossing, even at the end of its grace.
 - No two steps' planned times overlap on one piece of equipment, wherever in its grace each one
   fires, given the durations that you state.
-- A crossing that's missed has no steps. Any other has each action once, longest lead first. This
-  one leaves out a forecast that runs past the last `Moment`, at about the year 20,000.
+- Once a crossing has used a piece of equipment, no step for the opposite limit is planned on it
+  until all of that crossing's steps are over, grace and duration included. (*)
+- A crossing that's missed has no steps. Any other has each action once, longest lead first. (*)
 - A crossing is only too late if its actions can't each fire as late as their leads allow. That
   moving them earlier is then tried as far back as `now` is only tested.
 - `plan` gives the same steps as `plan_what_fits`, or fails with the earliest miss. Both refuse a
   forecast as stale just when it has no hours left.
+
+Those marked (*) leave out a forecast that runs past the last `Moment`, at about the year 20,000.
 
 **A run,** over any number of calls of `run` on one plan
 - No step fires twice, or before each earlier step for its crossing has been carried out.

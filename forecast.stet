@@ -47,6 +47,12 @@ spec fn blend_value(plant: Plant, hour: Hour) -> Int {
 
 pub type Limit = lower | upper
 
+pub fn Limit.opposite(self) -> Limit {
+  claim result != self
+
+  if self is :lower { :upper } else { :lower }
+}
+
 // What a district's appliances tolerate. A value that's exactly at a limit is inside it.
 pub data Limits { lower: HeatingValue, upper: HeatingValue } where lower <= upper
 

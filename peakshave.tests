@@ -148,10 +148,14 @@ test "a step is early only because of another" (weather: [Weather; 8], orders: [
   for i, step in steps {
     ready_at = step.fires_at + step.action.lead
     expect ready_at + 1m == sets_out(step) or steps[i + 1..].any(next => {
-      is_next_turn = next.action.equipment == step.action.equipment
-        and next.fires_at == step.fires_at + 1m + step.action.duration
+      shares_equipment = next.action.equipment == step.action.equipment
+        or (next.crossing.limit != step.crossing.limit
+          and turn_of(next.crossing) > turn_of(step.crossing)
+          and steps.any(
+            own => own.crossing == step.crossing and own.action.equipment == next.action.equipment
+          ))
 
-      is_next_turn
+      (shares_equipment and next.fires_at == step.fires_at + 1m + step.action.duration)
         or (next.crossing == step.crossing and next.fires_at + next.action.lead == ready_at)
     })
   }

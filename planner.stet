@@ -181,6 +181,7 @@ pub fn Planner.plan_what_fits(
       miss.reason != :too_late or @lacks_room(miss.crossing, now, grace, times.steps)
     }
 
+    invariant every step in times.steps { @is_wanted(step, now, grace) }
     invariant every miss in misses { crossings[at..].has(miss.crossing) }
     invariant if are_distinct(crossings) {
       every miss in misses {
@@ -194,6 +195,8 @@ pub fn Planner.plan_what_fits(
       }
     }
 
+    invariant if are_distinct(crossings) { timetable.keeps_limits_apart(times.steps) }
+
     actions = @actions.get((crossing.district, crossing.limit)) else []
     if times.add(crossing, actions) is some(reason) { misses.push(Miss { crossing, reason }) }
   }
@@ -202,6 +205,10 @@ pub fn Planner.plan_what_fits(
   misses.sort_by(miss => miss.crossing.at)
   steps = times.into_steps()
   prove every crossing in crossings { @is_dealt_with(crossing, steps, misses) }
+  prove every step in steps { @foresees(forecast, this_hour, step.crossing) }
+  prove every step in steps { @is_wanted(step, now, grace) }
+  prove if are_distinct(crossings) { timetable.keeps_limits_apart(steps) }
+  prove if are_distinct(crossings) { @is_all_or_none_in_order(steps, misses) }
   (Plan { steps, commands: @commands }, misses)
 }
 

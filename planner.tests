@@ -234,3 +234,16 @@ test "a crossing that can't be over before the opposite one needs its equipment 
     expect misses.map(miss => (miss.crossing.limit, miss.reason)) == [(:lower, :too_late)]
   })
 }
+
+test "crossings of the same limit may come between each other's steps" {
+  runs.keeping(() => {
+    var planner = Planner(sample_plant(), [sample_district("east", 0), sample_district("west", 0)])
+    for district in ["east", "west"] {
+      planner.add(sample_action("start {district}", district, "vaporizer", 45m), _ => {})
+      planner.add(sample_action("open {district}", district, "valve", 15m), _ => {})
+    }
+
+    expect times(planner.plan(lean_and_rich([2], []), at(0h)))
+      == [("start east", 63m), ("start west", 74m), ("open east", 93m), ("open west", 104m)]
+  })
+}

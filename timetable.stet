@@ -98,16 +98,24 @@ pub spec fn fits_alone(crossing: Crossing, actions: [Action], now: Moment, grace
   }
 }
 
-// The step needs some equipment before one of these actions would be done with it.
+// The step needs some equipment before one of these actions would be done with it, or, if it's for
+// the opposite limit, before they would all be over.
 pub spec fn is_in_the_way(step: Step, crossing: Crossing, actions: [Action]) -> Bool {
   any action in actions {
-    action.equipment == step.action.equipment
-      and step.fires_at.micros() < frees_at(crossing, action, step.grace)
+    action.equipment == step.action.equipment and any other in actions {
+      (other == action or step.crossing.limit != crossing.limit)
+        and step.fires_at.micros() < frees_at(crossing, other, step.grace)
+    }
   }
 }
 
 // Why a crossing has no steps.
 pub type Reason = no_action | too_late | forecast_starts_too_late
+
+// A piece of equipment, and the limit that it's used for.
+type Use = (Text, Limit)
+
+spec fn use_of(step: Step) -> Use { (step.action.equipment, step.crossing.limit) }
 
 // It's filled backward in time. Each step goes ahead of those that its equipment already has, so a
 // clash can make an action earlier, but can't swap an opening and the closing that follows it.
@@ -115,24 +123,22 @@ pub type Timetable {
   pub readonly not_before: Moment,
   pub readonly grace: Span,
   pub readonly steps: List<Step> = [],
-  // When each piece of equipment is first needed, in microseconds.
-  busy_from: Map<Text, Int> = Map(),
+  // When each piece of equipment is first needed for each limit, in microseconds.
+  busy_from: Map<Use, Int> = Map(),
 }
   claim is_safe(@steps)
   claim every step in @steps { step.fires_at >= @not_before and step.grace == @grace }
   claim covers(@busy_from, @steps) and is_needed(@busy_from, @steps)
 
-spec fn covers(busy_from: Map<Text, Int>, steps: [Step]) -> Bool {
+spec fn covers(busy_from: Map<Use, Int>, steps: [Step]) -> Bool {
   every step in steps {
-    busy_from.get(step.action.equipment) is some(first) and first <= step.fires_at.micros()
+    busy_from.get(use_of(step)) is some(first) and first <= step.fires_at.micros()
   }
 }
 
-spec fn is_needed(busy_from: Map<Text, Int>, steps: [Step]) -> Bool {
-  every name, first in busy_from {
-    any step in steps {
-      step.action.equipment == name and step.fires_at.micros() == first
-    }
+spec fn is_needed(busy_from: Map<Use, Int>, steps: [Step]) -> Bool {
+  every key, first in busy_from {
+    any step in steps { use_of(step) == key and step.fires_at.micros() == first }
   }
 }
 
@@ -150,6 +156,11 @@ pub fn Timetable.add(edit self, crossing: Crossing, actions: [Action]) -> Reason
     (old @steps).is_prefix_of(@steps) and answers(@steps[old @steps.size..], crossing, actions)
   }
 
+  claim if keeps_limits_apart(old @steps)
+      and not any step in old @steps { step.crossing == crossing } {
+    keeps_limits_apart(@steps)
+  }
+
   claim @not_before == old @not_before and @grace == old @grace
   claim (result == :no_action) == actions.is_empty()
   claim (result == :forecast_starts_too_late) == (not actions.is_empty() and crossing.delay is none)
@@ -161,45 +172,59 @@ pub fn Timetable.add(edit self, crossing: Crossing, actions: [Action]) -> Reason
   if actions.is_empty() { return :no_action }
   delay = crossing.delay else return :forecast_starts_too_late
 
+  // An action for the opposite limit may undo any of these, so they all have to be over by then.
+  over_by = @first_needed(actions, crossing.limit.opposite())
+
   // Nothing is kept until every action has fitted. `booked` overrides `@busy_from` until then.
-  var added = List<Step>(), booked = Map<Text, Int>()
+  var added = List<Step>(), booked = Map<Use, Int>()
 
   // Once an action has been moved earlier, those before it move as far, so that a vaporizer keeps
   // its head start on a valve.
   var moved_by = 0
   for at, action in reverse actions {
     invariant is_safe(@steps + added) and covers(booked, added)
-    invariant every name, time in booked {
-      if @busy_from.get(name) is some(was) { time <= was }
+    invariant every key, time in booked {
+      if @busy_from.get(key) is some(was) { time <= was }
     }
 
     invariant every step in added { step.fires_at >= @not_before and step.grace == @grace }
+    invariant every step in added {
+      if over_by is some(time) { latest_end(step) <= time }
+    }
+
     invariant 0 <= moved_by and is_needed(booked, added)
     invariant if has_room {
-      moved_by == 0 and every name, time in booked {
+      moved_by == 0 and every key, time in booked {
         any j in at..actions.size {
-          actions[j].equipment == name and time == latest_start(crossing, actions[j], @grace)
+          actions[j].equipment == key.0 and time == latest_start(crossing, actions[j], @grace)
         }
       }
     }
 
     latest = crossing.at.micros() - delay.micros() - action.lead.micros() - @grace.micros()
     var start = latest - moved_by
-    if (booked.get(action.equipment) else @busy_from.get(action.equipment)) is some(needed) {
-      start = min(start, needed - action.duration.micros() - @grace.micros())
+    key = (action.equipment, crossing.limit)
+    held_for = @grace.micros() + action.duration.micros()
+    if (booked.get(key) else @busy_from.get(key)) is some(needed) {
+      start = min(start, needed - held_for)
     }
+
+    if over_by is some(needed) { start = min(start, needed - held_for) }
 
     if start < @not_before.micros() { return :too_late }
 
     fires_at = Moment.checked_from_micros(start) else panic("it's between two moments")
-    added.push(Step { action, crossing, fires_at, grace: @grace })
-    booked[action.equipment] = start
+    step = Step { action, crossing, fires_at, grace: @grace }
+    prove every other in @steps { not may_overlap(step, other) }
+    prove every other in added { not may_overlap(step, other) }
+    added.push(step)
+    booked[key] = start
     moved_by = latest - start
   }
 
   @steps.append(added)
-  for name, time in booked {
-    invariant every other: Text {
+  for key, time in booked {
+    invariant every other: Use {
       @busy_from.get(other)
         == if booked.has(other) and not _rest.has(other) {
           booked.get(other)
@@ -208,10 +233,25 @@ pub fn Timetable.add(edit self, crossing: Crossing, actions: [Action]) -> Reason
         }
     }
 
-    @busy_from[name] = time
+    @busy_from[key] = time
   }
 
   none
+}
+
+// When any of these actions' equipment is first needed for a limit, in microseconds.
+fn Timetable.first_needed(self, actions: [Action], limit: Limit) -> Int? {
+  claim every action in actions {
+    if @busy_from.get((action.equipment, limit)) is some(time) {
+      result is some(first) and first <= time
+    }
+  }
+
+  claim if result is some(first) {
+    any action in actions { @busy_from.get((action.equipment, limit)) == first }
+  }
+
+  actions.filter_map(action => @busy_from.get((action.equipment, limit))).min()
 }
 
 // Returns the steps in the order that they fire.
