@@ -247,3 +247,44 @@ test "crossings of the same limit may come between each other's steps" {
       == [("start east", 63m), ("start west", 74m), ("open east", 93m), ("open west", 104m)]
   })
 }
+
+// Districts 1 to `count` each open one valve for lean gas, and ramp it down for rich.
+fn opens_and_ramps(count: Size, ramp_takes: Span = 10m) -> Planner {
+  districts = List.filled_by(count, i => District { ..sample_district("{i + 1}", 0), route: [] })
+  var planner = Planner(sample_plant(), districts)
+  for district in districts {
+    planner.add(sample_action("open {district.name}", district.name, "valve", 15m), _ => {})
+    ramp = sample_action("ramp {district.name}", district.name, "valve", 15m)
+    planner.add(Action { ..ramp, limit: :upper, duration: ramp_takes }, _ => {})
+  }
+
+  planner
+}
+
+fn too_late_for_upper(misses: [Miss]) -> List<Text> {
+  expect misses.all(miss => miss.reason is :too_late and miss.crossing.limit is :upper)
+  misses.map(miss => miss.crossing.district)
+}
+
+test "a ramp-down that would come before the lean gas has left is a miss" {
+  runs.keeping(() => {
+    (plan, misses) = opens_and_ramps(20).plan_what_fits(lean_and_rich([12], [14]), at(0h))
+    expect too_late_for_upper(misses) == List.filled_by(14, i => "{i + 1}")
+    expect times(plan)
+      == List.filled_by(20, i => ("open {i + 1}", 8h + 15m + 11m * i))
+        + List.filled_by(6, i => ("ramp {i + 15}", 12h + 49m + 11m * i))
+  })
+}
+
+test "a step may take effect at the instant that the earlier gas has left, and no sooner" {
+  runs.keeping(() => {
+    forecast = lean_and_rich([12], [14])
+    opens: List<(Text, Duration)> = [("open 1", 11h + 33m), ("open 2", 11h + 44m)]
+    expect times(opens_and_ramps(2, 59m).plan(forecast, at(0h)))
+      == opens + [("ramp 1", 12h + 44m), ("ramp 2", 13h + 44m)]
+
+    (plan, misses) = opens_and_ramps(2, 59m + 1s).plan_what_fits(forecast, at(0h))
+    expect too_late_for_upper(misses) == ["1"]
+    expect times(plan) == opens + [("ramp 2", 13h + 44m)]
+  })
+}
