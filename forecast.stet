@@ -146,6 +146,28 @@ pub spec fn Crossing.describes(
     and @delay == pipe.plug_flow_delay(district.route, send_outs(forecast)[..hour])
 }
 
+// When the gas that reaches a district as this hour starts leaves the plant, in microseconds. If
+// that isn't known, it's the forecast's start.
+pub spec fn leaves_plant(forecast: Forecast, district: District, hour: Int) -> Int {
+  if not (0 <= hour <= forecast.hours.size) { return forecast.start.micros() }
+  delay = pipe.plug_flow_delay(district.route, send_outs(forecast)[..hour])
+    else return forecast.start.micros()
+  forecast.start.micros() + hour * 1h.micros() - delay.micros()
+}
+
+// This hour is before the crossing, and its gas is beyond the district's other limit.
+pub spec fn Crossing.reverses(
+  self,
+  plant: Plant,
+  forecast: Forecast,
+  district: District,
+  hour: Int,
+) -> Bool {
+  forecast.start.micros() + hour * 1h.micros() < @at.micros()
+    and limit_broken(plant, forecast, district, hour) is some(limit)
+    and limit != @limit
+}
+
 spec fn send_outs(forecast: Forecast) -> [Flow] { forecast.hours.map(hour => hour.send_out) }
 
 // A forecast, with the send-out and the blend's heating value for each of its hours.

@@ -1,7 +1,8 @@
 // Checks whole plans against the rules, with crossings and delays that are worked out afresh.
 
 import runs
-import ./samples { Weather, at, sample_district, sample_forecast, sample_plant }
+import ./pipe
+import ./samples { Weather, at, sample_district, sample_forecast, sample_hour, sample_plant }
 
 table Place | length_m: u32 {
   near      | 0
@@ -171,4 +172,64 @@ test "crossings fit until the instant that their first step is due" (
 
   expect plan_for(hours, actions, first.fires_at).0 == steps
   expect plan_for(hours, actions, first.fires_at + 1us).1.any(miss => miss.reason is :too_late)
+}
+
+// When the last gas of the district's previous spell beyond the other limit leaves the plant.
+fn earlier_gas_leaves(crossing: Crossing, hours: [Weather]) -> Moment? {
+  other: Weather = if crossing.limit is :lower { :peak } else { :lean }
+  end = 1 + try hours[..(crossing.at - at(0h)) / 1h].find_last_where(weather => weather == other)
+  place = Place.from_name(crossing.district) else panic("each district is a place")
+  flows = hours[..end].map(weather => sample_hour(weather).send_out)
+  delay =
+    pipe.travel_delay(sample_district(place.name, place.length_m).route, flows) else return at(0h)
+  at(1h * end) - delay
+}
+
+// Gives each of a crossing's actions the last time that suits all the steps of later crossings.
+fn slow_steps(crossing: Crossing, actions: [Action], later: [Step]) -> List<Step> {
+  wanted = actions.filter(
+    action => action.district == crossing.district and action.limit == crossing.limit
+  )
+  var own = List<Step>()
+  for action in reverse wanted.sorted_by(action => -action.lead) {
+    var fires_at = turn_of(crossing).0 - action.lead - 1m
+    for next in own {
+      fires_at = min(fires_at, next.fires_at + next.action.lead - action.lead)
+    }
+
+    for next in own + later {
+      would_undo = next.crossing.limit != crossing.limit
+        and wanted.any(other => other.equipment == next.action.equipment)
+      if would_undo or next.action.equipment == action.equipment {
+        fires_at = min(fires_at, next.fires_at - action.duration - 1m)
+      }
+    }
+
+    own.push(Step { action, crossing, fires_at, grace: 1m })
+  }
+
+  own
+}
+
+test "a plan has just the crossings that fit after now and after their district's earlier gas" (
+  hours: [Weather; 10],
+  orders: [Order],
+  minutes_in: i16,
+) {
+  (actions, now) = (actions_for(orders), at(1m * min(Int(minutes_in), 4 * 60)))
+  (steps, misses) = plan_for(hours, actions, now)
+  too_late = misses.filter(miss => miss.reason is :too_late).map(miss => miss.crossing)
+  crossings = Set.of(steps.map(step => step.crossing) + too_late).keys().sorted_by(turn_of)
+
+  var expected = List<Step>()
+  for crossing in reverse crossings {
+    own = slow_steps(crossing, actions, expected)
+    gone_at = earlier_gas_leaves(crossing, hours) else now
+    fits =
+      own.all(step => step.fires_at >= now and step.fires_at + 1m + step.action.lead >= gone_at)
+    expect fits != too_late.has(crossing)
+    if fits { expected.append(own) }
+  }
+
+  expect steps == expected.reversed().sorted_by(step => step.fires_at)
 }

@@ -33,6 +33,8 @@ spec fn Planner.is_right(
     and are_in_time_order(steps, misses)
     and (not forecast.fits_calendar() or @is_all_or_none_in_order(steps, misses))
     and (not forecast.fits_calendar() or timetable.keeps_limits_apart(steps))
+    and (not forecast.fits_calendar()
+      or every step in steps { @lets_earlier_gas_leave(forecast, step) })
 }
 
 // The crossing is where a spell of bad gas begins in the forecast, with its own district's delay.
@@ -47,6 +49,17 @@ spec fn Planner.is_wanted(self, step: Step, now: Moment, grace: Span) -> Bool {
   @actions_for(step.crossing.district, step.crossing.limit).has(step.action)
     and step.fires_at >= now
     and step.grace == grace
+}
+
+// By the time that the step takes effect, all of its district's earlier gas beyond the other limit
+// has left the plant.
+spec fn Planner.lets_earlier_gas_leave(self, forecast: Forecast, step: Step) -> Bool {
+  @districts.get(step.crossing.district) is some(district)
+    and every hour in 0..forecast.hours.size {
+      if step.crossing.reverses(@plant, forecast, district, hour) {
+        leaves_plant(forecast, district, hour + 1) <= timetable.takes_effect(step)
+      }
+    }
 }
 
 spec fn Planner.has_true_reason(self, miss: Miss) -> Bool {

@@ -69,6 +69,8 @@ pub spec fn keeps_limits_apart(steps: [Step]) -> Bool {
 
 pub spec fn ready_at(step: Step) -> Int { step.fires_at.micros() + step.action.lead.micros() }
 
+pub spec fn takes_effect(step: Step) -> Int { ready_at(step) + step.grace.micros() }
+
 // The steps are these actions in reverse, and each is ahead of those that follow it by at least the
 // difference in their leads.
 spec fn answers(steps: [Step], crossing: Crossing, actions: [Action]) -> Bool {
