@@ -10,10 +10,6 @@
    plant has a limit on its pipeline supply, and propane-air makes up any send-out above that.
 3. **Is coming back inside the limits a crossing?** Here it isn't, since an action that ramped down
    ahead of it would do so while the gas was still bad. A ramp-down answers the upper limit.
-4. **How early is too early?** Here a clash can move an action as far back as `now`, with no warning.
-   With 20 districts on one valve, lean gas from 12:00 and a peak at 14:00, the ramp-downs begin at
-   10:15, before the lean gas arrives. An action could have an earliest time, past which it's a
-   miss, or one firing could serve several districts.
 7. **Should a new plan know what the last one did?** Here it doesn't. Plan again between a vaporizer
    and its valve, and that crossing is a miss, so the valve never opens. An action that a clash had
    moved earlier can fire again in the new plan.
@@ -39,6 +35,8 @@
    commands do.
 9. Once a crossing has used a piece of equipment, no action for the opposite limit touches it until
    that crossing's steps are over.
+10. No action takes effect while its district's earlier gas beyond the other limit is still to leave
+    the plant.
 
 ## Other rules
 - Forecast values hold for their whole hour, so a crossing is at the start of the first bad hour. A
@@ -56,6 +54,11 @@
 - It's also a clash if any step of a crossing isn't over, grace and duration included, when a later
   crossing of the opposite limit, in any district, first uses any of its equipment. Crossings of the
   same limit may come between each other's steps.
+- A step takes effect at its planned time plus its grace and its lead. That may be exactly when the
+  last gas of its district's previous spell beyond the other limit leaves the plant, and no sooner.
+  That moment is the spell's end less the delay at that end, or the forecast's start if that delay
+  is unknown. Only the district's own spells count, answered or not. A crossing that could only fit
+  earlier is a miss as too late, and takes up no equipment.
 - Each district's actions fire on their own, even if another district's have just done the same.
 - A step holds its equipment for its grace and its duration. With no grace, a real clock will find
   nearly every step late. With under a second's, a run can sleep through a step if the clock is set.

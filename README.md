@@ -70,6 +70,10 @@ meters an hour, and pressures are absolute. A plan lives in memory and knows not
 So run one at a time, and when you plan again, pass a `now` that's after any action still under way.
 A crossing whose first step has fired is then usually a `Miss`, and its other steps are left to you.
 
+A clash over equipment moves steps earlier. A step takes effect at its planned time plus its grace
+and its lead, and that's never before the last gas of its district's previous spell beyond the other
+limit leaves the plant. Nothing else but `now` limits how early a clash moves a step.
+
 ## What's proved
 **Gas and pipe**
 - An analysis is accepted just when no fraction is negative and they add up to between 0.99 and 1.01,
@@ -91,9 +95,11 @@ A crossing whose first step has fired is then usually a `Miss`, and its other st
   fires, given the durations that you state.
 - Once a crossing has used a piece of equipment, no step for the opposite limit is planned on it
   until all of that crossing's steps are over, grace and duration included. (*)
+- No step takes effect while its district's earlier gas beyond the other limit is still to leave the
+  plant. Where that gas's delay is unknown, it's taken to leave as the forecast starts. (*)
 - A crossing that's missed has no steps. Any other has each action once, longest lead first. (*)
 - A crossing is only too late if its actions can't each fire as late as their leads allow. That
-  moving them earlier is then tried as far back as `now` is only tested.
+  moving them earlier is then tried as far back as the rules allow is only tested. (*)
 - `plan` gives the same steps as `plan_what_fits`, or fails with the earliest miss. Both refuse a
   forecast as stale just when it has no hours left.
 
@@ -103,8 +109,6 @@ Those marked (*) leave out a forecast that runs past the last `Moment`, at about
 - No step fires twice, or before each earlier step for its crossing has been carried out.
 - A step is given up only if `run` fails with it, or an earlier step for the same crossing went
   wrong. It's only called late once its grace is over.
-
-Nothing limits how early a clash can move a step. See the open questions in NOTES.md.
 
 The two rules for a run are about calls of `fire` in plan.stet, whose one line calls a step's
 command. The proofs don't see that line, or what your command does.
@@ -119,7 +123,7 @@ proved that no call of `fire` gets round those checks. A jump of the clock just 
 - An analysis's heating value, a blend's composition, and the formula for the gas that a segment
   holds. They agree with hand calculations, and with following a parcel of gas.
 - A step is earlier than its lead calls for only when another step forces that, and equipment takes
-  crossings in the order that their gas sets out.
+  crossings in the order that their gas sets out. Plans agree with a slow model of those rules.
 - A step calls its own command, once, and that command's failure is reported.
 - An action's duration and its head start count from when its command returns, in real time, even if
   the clock is set or a command is slow.

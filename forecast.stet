@@ -191,50 +191,149 @@ pub fn Outlook.new(plant: Plant, forecast: Forecast) -> Outlook {
   Outlook { plant: proof_only(plant), forecast, flows, values }
 }
 
-// Lists a district's crossings from the hour `first` on. If the gas is already beyond a limit in
+// A run of hours in which a district's gas is beyond one of its limits.
+pub data Spell {
+  crossing: Crossing,
+  // When the last gas of the district's previous spell beyond the other limit leaves the plant. An
+  // action that took effect before that would make that gas worse.
+  clear_at: Moment?,
+}
+
+// From the hour `first` on, all the gas that the spell reverses has left the plant by `clear_at`,
+// which is no later than the spell's own gas sets out.
+pub spec fn Spell.is_cleared(
+  self,
+  plant: Plant,
+  forecast: Forecast,
+  district: District,
+  first: Int,
+) -> Bool {
+  (every hour in first..forecast.hours.size {
+    if @crossing.reverses(plant, forecast, district, hour) {
+      @clear_at is some(time) and leaves_plant(forecast, district, hour + 1) <= time.micros()
+    }
+  }) and not @is_hopeless()
+}
+
+// Its actions would take effect too soon, even if they were as late as their leads allow.
+pub spec fn Spell.is_hopeless(self) -> Bool {
+  @clear_at is some(time)
+    and @crossing.delay is some(delay)
+    and @crossing.at.micros() - delay.micros() < time.micros()
+}
+
+// Lists a district's spells from the hour `first` on. If the gas is already beyond a limit in
 // that hour, it counts as crossing then, so that it isn't overlooked.
-pub fn Outlook.crossings(self, district: District, first: Size) -> List<Crossing> {
+pub fn Outlook.spells(self, district: District, first: Size) -> List<Spell> {
   // An hour that's beyond a limit either has a crossing or follows an hour that was beyond it too.
   claim every hour in first..@values.size {
     if district.limits.broken_by(@values[hour]) is some(limit) {
       (hour > first and district.limits.broken_by(@values[hour - 1]) == limit)
-        or result.any(found => found.limit == limit and found.at == @forecast.start_of(hour))
+        or result.any(
+          found => found.crossing.limit == limit and found.crossing.at == @forecast.start_of(hour)
+        )
     }
   }
 
   // There's a crossing for each spell of bad gas, in order, and there are no others.
   claim every hour in first..@values.size {
     if begins_spell(@plant, @forecast, district, first, hour) {
-      any found in result { found.describes(@plant, @forecast, district, hour) }
+      any found in result { found.crossing.describes(@plant, @forecast, district, hour) }
     }
   }
 
   claim every found in result {
     any hour in first..@values.size {
       begins_spell(@plant, @forecast, district, first, hour)
-        and found.describes(@plant, @forecast, district, hour)
+        and found.crossing.describes(@plant, @forecast, district, hour)
     }
   }
 
   claim if @forecast.fits_calendar() {
     every j in 0..result.size {
-      every i in 0..j { result[i].at < result[j].at }
+      every i in 0..j { result[i].crossing.at < result[j].crossing.at }
     }
   }
 
-  var crossings = List<Crossing>()
+  claim if @forecast.fits_calendar() {
+    every found in result { found.is_cleared(@plant, @forecast, district, first) }
+  }
+
+  // `latest` is the last bad hour so far, and the limit that it's beyond.
+  var spells = List<Spell>(), latest: (Size, Limit)? = none, clear_at: Moment? = none
   for hour in first..@values.size {
+    invariant if latest is some((bad, broken)) {
+      first <= bad < hour and limit_broken(@plant, @forecast, district, bad) == broken
+    }
+
+    invariant every past in first..hour {
+      if limit_broken(@plant, @forecast, district, past) is some(limit) {
+        latest is some((bad, broken))
+          and past <= bad
+          and (limit == broken
+            or not @forecast.fits_calendar()
+            or (clear_at is some(time)
+              and leaves_plant(@forecast, district, past + 1) <= time.micros()))
+      }
+    }
+
+    invariant if @forecast.fits_calendar() and clear_at is some(time) {
+      time.micros() <= leaves_plant(@forecast, district, hour)
+    }
+
+    invariant if @forecast.fits_calendar() {
+      every found in spells { found.is_cleared(@plant, @forecast, district, first) }
+    }
+
+    proof gas_leaves_in_order(@forecast, district, hour)
+    proof gas_leaves_in_order(@forecast, district, hour + 1)
     limit = district.limits.broken_by(@values[hour]) else continue
+    if latest is some((bad, broken)) and broken != limit {
+      proof gas_leaves_in_order(@forecast, district, bad + 1)
+      clear_at = @last_gas_leaves(district, bad)
+    }
+
+    latest = (hour, limit)
     if hour > first and district.limits.broken_by(@values[hour - 1]) == limit { continue }
 
-    crossings.push(Crossing {
+    crossing = Crossing {
       district: district.name,
       limit,
       at: @forecast.start_of(hour),
       heating_value: @values[hour],
       delay: pipe.travel_delay(district.route, @flows[..hour]),
-    })
+    }
+
+    spells.push(Spell { crossing, clear_at })
   }
 
-  crossings
+  spells
+}
+
+// When the last of an hour's gas for a district leaves the plant, or the forecast's start if that
+// isn't known.
+fn Outlook.last_gas_leaves(self, district: District, hour: Size) -> Moment {
+  require hour < @flows.size
+
+  claim if @forecast.fits_calendar() {
+    result.micros() == leaves_plant(@forecast, district, hour + 1)
+  }
+
+  delay = pipe.travel_delay(district.route, @flows[..hour + 1]) else return @forecast.start
+  @forecast.start_of(hour + 1) - delay
+}
+
+// Gas that arrives later never leaves the plant sooner.
+proof fn gas_leaves_in_order(forecast: Forecast, district: District, hour: Int) {
+  require 0 <= hour <= forecast.hours.size
+
+  claim every earlier in 0..=hour {
+    leaves_plant(forecast, district, earlier) <= leaves_plant(forecast, district, hour)
+  }
+
+  if hour > 0 {
+    gas_leaves_in_order(forecast, district, hour - 1)
+    prove send_outs(forecast)[..hour][..hour - 1] == send_outs(forecast)[..hour - 1]
+    pipe.gas_never_overtakes(district.route, send_outs(forecast)[..hour])
+  }
 }

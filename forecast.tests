@@ -1,7 +1,9 @@
 import ./samples { Weather, at, sample_district, sample_forecast, sample_hour, sample_plant }
 
 fn crossings_in(hours: [Weather], first: Size = 0) -> List<Crossing> {
-  Outlook(sample_plant(), sample_forecast(hours)).crossings(sample_district("north", 10_000), first)
+  Outlook(sample_plant(), sample_forecast(hours))
+    .spells(sample_district("north", 10_000), first)
+    .map(spell => spell.crossing)
 }
 
 fn times_in(hours: [Weather], first: Size = 0) -> List<(Limit, Moment)> {
@@ -40,4 +42,20 @@ test "a run of bad hours is one crossing" {
 test "past hours are skipped, but not a run that's still going on" {
   expect times_in([:peak, :lean, :lean, :normal], first: 2) == [(:lower, at(2h))]
   expect times_in([:peak, :lean, :lean, :normal], first: 3) == []
+}
+
+fn clear_times(hours: [Weather], length_m: u32 = 10_000) -> List<Duration?> {
+  spells =
+    Outlook(sample_plant(), sample_forecast(hours)).spells(sample_district("north", length_m), 0)
+  spells.map(spell => spell.clear_at.map(time => time - at(0h)))
+}
+
+test "a spell is clear once the last gas beyond the other limit has left, at that gas's delay" {
+  expect clear_times([:normal, :lean, :normal, :lean]) == [none, none]
+  expect clear_times([:normal, :peak, :peak, :normal, :lean, :normal, :lean, :peak])
+    == [none, 3h - 1_767s, 3h - 1_767s, 7h - 3_534s]
+}
+
+test "a spell is clear at the forecast's start if the earlier gas's delay is unknown" {
+  expect clear_times([:lean, :normal, :peak], 20_000) == [none, 0s]
 }

@@ -6,7 +6,7 @@ part planner, plan, rules
 
 import clock
 import tasks
-import ./forecast { Outlook, begins_spell, leaves_plant }
+import ./forecast { Outlook, Spell, begins_spell, leaves_plant }
 import ./gas
 import ./pipe
 import ./timetable { Timetable }

@@ -143,8 +143,12 @@ test "a crossing is over before a later one of the opposite limit uses any of it
 
 // Propane isn't free, so a plan that fired everything a day ahead would be safe but useless.
 test "a step is early only because of another" (weather: [Weather; 8], orders: [Order]) {
-  (steps, misses) = plan_for(quiet_start + weather.list(), actions_for(orders), at(-10_000h))
-  expect misses.all(miss => miss.reason is :no_action)
+  hours = quiet_start + weather.list()
+  (steps, misses) = plan_for(hours, actions_for(orders), at(-10_000h))
+  expect misses.all(
+    miss => miss.reason is :no_action
+      or (miss.reason is :too_late and earlier_gas_leaves(miss.crossing, hours) is not none)
+  )
 
   for i, step in steps {
     ready_at = step.fires_at + step.action.lead
@@ -171,7 +175,8 @@ test "crossings fit until the instant that their first step is due" (
   first = steps.first() else return
 
   expect plan_for(hours, actions, first.fires_at).0 == steps
-  expect plan_for(hours, actions, first.fires_at + 1us).1.any(miss => miss.reason is :too_late)
+  expect plan_for(hours, actions, first.fires_at + 1us).1
+    .any(miss => miss.reason is :too_late and steps.any(step => step.crossing == miss.crossing))
 }
 
 // When the last gas of the district's previous spell beyond the other limit leaves the plant.

@@ -121,6 +121,18 @@ proof fn more_takes_longer(less: Int, more: Int, flows: [Flow]) {
   }
 }
 
+// Gas that arrives an hour later has been in the pipe for at most an hour longer.
+pub proof fn gas_never_overtakes(route: [Segment], flows: [Flow]) {
+  require not flows.is_empty()
+
+  claim if plug_flow_delay(route, flows[..flows.size - 1]) is some(before) {
+    plug_flow_delay(route, flows) is some(after) and after.micros() <= before.micros() + 1h.micros()
+  }
+
+  liters = route.sum(segment => liters_to_flush(segment))
+  more_takes_longer(liters - flows[flows.size - 1] * 1_000, liters, flows[..flows.size - 1])
+}
+
 // A longer segment never gives a shorter delay, and never turns an unknown delay into a known one.
 pub proof fn longer_is_never_quicker(
   route: [Segment],

@@ -463,7 +463,10 @@ test "a run agrees with a dispatcher's, whichever commands are slow or fail" (
       }
     }
 
-    forecast = sample_forecast(List.filled(48, Weather.normal) + [:lean, :peak, :lean])
+    // A longer grace moves steps further, and they can't take effect during the spell before.
+    lull = List.filled(2 + Int(grace_minutes) / 30, Weather.normal)
+    forecast =
+      sample_forecast(List.filled(48, Weather.normal) + [:lean] + lull + [:peak] + lull + [:lean])
     var plan = planner.plan(forecast, at(0h), 1m * Int(grace_minutes))
     expect plan.steps.size == 12
 

@@ -172,73 +172,95 @@ pub fn Planner.plan_what_fits(
   this_hour = max(0, (now - forecast.start) / 1h)
   if this_hour >= forecast.hours.size { fail StaleForecast {} }
 
-  crossings = @crossings(forecast, this_hour)
+  spells = @spells(forecast, this_hour)
   var times = Timetable(now, grace), misses = List<Miss>()
-  for at, crossing in reverse crossings {
-    invariant every done in crossings[at..] { @is_dealt_with(done, times.steps, misses) }
-    invariant every step in times.steps { crossings[at..].has(step.crossing) }
+  for at, spell in reverse spells {
+    invariant every done in spells[at..] { @is_dealt_with(done.crossing, times.steps, misses) }
+    invariant every step in times.steps {
+      any done in spells[at..] { done.crossing == step.crossing }
+    }
+
     invariant every miss in misses {
-      miss.reason != :too_late or @lacks_room(miss.crossing, now, grace, times.steps)
+      miss.reason != :too_late
+        or not forecast.fits_calendar()
+        or @lacks_room(miss.crossing, now, grace, times.steps)
     }
 
     invariant every step in times.steps { @is_wanted(step, now, grace) }
-    invariant every miss in misses { crossings[at..].has(miss.crossing) }
-    invariant if are_distinct(crossings) {
+    invariant every miss in misses {
+      any done in spells[at..] { done.crossing == miss.crossing }
+    }
+
+    invariant if are_distinct(spells) {
       every miss in misses {
         every step in times.steps { step.crossing != miss.crossing }
       }
     }
 
-    invariant if are_distinct(crossings) {
+    invariant if are_distinct(spells) {
       every j in 0..times.steps.size {
         every i in 0..j { @may_precede(times.steps[j], times.steps[i]) }
       }
     }
 
-    invariant if are_distinct(crossings) { timetable.keeps_limits_apart(times.steps) }
+    invariant if are_distinct(spells) { timetable.keeps_limits_apart(times.steps) }
 
+    invariant if forecast.fits_calendar() {
+      every step in times.steps { @lets_earlier_gas_leave(forecast, step) }
+    }
+
+    crossing = spell.crossing
     actions = @actions.get((crossing.district, crossing.limit)) else []
-    if times.add(crossing, actions) is some(reason) { misses.push(Miss { crossing, reason }) }
+    if times.add(crossing, actions, spell.clear_at) is some(reason) {
+      misses.push(Miss { crossing, reason })
+    }
   }
 
   misses.reverse()
   misses.sort_by(miss => miss.crossing.at)
   steps = times.into_steps()
-  prove every crossing in crossings { @is_dealt_with(crossing, steps, misses) }
+  prove every spell in spells { @is_dealt_with(spell.crossing, steps, misses) }
   prove every step in steps { @foresees(forecast, this_hour, step.crossing) }
   prove every step in steps { @is_wanted(step, now, grace) }
-  prove if are_distinct(crossings) { timetable.keeps_limits_apart(steps) }
-  prove if are_distinct(crossings) { @is_all_or_none_in_order(steps, misses) }
+  prove if are_distinct(spells) { timetable.keeps_limits_apart(steps) }
+  prove if are_distinct(spells) { @is_all_or_none_in_order(steps, misses) }
   (Plan { steps, commands: @commands }, misses)
 }
 
-// Lists every district's crossings from the hour `first` on, in the order that their gas sets out.
-fn Planner.crossings(self, forecast: Forecast, first: Size) -> List<Crossing> {
-  claim every crossing in result { @foresees(forecast, first, crossing) }
+// Lists every district's spells from the hour `first` on, in the order that their gas sets out.
+fn Planner.spells(self, forecast: Forecast, first: Size) -> List<Spell> {
+  claim every spell in result { @foresees(forecast, first, spell.crossing) }
   claim every _, district in @districts {
     every hour in 0..forecast.hours.size {
       if begins_spell(@plant, forecast, district, first, hour) {
-        any crossing in result { crossing.describes(@plant, forecast, district, hour) }
+        any spell in result { spell.crossing.describes(@plant, forecast, district, hour) }
       }
     }
   }
 
+  claim if forecast.fits_calendar() {
+    every spell in result { @is_cleared(forecast, first, spell) }
+  }
+
   claim if forecast.fits_calendar() { are_distinct(result) }
   claim every j in 0..result.size {
-    every i in 0..j { sets_out(result[i]) <= sets_out(result[j]) }
+    every i in 0..j { sets_out(result[i].crossing) <= sets_out(result[j].crossing) }
   }
 
   outlook = Outlook(@plant, forecast)
-  var crossings = List<Crossing>()
+  var spells = List<Spell>()
   for _, district in @districts {
-    invariant every crossing in crossings { not _rest.has(crossing.district) }
-    invariant if forecast.fits_calendar() { are_distinct(crossings) }
+    invariant every spell in spells { not _rest.has(spell.crossing.district) }
+    invariant if forecast.fits_calendar() { are_distinct(spells) }
+    invariant if forecast.fits_calendar() {
+      every spell in spells { @is_cleared(forecast, first, spell) }
+    }
 
-    crossings.append(outlook.crossings(district, first))
+    spells.append(outlook.spells(district, first))
   }
 
   // Equipment deals with gas in the order that it leaves the plant. Gas with no known delay gets no
   // steps, so its place doesn't matter.
-  crossings.sort_by(crossing => crossing.at - (crossing.delay else 0s))
-  crossings
+  spells.sort_by(spell => spell.crossing.at - (spell.crossing.delay else 0s))
+  spells
 }

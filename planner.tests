@@ -169,7 +169,8 @@ test "one name can serve both limits and several districts, each with its own co
       }
     }
 
-    var plan = planner.plan(sample_forecast([:normal, :lean, :peak]), at(0h)), called = List<Text>()
+    var plan = planner.plan(sample_forecast([:normal, :lean, :normal, :peak]), at(0h))
+    var called = List<Text>()
     while plan.done < plan.steps.size {
       plan.run() catch :failed(_, fault) { called.push(fault.reason) }
     }
@@ -286,5 +287,27 @@ test "a step may take effect at the instant that the earlier gas has left, and n
     (plan, misses) = opens_and_ramps(2, 59m + 1s).plan_what_fits(forecast, at(0h))
     expect too_late_for_upper(misses) == ["1"]
     expect times(plan) == opens + [("ramp 2", 13h + 44m)]
+  })
+}
+
+test "only a district's own spells hold its steps back, even if they aren't answered" {
+  (lower, is_held_back) = each((36_000, true), (30_000, false))
+  runs.keeping(() => {
+    east = District {
+      ..sample_district("east", 0),
+      limits: Limits { lower: u32(lower), upper: 42_000 },
+    }
+
+    var planner = Planner(sample_plant(), [east, sample_district("west", 0)])
+    for district in ["east", "west"] {
+      planner.add(
+        Action { ..sample_action(district, district, "valve", 15m), limit: :upper },
+        _ => {},
+      )
+    }
+
+    (plan, _) = planner.plan_what_fits(lean_and_rich([2], [3]), at(0h))
+    expect times(plan).last() == ("west", 2h + 44m)
+    expect times(plan).has(("east", 2h + 33m)) != is_held_back
   })
 }

@@ -27,7 +27,9 @@ spec fn Planner.is_right(
       @foresees(forecast, first, miss.crossing) and @has_true_reason(miss)
     })
     and (every miss in misses {
-      miss.reason != :too_late or @lacks_room(miss.crossing, now, grace, steps)
+      miss.reason != :too_late
+        or not forecast.fits_calendar()
+        or @lacks_room(miss.crossing, now, grace, steps)
     })
     and @overlooks_nothing(forecast, first, steps, misses)
     and are_in_time_order(steps, misses)
@@ -60,6 +62,11 @@ spec fn Planner.lets_earlier_gas_leave(self, forecast: Forecast, step: Step) -> 
         leaves_plant(forecast, district, hour + 1) <= timetable.takes_effect(step)
       }
     }
+}
+
+spec fn Planner.is_cleared(self, forecast: Forecast, first: Int, spell: Spell) -> Bool {
+  @districts.get(spell.crossing.district) is some(district)
+    and spell.is_cleared(@plant, forecast, district, first)
 }
 
 spec fn Planner.has_true_reason(self, miss: Miss) -> Bool {
@@ -145,8 +152,8 @@ spec fn Planner.may_precede(self, first: Step, second: Step) -> Bool {
       and timetable.ready_at(first) <= timetable.ready_at(second))
 }
 
-spec fn are_distinct(crossings: [Crossing]) -> Bool {
-  every j in 0..crossings.size {
-    every i in 0..j { crossings[i] != crossings[j] }
+spec fn are_distinct(spells: [Spell]) -> Bool {
+  every j in 0..spells.size {
+    every i in 0..j { spells[i].crossing != spells[j].crossing }
   }
 }

@@ -1,6 +1,6 @@
 // Gives each action a firing time that's early enough, and at which its equipment is free.
 
-import ./forecast { Crossing, Limit }
+import ./forecast { Crossing, Limit, Spell }
 
 pub type Span = Duration where it >= 0s
 
@@ -151,8 +151,14 @@ pub fn Timetable.new(not_before: Moment, grace: Span) -> Timetable {
 }
 
 // Adds a step for each of a crossing's actions, or else for none, and says why. The actions are
-// given in the order that they fire, which is longest lead first.
-pub fn Timetable.add(edit self, crossing: Crossing, actions: [Action]) -> Reason? {
+// given in the order that they fire, which is longest lead first. None may take effect
+// before `clear_at`.
+pub fn Timetable.add(
+  edit self,
+  crossing: Crossing,
+  actions: [Action],
+  clear_at: Moment? = none,
+) -> Reason? {
   claim if result is not none { identical(self, old self) }
   claim if result is none {
     (old @steps).is_prefix_of(@steps) and answers(@steps[old @steps.size..], crossing, actions)
@@ -163,12 +169,17 @@ pub fn Timetable.add(edit self, crossing: Crossing, actions: [Action]) -> Reason
     keeps_limits_apart(@steps)
   }
 
+  claim if clear_at is some(time) {
+    every step in @steps[old @steps.size..] { takes_effect(step) >= time.micros() }
+  }
+
   claim @not_before == old @not_before and @grace == old @grace
   claim (result == :no_action) == actions.is_empty()
   claim (result == :forecast_starts_too_late) == (not actions.is_empty() and crossing.delay is none)
 
   spec has_room = fits_alone(crossing, actions, old @not_before, old @grace)
     and not any step in old @steps { is_in_the_way(step, crossing, actions) }
+    and not Spell { crossing, clear_at }.is_hopeless()
   claim if has_room { result != :too_late }
 
   if actions.is_empty() { return :no_action }
@@ -194,6 +205,7 @@ pub fn Timetable.add(edit self, crossing: Crossing, actions: [Action]) -> Reason
       if over_by is some(time) { latest_end(step) <= time }
     }
 
+    invariant every step in added { step.crossing == crossing }
     invariant 0 <= moved_by and is_needed(booked, added)
     invariant if has_room {
       moved_by == 0 and every key, time in booked {
@@ -214,6 +226,9 @@ pub fn Timetable.add(edit self, crossing: Crossing, actions: [Action]) -> Reason
     if over_by is some(needed) { start = min(start, needed - held_for) }
 
     if start < @not_before.micros() { return :too_late }
+
+    effective = start + @grace.micros() + action.lead.micros()
+    if clear_at is some(time) and effective < time.micros() { return :too_late }
 
     fires_at = Moment.checked_from_micros(start) else panic("it's between two moments")
     step = Step { action, crossing, fires_at, grace: @grace }
@@ -237,6 +252,8 @@ pub fn Timetable.add(edit self, crossing: Crossing, actions: [Action]) -> Reason
 
     @busy_from[key] = time
   }
+
+  prove is_needed(booked, @steps) and is_needed(old @busy_from, @steps)
 
   none
 }
