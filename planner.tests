@@ -311,3 +311,21 @@ test "only a district's own spells hold its steps back, even if they aren't answ
     expect times(plan).has(("east", 2h + 33m)) != is_held_back
   })
 }
+
+fn pipe_at(pressure_kpa: u16) -> Segment {
+  Segment { length_m: 10_000, bore_mm: 500, pressure_kpa }
+}
+
+test "a pressure below an open pipe's is refused" {
+  runs.keeping(() => {
+    district = District { ..sample_district("near", 0), route: [pipe_at(each(7, 100))] }
+    expect Planner(sample_plant(), [district]) fails _
+  })
+}
+
+test "an open pipe's pressure is accepted" {
+  runs.keeping(() => {
+    plan = start_open_and_stop([pipe_at(101)]).plan(lean_and_rich([3], []), at(0h))
+    expect plan.steps[1].crossing.delay == 353s and times(plan)[1] == ("open", 2h + 38m + 7s)
+  })
+}
