@@ -10,6 +10,7 @@ pub type Planner {
   commands: Map<ActionKey, Command> = Map(),
 }
   claim every name, district in @districts { district.name == name }
+  claim every _, district in @districts { has_absolute_pressures(district) }
   claim every key, actions in @actions {
     is_longest_lead_first(actions) and every action in actions {
       (action.district, action.limit) == key and @commands.has(key_of(action))
@@ -25,6 +26,10 @@ pub type Planner {
   claim every key, _ in @commands {
     @actions.get((key.0, key.1)) is some(actions) and any action in actions { action.name == key.2 }
   }
+
+spec fn has_absolute_pressures(district: District) -> Bool {
+  every segment in district.route { segment.pressure_kpa >= 101 }
+}
 
 spec fn is_longest_lead_first(actions: [Action]) -> Bool {
   every j in 0..actions.size {
