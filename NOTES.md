@@ -13,10 +13,6 @@
 7. **Should a new plan know what the last one did?** Here it doesn't. Plan again between a vaporizer
    and its valve, and that crossing is a miss, so the valve never opens. An action that a clash had
    moved earlier can fire again in the new plan.
-8. **Should the pipe's figures be checked, or given a margin?** Here they're taken as given. A gauge
-   pressure of 7 kPa, entered in place of 108 absolute, gives a delay of 88 s and not 1,357 s. Real
-   gas is also denser than ideal gas at 15 °C when it's cold or at high pressure. Both make actions
-   late, with no warning. A pressure below 101 kPa could be refused.
 9. **May commands be called side by side?** Here it's one at a time, and a plan doesn't allow for
    that. If 500 steps are due together and each command takes 200 ms, 199 are reported late.
 
@@ -47,6 +43,7 @@
   actions need no time. A forecast with no hours left is refused.
 - The delay follows each hour's flow back from the crossing, at 15 °C, for an ideal gas. If that
   reaches back before the forecast starts, the crossing is a miss, since the flow then is unknown.
+- A planner refuses a district whose route has a segment below 101 kPa, as `:low_pressure`.
 - A crossing that has no action is a miss.
 - A clash only ever moves an action earlier, and the crossing's earlier actions move with it.
   Equipment takes crossings in the order that their gas leaves the plant, even if another order

@@ -66,7 +66,12 @@ minute's grace for waking late. demo/main.stet plans a whole day for two distric
 | `plan.run()` | Fires each step at its time. If one is late, finds its equipment busy, can't leave the step before it a whole head start, or fails, it gives up that crossing and fails. Call it again to go on. |
 
 Heating values are gross kJ per standard cubic meter (15 °C, 101.325 kPa), flows are standard cubic
-meters an hour, and pressures are absolute. A plan lives in memory and knows nothing of other plans.
+meters an hour, and pressures are absolute. `Planner(…)` refuses a segment below 101 kPa, which is
+likely a gauge figure, but a higher gauge figure can't be caught. The delay is for an ideal gas at
+15 °C, and cold or high-pressure gas travels more slowly than planned, so leads should carry a margin
+for it.
+
+A plan lives in memory and knows nothing of other plans.
 So run one at a time, and when you plan again, pass a `now` that's after any action still under way.
 A crossing whose first step has fired is then usually a `Miss`, and its other steps are left to you.
 
@@ -83,6 +88,7 @@ limit leaves the plant. Nothing else but `now` limits how early a clash moves a 
 - A travel delay is the first whole second in which the plant sends out enough gas to flush every
   segment of the route. It's never negative, and never shrinks when a segment is lengthened at the
   same flows.
+- A planner is refused just when two districts share a name, or a segment is below 101 kPa.
 
 **A plan,** from `plan` or `plan_what_fits`, for the districts and actions that you gave the planner
 - Every spell of bad gas from the current hour on has a step for each of its actions, or is a `Miss`.

@@ -3,11 +3,14 @@
 // Standard cubic meters an hour.
 pub type Flow = u32
 
+// The absolute pressure in a pipe that's open to the air.
+pub const open_pressure_kpa = 101
+
 pub data Segment {
   length_m: u32,
   // The inside diameter.
   bore_mm: u16,
-  // The mean absolute pressure, so an open pipe's is 101.
+  // The mean absolute pressure. A planner refuses one that's below an open pipe's.
   pressure_kpa: u16,
   // The part of the plant's send-out that flows through this segment.
   share_per_mille: Share = 1_000,

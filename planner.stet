@@ -43,6 +43,7 @@ spec fn Planner.actions_for(self, district: Text, limit: Limit) -> [Action] {
 
 pub type SetupError =
   | duplicate_district(Text)
+  | low_pressure(Text)
   | unknown_district(Text)
   | unknown_equipment(Text)
   | duplicate_action(Text)
@@ -51,6 +52,8 @@ SetupError is Shown {
   fn text(self) -> Text {
     match self {
       :duplicate_district(name) => "two districts are named {name}"
+      :low_pressure(name) =>
+        "the route to {name} has a pressure below {pipe.open_pressure_kpa} kPa absolute"
       :unknown_district(name) => "no district is named {name}"
       :unknown_equipment(name) => "the plant has no equipment named {name}"
       :duplicate_action(name) => "that district and limit already have an action named {name}"
@@ -60,7 +63,8 @@ SetupError is Shown {
 
 pub fn Planner.new(plant: Plant, districts: [District]) -> Planner fails SetupError {
   claim succeeds == every j in 0..districts.size {
-    every i in 0..j { districts[i].name != districts[j].name }
+    has_absolute_pressures(districts[j])
+      and every i in 0..j { districts[i].name != districts[j].name }
   }
 
   claim if succeeds {
@@ -72,6 +76,12 @@ pub fn Planner.new(plant: Plant, districts: [District]) -> Planner fails SetupEr
   var by_name = Map<Text, District>()
   for district in districts {
     if by_name.has(district.name) { fail :duplicate_district(district.name) }
+
+    // That's likely a gauge figure, which would make the delay too short and the actions late.
+    if district.route.any(segment => segment.pressure_kpa < pipe.open_pressure_kpa) {
+      fail :low_pressure(district.name)
+    }
+
     by_name[district.name] = district
   }
 

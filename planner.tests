@@ -319,7 +319,9 @@ fn pipe_at(pressure_kpa: u16) -> Segment {
 test "a pressure below an open pipe's is refused" {
   runs.keeping(() => {
     district = District { ..sample_district("near", 0), route: [pipe_at(each(7, 100))] }
-    expect Planner(sample_plant(), [district]) fails _
+    expect Planner(sample_plant(), [district]) fails :low_pressure("near")
+    expect "{SetupError.low_pressure("near")}"
+      == "the route to near has a pressure below 101 kPa absolute"
   })
 }
 
