@@ -1,20 +1,10 @@
 # Notes
 
 ## Open questions
-1. **Which way does the travel delay shift an action?** SPEC.md doesn't say. Here it shifts it
-   earlier. A forecast hour is taken as the hour in which customers get that gas, and the equipment
-   as being at the plant, so an action fires by `crossing - delay - lead`. If the hours are meant as
-   the time that gas leaves the plant, every action still meets its lead time, but is earlier than
-   it need be, and bad gas that's already in the pipe isn't reported.
-2. **How much propane-air is in the blend?** The forecast has only send-out and supply. Here the
-   plant has a limit on its pipeline supply, and propane-air makes up any send-out above that.
-3. **Is coming back inside the limits a crossing?** Here it isn't, since an action that ramped down
-   ahead of it would do so while the gas was still bad. A ramp-down answers the upper limit.
-7. **Should a new plan know what the last one did?** Here it doesn't. Plan again between a vaporizer
-   and its valve, and that crossing is a miss, so the valve never opens. An action that a clash had
-   moved earlier can fire again in the new plan.
-9. **May commands be called side by side?** Here it's one at a time, and a plan doesn't allow for
-   that. If 500 steps are due together and each command takes 200 ms, 199 are reported late.
+1. **Should a run also keep opposite limits apart in real time?** Here rule 9 is kept in the plan's
+   times, and a run keeps the plan's order. So a vaporizer is never stopped before its valve is told
+   to open. But if that command returns after its grace, or the clock is set forward, the stop can
+   come while the valve is still moving. Holding the stop back would sometimes mean giving it up.
 
 ## Rules that must always hold
 1. A blend's heating value lies between the lowest and the highest of the gases in it.
@@ -35,6 +25,13 @@
     the plant.
 
 ## Other rules
+- The travel delay shifts an action earlier. A forecast hour is the hour in which customers get that
+  gas, and the equipment is at the plant, so an action fires by `crossing - delay - lead`.
+- Propane-air makes up any send-out above the pipeline's limit.
+- Coming back inside the limits isn't a crossing. A ramp-down answers the upper limit.
+- A new plan knows nothing of the last. Plan again between a vaporizer and its valve, and that
+  crossing is a miss. An action that a clash had moved earlier can fire again in the new plan.
+- Commands are called one at a time, and a plan doesn't allow for how long they take.
 - Forecast values hold for their whole hour, so a crossing is at the start of the first bad hour. A
   value that's exactly at a limit is inside it. An hour with no send-out is judged by its supply.
 - The forecast is of what happens if nobody acts. Actions don't change it.

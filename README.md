@@ -69,7 +69,7 @@ Heating values are gross kJ per standard cubic meter (15 °C, 101.325 kPa), flow
 meters an hour, and pressures are absolute. `Planner(…)` refuses a segment below 101 kPa, which is
 likely a gauge figure, but a higher gauge figure can't be caught. The delay is for an ideal gas at
 15 °C, and cold or high-pressure gas travels more slowly than planned, so leads should carry a margin
-for it.
+for it. The heating value factors haven't been checked against a published table.
 
 A plan lives in memory and knows nothing of other plans.
 So run one at a time, and when you plan again, pass a `now` that's after any action still under way.
