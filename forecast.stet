@@ -333,7 +333,6 @@ proof fn gas_leaves_in_order(forecast: Forecast, district: District, hour: Int) 
 
   if hour > 0 {
     gas_leaves_in_order(forecast, district, hour - 1)
-    prove send_outs(forecast)[..hour][..hour - 1] == send_outs(forecast)[..hour - 1]
     pipe.gas_never_overtakes(district.route, send_outs(forecast)[..hour])
   }
 }
