@@ -68,12 +68,12 @@ minute's grace for waking late. demo/main.stet plans a whole day for two distric
 Heating values are gross kJ per standard cubic meter (15 °C, 101.325 kPa), flows are standard cubic
 meters an hour, and pressures are absolute. `Planner(…)` refuses a segment below 101 kPa, which is
 likely a gauge figure, but a higher gauge figure can't be caught. The delay is for an ideal gas at
-15 °C, and cold or high-pressure gas travels more slowly than planned, so leads should carry a margin
-for it. The heating value factors haven't been checked against a published table.
+15 °C, and cold or high-pressure gas travels more slowly than planned, so leads should carry a
+margin for it. The heating value factors haven't been checked against a published table.
 
-A plan lives in memory and knows nothing of other plans.
-So run one at a time, and when you plan again, pass a `now` that's after any action still under way.
-A crossing whose first step has fired is then usually a `Miss`, and its other steps are left to you.
+A plan lives in memory and knows nothing of other plans. So run one at a time, and when you plan
+again, pass a `now` that's after any action still under way. A crossing whose first step has fired
+is then usually a `Miss`, and its other steps are left to you.
 
 A clash over equipment moves steps earlier. A step takes effect at its planned time plus its grace
 and its lead, and that's never before the last gas of its district's previous spell beyond the other
@@ -123,7 +123,8 @@ command. The proofs don't see that line, or what your command does.
 The clock is read just before each command is called, and a step that's outside its window isn't
 fired. Nor is one whose equipment is still busy with an earlier step of the same plan, or whose
 crossing's previous step hasn't had its head start, which is the difference in their leads. It's
-proved that no call of `fire` gets round those checks. A jump of the clock just after them isn't seen.
+proved that no call of `fire` gets round those checks. A jump of the clock just after them isn't
+seen. Opposite limits are kept apart by the plan's times and order, and that isn't checked again.
 
 ## What's only tested
 - An analysis's heating value, a blend's composition, and the formula for the gas that a segment
@@ -133,7 +134,7 @@ proved that no call of `fire` gets round those checks. A jump of the clock just 
 - A step calls its own command, once, and that command's failure is reported.
 - An action's duration and its head start count from when its command returns, in real time, even if
   the clock is set or a command is slow.
-- A run fires each step as soon as it's due and passes those checks, and stops when it's canceled.
-  It notices a change of the clock in time, if the grace is a second or more.
+- A run takes the steps in order, fires each as soon as it's due and passes those checks, and stops
+  when it's canceled. It notices a change of the clock in time, if the grace is a second or more.
 - A caller can't copy or rewind a plan.
 - A winter of hourly forecasts for 500 districts, about a million steps, is planned in full.

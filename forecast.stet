@@ -191,7 +191,7 @@ pub fn Outlook.new(plant: Plant, forecast: Forecast) -> Outlook {
   Outlook { plant: proof_only(plant), forecast, flows, values }
 }
 
-// A run of hours in which a district's gas is beyond one of its limits.
+// A crossing, and how early its actions may take effect.
 pub data Spell {
   crossing: Crossing,
   // When the last gas of the district's previous spell beyond the other limit leaves the plant. An

@@ -151,8 +151,8 @@ pub fn Timetable.new(not_before: Moment, grace: Span) -> Timetable {
 }
 
 // Adds a step for each of a crossing's actions, or else for none, and says why. The actions are
-// given in the order that they fire, which is longest lead first. None may take effect
-// before `clear_at`.
+// given in the order that they fire, which is longest lead first. None may take effect before
+// `clear_at`.
 pub fn Timetable.add(
   edit self,
   crossing: Crossing,
