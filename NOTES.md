@@ -1,16 +1,16 @@
 # Notes
 
 ## Open questions
-1. **Should a run also keep opposite limits apart in real time?** Here rule 9 is kept in the plan's
-   times, and a run keeps the plan's order. So a vaporizer is never stopped before its valve is told
-   to open. But if that command returns after its grace, or the clock is set forward, the stop can
-   come while the valve is still moving. Holding the stop back would sometimes mean giving it up.
+1. **Should a spell that's past keep a crossing out of an episode?** Here it doesn't, since past
+   hours count only toward the delay. It can only matter when the episode's first gas left before
+   `now`, and the past spell's gas has all left by then too.
 
 ## Rules that must always hold
 1. A blend's heating value lies between the lowest and the highest of the gases in it.
 2. The travel delay along a route is never negative, and never shrinks when a segment is
    lengthened at the same flow.
-3. Every action fires at least its lead time, plus the travel delay, before its district's crossing.
+3. Every action that answers a crossing fires at least its lead time, plus the travel delay, before
+   it. A shared step is early enough for every crossing that it answers.
 4. Two actions never overlap on one piece of equipment, in a plan or in real time as it runs.
 5. No district gets gas outside its limits without either its actions being planned or the
    dispatcher being told.
@@ -20,9 +20,13 @@
 8. A valve never opens until its vaporizer has had its whole head start, whatever the clock and the
    commands do.
 9. Once a crossing has used a piece of equipment, no action for the opposite limit touches it until
-   that crossing's steps are over.
-10. No action takes effect while its district's earlier gas beyond the other limit is still to leave
-    the plant.
+   that crossing's steps are over. The plan's times and order alone keep this, and not the run.
+10. No action takes effect while earlier gas beyond the other limit is still to leave the plant, for
+    any district that it answers.
+11. Nothing is wound down from the first step for a district's lean gas until the last of that gas
+    has left the plant.
+12. A wind-down doesn't stop the vaporizer until the valve has had its whole time to close, whatever
+    the clock and the commands do.
 
 ## Other rules
 - The travel delay shifts an action earlier. A forecast hour is the hour in which customers get that
@@ -41,7 +45,7 @@
 - The delay follows each hour's flow back from the crossing, at 15 °C, for an ideal gas. If that
   reaches back before the forecast starts, the crossing is a miss, since the flow then is unknown.
 - A planner refuses a district whose route has a segment below 101 kPa, as `:low_pressure`.
-- A crossing that has no action is a miss.
+- A crossing that has no action, of its district's or the plant's, is a miss.
 - A clash only ever moves an action earlier, and the crossing's earlier actions move with it.
   Equipment takes crossings in the order that their gas leaves the plant, even if another order
   would fit. Where two crossings can't both fit, the earlier one is the miss.
@@ -53,7 +57,7 @@
   That moment is the spell's end less the delay at that end, or the forecast's start if that delay
   is unknown. Only the district's own spells count, answered or not. A crossing that could only fit
   earlier is a miss as too late, and takes up no equipment.
-- Each district's actions fire on their own, even if another district's have just done the same.
+- A district's own actions fire on their own, even if another district's have just done the same.
 - A step holds its equipment for its grace and its duration. With no grace, a real clock will find
   nearly every step late. With under a second's, a run can sleep through a step if the clock is set.
 - In a run, an action's duration counts from when its command returns, and a command that fails
@@ -67,4 +71,38 @@
 - An analysis that adds up to within 1% of 1 is scaled to 1, and any other is refused. Heating values
   are rounded to whole kJ.
 - Names are compared exactly. An action's district and equipment have to be declared, and its name
-  can't repeat for one district and limit.
+  can't repeat for one district and limit, among one limit's plant actions, or among the wind-down
+  actions.
+
+### Plant actions
+- They answer their limit for every district with no actions of its own for it, once per episode.
+- A spell's gas leaves the plant from its crossing less the delay, until its end less the delay
+  then. Where a delay is unknown, that's the forecast's start.
+- Crossings are taken in the order that their gas begins to leave, and then that of the districts.
+  Those with an unknown delay are passed over, and stay misses. One that plant actions answer begins
+  a new episode, unless all of these let it join the latest:
+  - That episode is for its limit, and no district's crossing of the other limit has come since it
+    began.
+  - Its gas begins to leave no later than the episode's last gas leaves.
+  - Its district's earlier gas beyond the other limit has left by the time that the episode's gas
+    begins to.
+- An episode is planned and run as its first crossing would be, but takes effect only once all of
+  its districts' earlier opposite gas has left. If it can't fit, its first crossing is a miss as too
+  late, and the rest are tried as one episode, in the same place in the order.
+
+### Wind-downs
+- A wind-down has all the wind-down actions, in the order added. Each is planned for when the one
+  before is over, grace and duration included.
+- A lean spell is any district's spell below its lower limit, from the current hour on, answered or
+  not. It's live from its first step until its steps are over and its last gas has left. A missed
+  one is live from when its gas begins to leave, less its longest lead, if any.
+- A lean spell that includes the forecast's last hour stays live. That's no miss, and the plan says
+  that it ends with the plant on, whichever actions the planner has.
+- Once each lean spell stops being live, a wind-down is planned for the earliest time, not before
+  `now`, at which the whole of it overlaps no live lean spell, and no crossing that uses any of its
+  equipment, from that crossing's first step until its steps are over. It may touch them, but one
+  that lasts no time still can't fall inside it.
+- Spells that get the same time share one wind-down. If there's no such time, there's none. It never
+  moves another step, or causes a miss.
+- A run treats a wind-down as a crossing of its own, with the same grace and trouble, whatever went
+  wrong before it. A step's head start is its whole duration.
