@@ -10,7 +10,7 @@ pub type Command = later fn(Step) fails Fault
 pub data Fault { reason: Text }
 
 // An action's district, limit and name.
-type ActionKey = (Text, Limit, Text)
+type ActionKey = (Text?, Limit, Text)
 
 fn key_of(action: Action) -> ActionKey { (action.district, action.limit, action.name) }
 
@@ -66,13 +66,12 @@ pub type Trouble = late(Step) | busy(Step) | no_head_start(Step) | failed(Step, 
 Trouble is Shown {
   fn text(self) -> Text {
     match self {
-      :late(step) => "it's too late to {step.action.name} for {step.action.district}"
+      :late(step) => "it's too late to {step.action.name} for {step.crossing.district}"
       :busy(step) =>
-        "couldn't {step.action.name} for {step.action.district}: {step.action.equipment} is busy"
-      :no_head_start(step) =>
-        "couldn't {step.action.name} for {step.action.district}: the step before it needs more time"
+        "couldn't {step.action.name} for {step.crossing.district}: {step.action.equipment} is busy"
+      :no_head_start(step) => "couldn't {step.action.name} for {step.crossing.district}: the step before it needs more time"
       :failed(step, fault) =>
-        "couldn't {step.action.name} for {step.action.district}: {fault.reason}"
+        "couldn't {step.action.name} for {step.crossing.district}: {fault.reason}"
       :interrupted => "the wait for the next step was interrupted"
     }
   }

@@ -5,8 +5,8 @@ part of peakshave
 pub type Planner {
   plant: Plant,
   districts: Map<Text, District>,
-  // The actions for each district and limit, longest lead first.
-  actions: Map<(Text, Limit), List<Action>> = Map(),
+  // The actions for each district, or for the plant, and each limit, longest lead first.
+  actions: Map<(Text?, Limit), List<Action>> = Map(),
   commands: Map<ActionKey, Command> = Map(),
 }
   claim every name, district in @districts { district.name == name }
@@ -37,8 +37,16 @@ spec fn is_longest_lead_first(actions: [Action]) -> Bool {
   }
 }
 
-spec fn Planner.actions_for(self, district: Text, limit: Limit) -> [Action] {
+spec fn Planner.actions_for(self, district: Text?, limit: Limit) -> [Action] {
   @actions.get((district, limit)) else []
+}
+
+// The actions that answer a crossing: its district's own, or else the plant's.
+fn Planner.answering(self, crossing: Crossing) -> [Action] {
+  claim result == @actions_due(crossing)
+
+  own = @actions.get((crossing.district, crossing.limit)) else []
+  if own.is_empty() { @actions.get((none, crossing.limit)) else [] } else { own }
 }
 
 pub type SetupError =
@@ -47,6 +55,7 @@ pub type SetupError =
   | unknown_district(Text)
   | unknown_equipment(Text)
   | duplicate_action(Text)
+  | duplicate_plant_action(Text)
 
 SetupError is Shown {
   fn text(self) -> Text {
@@ -57,6 +66,7 @@ SetupError is Shown {
       :unknown_district(name) => "no district is named {name}"
       :unknown_equipment(name) => "the plant has no equipment named {name}"
       :duplicate_action(name) => "that district and limit already have an action named {name}"
+      :duplicate_plant_action(name) => "that limit already has a plant action named {name}"
     }
   }
 }
@@ -94,7 +104,7 @@ pub fn Planner.add(edit self, action: Action, take command: Command) fails Setup
   spec had = (old self).actions_for(action.district, action.limit)
 
   claim succeeds
-    == (@districts.has(action.district)
+    == ((if action.district is some(name) { @districts.has(name) })
       and @plant.equipment.has(action.equipment)
       and not had.any(other => other.name == action.name))
 
@@ -106,7 +116,7 @@ pub fn Planner.add(edit self, action: Action, take command: Command) fails Setup
     }
   }
 
-  claim every district: Text {
+  claim every district: Text? {
     every limit: Limit {
       (succeeds and district == action.district and limit == action.limit)
         or @actions_for(district, limit) == (old self).actions_for(district, limit)
@@ -115,12 +125,15 @@ pub fn Planner.add(edit self, action: Action, take command: Command) fails Setup
 
   claim identical(@plant, old @plant) and identical(@districts, old @districts)
 
-  if not @districts.has(action.district) { fail :unknown_district(action.district) }
+  if action.district is some(name) and not @districts.has(name) { fail :unknown_district(name) }
 
   // A second spelling of one valve's name would let two actions overlap on it.
   if not @plant.equipment.has(action.equipment) { fail :unknown_equipment(action.equipment) }
 
-  if @commands.has(key_of(action)) { fail :duplicate_action(action.name) }
+  if @commands.has(key_of(action)) {
+    if action.district is none { fail :duplicate_plant_action(action.name) }
+    fail :duplicate_action(action.name)
+  }
 
   @commands[key_of(action)] = command
   edit actions = @actions.get_or_insert((action.district, action.limit), [])
@@ -225,8 +238,7 @@ pub fn Planner.plan_what_fits(
     }
 
     crossing = spell.crossing
-    actions = @actions.get((crossing.district, crossing.limit)) else []
-    if times.add(crossing, actions, spell.clear_at) is some(reason) {
+    if times.add(crossing, @answering(crossing), spell.clear_at) is some(reason) {
       misses.push(Miss { crossing, reason })
     }
   }

@@ -1,7 +1,8 @@
 import clock { FakeClock }
 import runs
 import ./samples {
-  Weather, at, sample_action, sample_district, sample_forecast, sample_hour, sample_plant,
+  Weather, at, plant_action, sample_action, sample_district, sample_forecast, sample_hour,
+  sample_plant,
 }
 
 const lean_at_five: List<Weather> = [:normal, :normal, :normal, :normal, :normal, :lean, :lean]
@@ -329,5 +330,33 @@ test "an open pipe's pressure is accepted" {
   runs.keeping(() => {
     plan = start_open_and_stop([pipe_at(101)]).plan(lean_and_rich([3], []), at(0h))
     expect plan.steps[1].crossing.delay == 353s and times(plan)[1] == ("open", 2h + 38m + 7s)
+  })
+}
+
+test "plant actions answer a district only for a limit that it has no actions for" {
+  runs.keeping(() => {
+    var planner = Planner(sample_plant(), [sample_district("near", 0)])
+    planner.add(plant_action("open", :lower, "valve", 15m, 5m), _ => {})
+    planner.add(plant_action("ramp", :upper, "valve", 15m, 5m), _ => {})
+    forecast = lean_and_rich([2], [5])
+    expect times(planner.plan(forecast, at(0h))) == [("open", 1h + 44m), ("ramp", 4h + 44m)]
+
+    planner.add(sample_action("boost", "near", "bypass", 10m), _ => {})
+    expect times(planner.plan(forecast, at(0h))) == [("boost", 1h + 49m), ("ramp", 4h + 44m)]
+  })
+}
+
+test "a plant action needs declared equipment, and a name that's new for its limit" {
+  runs.keeping(() => {
+    var planner = two_districts()
+    action = plant_action("open near", :lower, "valve", 15m, 5m)
+    planner.add(action, _ => {})
+    planner.add(Action { ..action, limit: :upper }, _ => {})
+    expect planner.add(action, _ => {}) fails :duplicate_plant_action("open near")
+    expect planner.add(Action { ..action, equipment: "pump" }, _ => {}) fails :unknown_equipment(
+      "pump"
+    )
+    expect "{SetupError.duplicate_plant_action("open")}"
+      == "that limit already has a plant action named open"
   })
 }

@@ -47,10 +47,16 @@ spec fn Planner.foresees(self, forecast: Forecast, first: Int, crossing: Crossin
   }
 }
 
+spec fn Planner.has_own_actions(self, crossing: Crossing) -> Bool {
+  not @actions_for(crossing.district, crossing.limit).is_empty()
+}
+
+spec fn Planner.actions_due(self, crossing: Crossing) -> [Action] {
+  @actions_for(if @has_own_actions(crossing) { crossing.district } else { none }, crossing.limit)
+}
+
 spec fn Planner.is_wanted(self, step: Step, now: Moment, grace: Span) -> Bool {
-  @actions_for(step.crossing.district, step.crossing.limit).has(step.action)
-    and step.fires_at >= now
-    and step.grace == grace
+  @actions_due(step.crossing).has(step.action) and step.fires_at >= now and step.grace == grace
 }
 
 // By the time that the step takes effect, all of its district's earlier gas beyond the other limit
@@ -70,7 +76,7 @@ spec fn Planner.is_cleared(self, forecast: Forecast, first: Int, spell: Spell) -
 }
 
 spec fn Planner.has_true_reason(self, miss: Miss) -> Bool {
-  actions = @actions_for(miss.crossing.district, miss.crossing.limit)
+  actions = @actions_due(miss.crossing)
   match miss.reason {
     :no_action => actions.is_empty()
     :forecast_starts_too_late => not actions.is_empty() and miss.crossing.delay is none
@@ -87,7 +93,7 @@ spec fn Planner.lacks_room(
   grace: Span,
   steps: [Step],
 ) -> Bool {
-  actions = @actions_for(crossing.district, crossing.limit)
+  actions = @actions_due(crossing)
   not timetable.fits_alone(crossing, actions, now, grace) or any step in steps {
     sets_out(step.crossing) >= sets_out(crossing)
       and timetable.is_in_the_way(step, crossing, actions)
@@ -117,7 +123,7 @@ spec fn Planner.overlooks_nothing(
 
 // The crossing is reported, or else it has actions and each of them has a step.
 spec fn Planner.is_dealt_with(self, crossing: Crossing, steps: [Step], misses: [Miss]) -> Bool {
-  actions = @actions_for(crossing.district, crossing.limit)
+  actions = @actions_due(crossing)
   (any miss in misses { miss.crossing == crossing })
     or (not actions.is_empty() and every action in actions {
       any step in steps { step.crossing == crossing and step.action == action }
@@ -146,7 +152,7 @@ spec fn Planner.is_all_or_none_in_order(self, steps: [Step], misses: [Miss]) -> 
 // Of two steps for one crossing, the first has the earlier action, and is ahead by at least the
 // difference in their leads. No action comes before itself, so none has two steps.
 spec fn Planner.may_precede(self, first: Step, second: Step) -> Bool {
-  actions = @actions_for(first.crossing.district, first.crossing.limit)
+  actions = @actions_due(first.crossing)
   first.crossing != second.crossing
     or (appears_before(actions, first.action, second.action)
       and timetable.ready_at(first) <= timetable.ready_at(second))

@@ -1,6 +1,6 @@
 // A plant and its forecasts, for the other tests.
 
-import ./forecast { District, Forecast, Hour, Limits, Plant }
+import ./forecast { District, Forecast, Hour, Limit, Limits, Plant }
 import ./gas { Composition, Gas }
 import ./pipe { Segment }
 import ./timetable { Action, Span }
@@ -43,6 +43,10 @@ pub fn sample_district(name: Str, length_m: u32) -> District {
     route: [Segment { length_m, bore_mm: 500, pressure_kpa: 1_013 }],
     limits: Limits { lower: 36_000, upper: 42_000 },
   }
+}
+
+pub fn plant_action(name: Str, limit: Limit, equipment: Str, lead: Span, duration: Span) -> Action {
+  Action { name, district: none, limit, equipment, lead, duration }
 }
 
 pub fn sample_action(name: Str, district: Str, equipment: Str, lead: Span) -> Action {

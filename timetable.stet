@@ -7,7 +7,8 @@ pub type Span = Duration where it >= 0s
 // Something to do whenever a district's gas is going to cross one of its limits.
 pub data Action {
   name: Text,
-  district: Text,
+  // None for a plant action, which serves every district with no actions of its own for the limit.
+  district: Text?,
   limit: Limit,
   equipment: Text,
   // How long before the crossing it has to fire, on top of the travel delay.
