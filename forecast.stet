@@ -191,12 +191,15 @@ pub fn Outlook.new(plant: Plant, forecast: Forecast) -> Outlook {
   Outlook { plant: proof_only(plant), forecast, flows, values }
 }
 
-// A crossing, and how early its actions may take effect.
+// A crossing, how early its actions may take effect, and when its gas has gone.
 pub data Spell {
   crossing: Crossing,
   // When the last gas of the district's previous spell beyond the other limit leaves the plant. An
   // action that took effect before that would make that gas worse.
   clear_at: Moment?,
+  // When the last of its own gas leaves the plant, as far as the forecast goes.
+  gone_at: Moment,
+  includes_last_hour: Bool,
 }
 
 // From the hour `first` on, all the gas that the spell reverses has left the plant by `clear_at`,
@@ -212,14 +215,12 @@ pub spec fn Spell.is_cleared(
     if @crossing.reverses(plant, forecast, district, hour) {
       @clear_at is some(time) and leaves_plant(forecast, district, hour + 1) <= time.micros()
     }
-  }) and not @is_hopeless()
+  }) and not @crossing.is_hopeless(@clear_at)
 }
 
 // Its actions would take effect too soon, even if they were as late as their leads allow.
-pub spec fn Spell.is_hopeless(self) -> Bool {
-  @clear_at is some(time)
-    and @crossing.delay is some(delay)
-    and @crossing.at.micros() - delay.micros() < time.micros()
+pub spec fn Crossing.is_hopeless(self, clear_at: Moment?) -> Bool {
+  clear_at is some(time) and @delay is some(delay) and @at.micros() - delay.micros() < time.micros()
 }
 
 // Lists a district's spells from the hour `first` on. If the gas is already beyond a limit in
@@ -304,10 +305,29 @@ pub fn Outlook.spells(self, district: District, first: Size) -> List<Spell> {
       delay: pipe.travel_delay(district.route, @flows[..hour]),
     }
 
-    spells.push(Spell { crossing, clear_at })
+    last = @last_hour_of_spell(district, hour)
+    spells.push(Spell {
+      crossing,
+      clear_at,
+      gone_at: @last_gas_leaves(district, last),
+      includes_last_hour: last == @values.size - 1,
+    })
   }
 
   spells
+}
+
+// The last hour in a row, from this one on, whose gas is beyond the same limit.
+fn Outlook.last_hour_of_spell(self, district: District, hour: Size) -> Size {
+  require hour < @values.size
+
+  limit = district.limits.broken_by(@values[hour])
+  var last = hour
+  while last + 1 < @values.size and district.limits.broken_by(@values[last + 1]) == limit {
+    last += 1
+  }
+
+  last
 }
 
 // When the last of an hour's gas for a district leaves the plant, or the forecast's start if that

@@ -59,3 +59,19 @@ test "a spell is clear once the last gas beyond the other limit has left, at tha
 test "a spell is clear at the forecast's start if the earlier gas's delay is unknown" {
   expect clear_times([:lean, :normal, :peak], 20_000) == [none, 0s]
 }
+
+fn gone_times(hours: [Weather], length_m: u32 = 10_000) -> List<(Duration, Bool)> {
+  spells =
+    Outlook(sample_plant(), sample_forecast(hours)).spells(sample_district("north", length_m), 0)
+  spells.map(spell => (spell.gone_at - at(0h), spell.includes_last_hour))
+}
+
+test "a spell's last gas leaves at its end, less the delay then" {
+  expect gone_times([:normal, :peak, :peak, :lean, :normal, :lean, :lean])
+    == [(3h - 1_767s, false), (4h - 3_534s, false), (7h - 3_534s, true)]
+}
+
+test "a spell's last gas leaves at the forecast's start if that delay is unknown" {
+  expect gone_times([:lean, :normal], 20_000) == [(0s, false)]
+  expect gone_times([:lean, :lean], 20_000) == [(2h - 7_067s, true)]
+}

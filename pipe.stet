@@ -41,7 +41,9 @@ spec fn liters_to_flush(segment: Segment) -> Int {
 // Returns how long the gas that leaves the end of a route has been in it, rounded up to a second.
 // `flows` is the send-out in each hour up to that moment, oldest first. Returns none if the gas
 // entered the route before the first of those hours.
-pub fn travel_delay(route: [Segment], flows: [Flow]) -> Duration? {
+//
+// It's inline so that a loop over hours can add up the route just once.
+pub inline fn travel_delay(route: [Segment], flows: [Flow]) -> Duration? {
   claim if result is some(delay) { delay >= 0s }
   claim result == plug_flow_delay(route, flows)
 

@@ -1,6 +1,6 @@
 // Gives each action a firing time that's early enough, and at which its equipment is free.
 
-import ./forecast { Crossing, Limit, Spell }
+import ./forecast { Crossing, Limit }
 
 pub type Span = Duration where it >= 0s
 
@@ -180,7 +180,7 @@ pub fn Timetable.add(
 
   spec has_room = fits_alone(crossing, actions, old @not_before, old @grace)
     and not any step in old @steps { is_in_the_way(step, crossing, actions) }
-    and not Spell { crossing, clear_at }.is_hopeless()
+    and not crossing.is_hopeless(clear_at)
   claim if has_room { result != :too_late }
 
   if actions.is_empty() { return :no_action }
