@@ -2,7 +2,7 @@
 
 pub module
 
-part planner, plan, rules
+part planner, episodes, plan, rules
 
 import clock
 import tasks

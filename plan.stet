@@ -66,15 +66,19 @@ pub type Trouble = late(Step) | busy(Step) | no_head_start(Step) | failed(Step, 
 Trouble is Shown {
   fn text(self) -> Text {
     match self {
-      :late(step) => "it's too late to {step.action.name} for {step.crossing.district}"
+      :late(step) => "it's too late to {step.action.name} for {purpose_of(step)}"
       :busy(step) =>
-        "couldn't {step.action.name} for {step.crossing.district}: {step.action.equipment} is busy"
-      :no_head_start(step) => "couldn't {step.action.name} for {step.crossing.district}: the step before it needs more time"
-      :failed(step, fault) =>
-        "couldn't {step.action.name} for {step.crossing.district}: {fault.reason}"
+        "couldn't {step.action.name} for {purpose_of(step)}: {step.action.equipment} is busy"
+      :no_head_start(step) =>
+        "couldn't {step.action.name} for {purpose_of(step)}: the step before it needs more time"
+      :failed(step, fault) => "couldn't {step.action.name} for {purpose_of(step)}: {fault.reason}"
       :interrupted => "the wait for the next step was interrupted"
     }
   }
+}
+
+fn purpose_of(step: Step) -> Text {
+  Set.of(step.crossings().map(crossing => crossing.district)).keys().join(", ")
 }
 
 // Waits for each step's time and calls its command, until none are left.

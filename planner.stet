@@ -201,11 +201,17 @@ pub fn Planner.plan_what_fits(
   if this_hour >= forecast.hours.size { fail StaleForecast {} }
 
   spells = @spells(forecast, this_hour)
+  episodes = @episodes(spells)
   var times = Timetable(now, grace), misses = List<Miss>()
-  for at, spell in reverse spells {
-    invariant every done in spells[at..] { @is_dealt_with(done.crossing, times.steps, misses) }
+  for at, episode in reverse episodes {
+    invariant every done in episodes[at..] {
+      every spell in done { @is_dealt_with(spell.crossing, times.steps, misses) }
+    }
+
     invariant every step in times.steps {
-      any done in spells[at..] { done.crossing == step.crossing }
+      any done in episodes[at..] {
+        any spell in done { spell.crossing == step.crossing }
+      }
     }
 
     invariant every miss in misses {
@@ -216,7 +222,9 @@ pub fn Planner.plan_what_fits(
 
     invariant every step in times.steps { @is_wanted(step, now, grace) }
     invariant every miss in misses {
-      any done in spells[at..] { done.crossing == miss.crossing }
+      any done in episodes[at..] {
+        any spell in done { spell.crossing == miss.crossing }
+      }
     }
 
     invariant if are_distinct(spells) {
@@ -237,10 +245,7 @@ pub fn Planner.plan_what_fits(
       every step in times.steps { @lets_earlier_gas_leave(forecast, step) }
     }
 
-    crossing = spell.crossing
-    if times.add(crossing, @answering(crossing), spell.clear_at) is some(reason) {
-      misses.push(Miss { crossing, reason })
-    }
+    misses.append(@fit(episode, edit times).reversed())
   }
 
   misses.reverse()

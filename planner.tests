@@ -1,7 +1,7 @@
 import clock { FakeClock }
 import runs
 import ./samples {
-  Weather, at, plant_action, sample_action, sample_district, sample_forecast, sample_hour,
+  Weather, at, lean_and_rich, plant_action, sample_action, sample_district, sample_forecast,
   sample_plant,
 }
 
@@ -197,20 +197,6 @@ test "names have to be known, and can't repeat" {
       _ => {},
     ) fails :duplicate_action("open near")
   })
-}
-
-// The supply is lean in the hours `lean`, and rich in the hours `rich`.
-fn lean_and_rich(lean: [Int], rich: [Int]) -> Forecast {
-  rich_hour = Hour { send_out: 20_000, supply: Gas(Composition { methane: 0.8, ethane: 0.2 }) }
-  hours = List.filled_by(24, hour => {
-    if rich.has(hour) {
-      rich_hour
-    } else {
-      sample_hour(if lean.has(hour) { :lean } else { :normal })
-    }
-  })
-
-  Forecast { start: at(0h), hours }
 }
 
 fn start_open_and_stop(route: [Segment] = []) -> Planner {

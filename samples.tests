@@ -36,6 +36,20 @@ pub fn sample_forecast(hours: [Weather]) -> Forecast {
   Forecast { start: at(0h), hours: hours.map(sample_hour) }
 }
 
+// The supply is lean in the hours `lean`, and rich in the hours `rich`.
+pub fn lean_and_rich(lean: [Int], rich: [Int], hour_count: Size = 24) -> Forecast {
+  rich_hour = Hour { send_out: 20_000, supply: gas_of(Composition { methane: 0.8, ethane: 0.2 }) }
+  hours = List.filled_by(hour_count, hour => {
+    if rich.has(hour) {
+      rich_hour
+    } else {
+      sample_hour(if lean.has(hour) { :lean } else { :normal })
+    }
+  })
+
+  Forecast { start: at(0h), hours }
+}
+
 // Outside a peak, gas takes 3,534 s for each 10 km of this district's route.
 pub fn sample_district(name: Str, length_m: u32) -> District {
   District {

@@ -1,6 +1,6 @@
 // Gives each action a firing time that's early enough, and at which its equipment is free.
 
-import ./forecast { Crossing, Limit }
+import ./forecast { Crossing, Limit, Spell }
 
 pub type Span = Duration where it >= 0s
 
@@ -18,7 +18,18 @@ pub data Action {
 }
 
 // One firing of an action. It may happen at any time from `fires_at` until `grace` after that.
-pub data Step { action: Action, crossing: Crossing, fires_at: Moment, grace: Span }
+pub data Step {
+  action: Action,
+  // The first crossing that it answers, which sets its time.
+  crossing: Crossing,
+  // The other crossings in a plant action's episode.
+  joined: List<Crossing> = [],
+  fires_at: Moment,
+  grace: Span,
+}
+
+// Every crossing that the step answers, in the order that their gas sets out.
+pub fn Step.crossings(self) -> List<Crossing> { [@crossing].list() + @joined }
 
 // The rules are in microseconds, since sums of Moments and Durations are clamped.
 pub spec fn is_in_time(step: Step, fired: Moment) -> Bool {
@@ -153,12 +164,13 @@ pub fn Timetable.new(not_before: Moment, grace: Span) -> Timetable {
 
 // Adds a step for each of a crossing's actions, or else for none, and says why. The actions are
 // given in the order that they fire, which is longest lead first. None may take effect before
-// `clear_at`.
+// `clear_at`. The steps also answer the spells that have `joined` it, whose gas sets out no sooner.
 pub fn Timetable.add(
   edit self,
   crossing: Crossing,
   actions: [Action],
   clear_at: Moment? = none,
+  joined: [Spell] = [],
 ) -> Reason? {
   claim if result is not none { identical(self, old self) }
   claim if result is none {
@@ -239,6 +251,9 @@ pub fn Timetable.add(
     booked[key] = start
     moved_by = latest - start
   }
+
+  // This is left until now, since a long episode may be tried many times.
+  for edit step in added { step.joined = joined.map(spell => spell.crossing) }
 
   @steps.append(added)
   for key, time in booked {
