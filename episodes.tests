@@ -1,5 +1,6 @@
 import runs
 import ./samples { at, lean_and_rich, plant_action, sample_district, sample_plant }
+import ./scenes { Scene, SlowSpell }
 
 // Gas takes 30 minutes for each 5,094 m.
 fn near_and_far(far_m: u32 = 5_094) -> List<District> {
@@ -92,5 +93,87 @@ test "a crossing with an unknown delay is a miss, and begins no episode" {
     (plan, misses) = planner.plan_what_fits(lean_and_rich([1, 2], [], 12), at(0h))
     expect answers(plan) == [("start", 14m, "near"), ("open", 44m, "near")]
     expect reasons(misses) == [("far", :forecast_starts_too_late)]
+  })
+}
+
+fn is_shared(spell: SlowSpell) -> Bool { spell.actions.any(action => action.district is none) }
+
+fn slow_episodes(spells: [SlowSpell]) -> List<List<SlowSpell>> {
+  var episodes = List<List<SlowSpell>>()
+  for i, spell in spells {
+    if is_shared(spell) and episodes.find_last_where(other => is_shared(other[0])) is some(latest) {
+      first = episodes[latest][0]
+      since = spells[(spells.find(first) else panic("it's one of them"))..=i]
+      if since.all(other => other.crossing.limit == first.crossing.limit)
+          and episodes[latest].any(member => spell.begins_leaving <= member.has_left)
+          and (spell.opposite_has_left else at(0h)) <= first.begins_leaving {
+        episodes[latest].push(spell)
+        continue
+      }
+    }
+
+    episodes.push([spell])
+  }
+
+  episodes
+}
+
+// Gives each action the last time that suits all the steps of later episodes.
+fn slow_steps(episode: [SlowSpell], grace: Span, later: [Step]) -> List<Step> {
+  (crossing, actions) = (episode[0].crossing, episode[0].actions)
+  joined = episode[1..].map(spell => spell.crossing)
+  var own = List<Step>()
+  for action in reverse actions {
+    var fires_at = episode[0].begins_leaving - action.lead - grace
+    for next in own {
+      fires_at = min(fires_at, next.fires_at + next.action.lead - action.lead)
+    }
+
+    for next in own + later {
+      would_undo = next.crossing.limit != crossing.limit
+        and actions.any(other => other.equipment == next.action.equipment)
+      if would_undo or next.action.equipment == action.equipment {
+        fires_at = min(fires_at, next.fires_at - action.duration - grace)
+      }
+    }
+
+    own.push(Step { action, crossing, joined, fires_at, grace })
+  }
+
+  own
+}
+
+test "episodes and their misses agree with a slow model" (scene: Scene) {
+  (now, grace, spells) = (scene.now(), scene.grace(), scene.spells())
+  var steps = List<Step>(), too_late = Set<Crossing>()
+  for episode in reverse slow_episodes(spells.filter(spell => spell.crossing.delay is not none)) {
+    for i, spell in episode {
+      own = slow_steps(episode[i..], grace, steps)
+      if own.all(
+        step => step.fires_at >= now
+          and episode[i..].all(
+            member => step.fires_at + grace + step.action.lead
+              >= (member.opposite_has_left else now)
+          )
+      ) {
+        steps.append(own)
+        break
+      }
+
+      too_late.add(spell.crossing)
+    }
+  }
+
+  runs.keeping(() => {
+    (plan, misses) = scene.planner().plan_what_fits(scene.forecast(), now, grace)
+    expect plan.steps == steps.reversed().sorted_by(step => step.fires_at)
+    expect Set.of(misses.filter(miss => miss.reason is :too_late).map(miss => miss.crossing))
+      == too_late
+    for spell in spells {
+      expect plan.steps.count(step => step.crossings().has(spell.crossing))
+        == if misses.any(miss => miss.crossing == spell.crossing) { 0 } else { spell.actions.size }
+    }
+
+    expect misses.size + Set.of(plan.steps.flat_map(step => step.crossings())).size == spells.size
   })
 }
