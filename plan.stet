@@ -21,6 +21,8 @@ data Sent { lead: Span, returned_at: MonotonicTime }
 pub unique type Plan {
   // In the order that they fire.
   pub readonly steps: List<Step>,
+  // A lean spell includes the forecast's last hour, so no wind-down follows it.
+  pub readonly ends_with_plant_on: Bool,
   // How many of the steps have been fired or given up.
   pub readonly done: Size = 0,
   commands: Map<ActionKey, Command>,

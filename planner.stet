@@ -256,7 +256,9 @@ pub fn Planner.plan_what_fits(
   prove every step in steps { @is_wanted(step, now, grace) }
   prove if are_distinct(spells) { timetable.keeps_limits_apart(steps) }
   prove if are_distinct(spells) { @is_all_or_none_in_order(steps, misses) }
-  (Plan { steps, commands: @commands }, misses)
+  ends_with_plant_on =
+    spells.any(spell => spell.crossing.limit is :lower and spell.includes_last_hour)
+  (Plan { steps, ends_with_plant_on, commands: @commands }, misses)
 }
 
 // Lists every district's spells from the hour `first` on, in the order that their gas sets out.

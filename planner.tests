@@ -346,3 +346,15 @@ test "a plant action needs declared equipment, and a name that's new for its lim
       == "that limit already has a plant action named open"
   })
 }
+
+test "a plan ends with the plant on just when the last hour is lean" {
+  runs.keeping(() => {
+    planner = opens_and_ramps(1)
+    expect planner.plan(lean_and_rich([5, 23], []), at(0h)).ends_with_plant_on
+    expect not planner.plan(lean_and_rich([5, 22], []), at(0h)).ends_with_plant_on
+    expect not planner.plan(lean_and_rich([5], [23]), at(0h)).ends_with_plant_on
+
+    (missed, misses) = planner.plan_what_fits(lean_and_rich([23], []), at(23h))
+    expect missed.ends_with_plant_on and misses.size == 1
+  })
+}
