@@ -10,7 +10,7 @@ pub type Command = later fn(Step) fails Fault
 pub data Fault { reason: Text }
 
 // An action's district, limit and name.
-type ActionKey = (Text?, Limit, Text)
+type ActionKey = (Text?, Limit?, Text)
 
 fn key_of(action: Action) -> ActionKey { (action.district, action.limit, action.name) }
 

@@ -5,8 +5,9 @@ part of peakshave
 pub type Planner {
   plant: Plant,
   districts: Map<Text, District>,
-  // The actions for each district, or for the plant, and each limit, longest lead first.
-  actions: Map<(Text?, Limit), List<Action>> = Map(),
+  // The actions for each district, or for the plant, and each limit, longest lead first. The
+  // wind-down's have neither.
+  actions: Map<(Text?, Limit?), List<Action>> = Map(),
   commands: Map<ActionKey, Command> = Map(),
 }
   claim every name, district in @districts { district.name == name }
@@ -37,7 +38,7 @@ spec fn is_longest_lead_first(actions: [Action]) -> Bool {
   }
 }
 
-spec fn Planner.actions_for(self, district: Text?, limit: Limit) -> [Action] {
+spec fn Planner.actions_for(self, district: Text?, limit: Limit?) -> [Action] {
   @actions.get((district, limit)) else []
 }
 
@@ -56,6 +57,7 @@ pub type SetupError =
   | unknown_equipment(Text)
   | duplicate_action(Text)
   | duplicate_plant_action(Text)
+  | duplicate_wind_down_action(Text)
 
 SetupError is Shown {
   fn text(self) -> Text {
@@ -67,6 +69,7 @@ SetupError is Shown {
       :unknown_equipment(name) => "the plant has no equipment named {name}"
       :duplicate_action(name) => "that district and limit already have an action named {name}"
       :duplicate_plant_action(name) => "that limit already has a plant action named {name}"
+      :duplicate_wind_down_action(name) => "the wind-down already has an action named {name}"
     }
   }
 }
@@ -99,7 +102,7 @@ pub fn Planner.new(plant: Plant, districts: [District]) -> Planner fails SetupEr
 }
 
 // Stores an action, and the command that carries it out. Actions with the same lead fire in the
-// order that they were added.
+// order that they were added, and so do the wind-down's.
 pub fn Planner.add(edit self, action: Action, take command: Command) fails SetupError {
   spec had = (old self).actions_for(action.district, action.limit)
 
@@ -117,7 +120,7 @@ pub fn Planner.add(edit self, action: Action, take command: Command) fails Setup
   }
 
   claim every district: Text? {
-    every limit: Limit {
+    every limit: Limit? {
       (succeeds and district == action.district and limit == action.limit)
         or @actions_for(district, limit) == (old self).actions_for(district, limit)
     }
@@ -131,6 +134,7 @@ pub fn Planner.add(edit self, action: Action, take command: Command) fails Setup
   if not @plant.equipment.has(action.equipment) { fail :unknown_equipment(action.equipment) }
 
   if @commands.has(key_of(action)) {
+    if action.limit is none { fail :duplicate_wind_down_action(action.name) }
     if action.district is none { fail :duplicate_plant_action(action.name) }
     fail :duplicate_action(action.name)
   }

@@ -358,3 +358,18 @@ test "a plan ends with the plant on just when the last hour is lean" {
     expect missed.ends_with_plant_on and misses.size == 1
   })
 }
+
+test "a wind-down action needs declared equipment, and a name that's new to the wind-down" {
+  runs.keeping(() => {
+    var planner = two_districts()
+    planner.add(plant_action("close", :upper, "valve", 0s, 5m), _ => {})
+    planner.add(Action.wind_down("close", "valve", 5m), _ => {})
+    again = Action.wind_down("close", "bypass", 1m)
+    expect planner.add(again, _ => {}) fails :duplicate_wind_down_action("close")
+    expect planner.add(Action.wind_down("stop", "pump", 5m), _ => {}) fails :unknown_equipment(
+      "pump"
+    )
+    expect "{SetupError.duplicate_wind_down_action("close")}"
+      == "the wind-down already has an action named close"
+  })
+}

@@ -4,17 +4,23 @@ import ./forecast { Crossing, Limit, Spell }
 
 pub type Span = Duration where it >= 0s
 
-// Something to do whenever a district's gas is going to cross one of its limits.
+// Something to do whenever gas is going to cross a limit, or to wind the plant down afterward.
 pub data Action {
   name: Text,
   // None for a plant action, which serves every district with no actions of its own for the limit.
   district: Text?,
-  limit: Limit,
+  // None for a wind-down action, which has no district or lead either.
+  limit: Limit?,
   equipment: Text,
   // How long before the crossing it has to fire, on top of the travel delay.
   lead: Span,
   // How long it ties up its equipment.
   duration: Span,
+} where limit is not none or (district is none and lead == 0s)
+
+// Something to do once lean gas has left the plant, such as closing the valve.
+pub fn Action.wind_down(name: Str, equipment: Str, duration: Span) -> Action {
+  Action { name, district: none, limit: none, equipment, lead: 0s, duration }
 }
 
 // One firing of an action. It may happen at any time from `fires_at` until `grace` after that.
