@@ -9,8 +9,8 @@ type Episode = List<Spell>
 // The latest episode of plant actions, while other crossings may still join it.
 data Ongoing { position: Size, limit: Limit, began_at: Moment, gone_at: Moment }
 
-fn Ongoing.admits(self, spell: Spell, sets_out_at: Moment) -> Bool {
-  sets_out_at <= @gone_at and (spell.clear_at else @began_at) <= @began_at
+fn Ongoing.admits(self, spell: Spell) -> Bool {
+  spell.begins_at <= @gone_at and (spell.clear_at else @began_at) <= @began_at
 }
 
 // Puts each spell in an episode, and lists those in the order of their first spells.
@@ -18,12 +18,11 @@ fn Planner.episodes(self, spells: [Spell]) -> List<Episode> {
   var episodes = List<Episode>(), ongoing: Ongoing? = none
   for spell in spells {
     crossing = spell.crossing
-    if crossing.delay is some(delay) {
+    if crossing.delay is not none {
       if ongoing?.limit != crossing.limit { ongoing = none }
 
       if @is_for_plant(crossing) {
-        sets_out_at = crossing.at - delay
-        if edit ongoing is some(latest) and latest.admits(spell, sets_out_at) {
+        if edit ongoing is some(latest) and latest.admits(spell) {
           episodes[latest.position].push(spell)
           latest.gone_at = max(latest.gone_at, spell.gone_at)
           continue
@@ -32,7 +31,7 @@ fn Planner.episodes(self, spells: [Spell]) -> List<Episode> {
         ongoing = Ongoing {
           position: episodes.size,
           limit: crossing.limit,
-          began_at: sets_out_at,
+          began_at: spell.begins_at,
           gone_at: spell.gone_at,
         }
       }

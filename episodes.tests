@@ -1,19 +1,6 @@
 import runs
-import ./samples { at, lean_and_rich, plant_action, sample_district, sample_plant }
+import ./samples { at, lean_and_rich, near_and_far, plant_action, with_plant_actions }
 import ./scenes { Scene, SlowSpell }
-
-// Gas takes 30 minutes for each 5,094 m.
-fn near_and_far(far_m: u32 = 5_094) -> List<District> {
-  [District { ..sample_district("near", 0), route: [] }, sample_district("far", far_m)]
-}
-
-fn with_plant_actions(districts: [District]) -> Planner {
-  var planner = Planner(sample_plant(), districts)
-  planner.add(plant_action("start", :lower, "vaporizer", 45m, 10m), _ => {})
-  planner.add(plant_action("open", :lower, "valve", 15m, 5m), _ => {})
-  planner.add(plant_action("ramp", :upper, "valve", 15m, 5m), _ => {})
-  planner
-}
 
 // Each step's name and time, and the districts that it answers.
 fn answers(plan: Plan) -> List<(Text, Duration, Text)> {

@@ -191,13 +191,15 @@ pub fn Outlook.new(plant: Plant, forecast: Forecast) -> Outlook {
   Outlook { plant: proof_only(plant), forecast, flows, values }
 }
 
-// A crossing, how early its actions may take effect, and when its gas has gone.
+// A crossing, how early its actions may take effect, and when its gas leaves the plant.
 pub data Spell {
   crossing: Crossing,
   // When the last gas of the district's previous spell beyond the other limit leaves the plant. An
   // action that took effect before that would make that gas worse.
   clear_at: Moment?,
-  // When the last of its own gas leaves the plant, as far as the forecast goes.
+  // When the first and the last of its own gas leave the plant, as far as the forecast goes. Where
+  // a delay is unknown, that's the forecast's start.
+  begins_at: Moment,
   gone_at: Moment,
   includes_last_hour: Bool,
 }
@@ -309,6 +311,7 @@ pub fn Outlook.spells(self, district: District, first: Size) -> List<Spell> {
     spells.push(Spell {
       crossing,
       clear_at,
+      begins_at: crossing.delay.map(delay => crossing.at - delay) else @forecast.start,
       gone_at: @last_gas_leaves(district, last),
       includes_last_hour: last == @values.size - 1,
     })

@@ -262,7 +262,8 @@ pub fn Planner.plan_what_fits(
   prove if are_distinct(spells) { @is_all_or_none_in_order(steps, misses) }
   ends_with_plant_on =
     spells.any(spell => spell.crossing.limit is :lower and spell.includes_last_hour)
-  (Plan { steps, ends_with_plant_on, commands: @commands }, misses)
+  all_steps = @with_wind_downs(steps, spells, now, grace)
+  (Plan { steps: all_steps, ends_with_plant_on, commands: @commands }, misses)
 }
 
 // Lists every district's spells from the hour `first` on, in the order that their gas sets out.

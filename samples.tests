@@ -2,6 +2,7 @@
 
 import ./forecast { District, Forecast, Hour, Limit, Limits, Plant }
 import ./gas { Composition, Gas }
+import ./peakshave { Planner }
 import ./pipe { Segment }
 import ./timetable { Action, Span }
 
@@ -65,4 +66,17 @@ pub fn plant_action(name: Str, limit: Limit, equipment: Str, lead: Span, duratio
 
 pub fn sample_action(name: Str, district: Str, equipment: Str, lead: Span) -> Action {
   Action { name, district, limit: :lower, equipment, lead, duration: 10m }
+}
+
+// Gas takes 30 minutes for each 5,094 m.
+pub fn near_and_far(far_m: u32 = 5_094) -> List<District> {
+  [District { ..sample_district("near", 0), route: [] }, sample_district("far", far_m)]
+}
+
+pub fn with_plant_actions(districts: [District]) -> Planner {
+  var planner = Planner(sample_plant(), districts)
+  planner.add(plant_action("start", :lower, "vaporizer", 45m, 10m), _ => {})
+  planner.add(plant_action("open", :lower, "valve", 15m, 5m), _ => {})
+  planner.add(plant_action("ramp", :upper, "valve", 15m, 5m), _ => {})
+  planner
 }

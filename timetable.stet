@@ -26,7 +26,8 @@ pub fn Action.wind_down(name: Str, equipment: Str, duration: Span) -> Action {
 // One firing of an action. It may happen at any time from `fires_at` until `grace` after that.
 pub data Step {
   action: Action,
-  // The first crossing that it answers, which sets its time.
+  // The first crossing that it answers, which sets its time. A wind-down's step answers none, and
+  // has the crossing of a lean spell that it follows.
   crossing: Crossing,
   // The other crossings in a plant action's episode.
   joined: List<Crossing> = [],
@@ -35,7 +36,11 @@ pub data Step {
 }
 
 // Every crossing that the step answers, in the order that their gas sets out.
-pub fn Step.crossings(self) -> List<Crossing> { [@crossing].list() + @joined }
+pub fn Step.crossings(self) -> List<Crossing> {
+  if @winds_down() { [] } else { [@crossing].list() + @joined }
+}
+
+pub fn Step.winds_down(self) -> Bool { @action.limit is none }
 
 // The rules are in microseconds, since sums of Moments and Durations are clamped.
 pub spec fn is_in_time(step: Step, fired: Moment) -> Bool {
