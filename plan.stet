@@ -14,8 +14,21 @@ type ActionKey = (Text?, Limit?, Text)
 
 fn key_of(action: Action) -> ActionKey { (action.district, action.limit, action.name) }
 
-// A step that has been carried out: its lead, and when its command returned.
-data Sent { lead: Span, returned_at: MonotonicTime }
+// The steps that depend on one another: a crossing's, or a wind-down's. A run treats a wind-down as
+// a crossing of its own, apart from the one that it follows.
+data Sequence { crossing: Crossing, winds_down: Bool }
+
+fn sequence_of(step: Step) -> Sequence {
+  Sequence { crossing: step.crossing, winds_down: step.winds_down() }
+}
+
+// A step that has been carried out: its lead and duration, and when its command returned.
+data Sent { lead: Span, duration: Span, returned_at: MonotonicTime }
+
+// How long it has to be ahead of the next step in its sequence.
+fn Sent.head_start(self, next: Step) -> Duration {
+  if next.winds_down() { @duration } else { @lead - next.action.lead }
+}
 
 // It's unique because a copy would fire the same steps again.
 pub unique type Plan {
@@ -26,40 +39,42 @@ pub unique type Plan {
   // How many of the steps have been fired or given up.
   pub readonly done: Size = 0,
   commands: Map<ActionKey, Command>,
-  // Each crossing that had a step go wrong.
-  abandoned: Set<Crossing> = Set(),
+  // Each sequence that had a step go wrong.
+  abandoned: Set<Sequence> = Set(),
   // When each piece of equipment finishes its latest action. The steps' times can't say, since a
   // command may be slow, and the wall clock may be set forward.
   free_at: Map<Text, MonotonicTime> = Map(),
-  // Each crossing's latest step, which its next one has to leave a head start.
-  last_sent: Map<Crossing, Sent> = Map(),
+  // Each sequence's latest step, which its next one has to leave a head start.
+  last_sent: Map<Sequence, Sent> = Map(),
   // The position of each step whose command was called and didn't fail.
   carried_out: ProofOnly<List<Size>> = proof_only([]),
 }
   claim timetable.is_safe(@steps)
   claim @done <= @steps.size and every position in @carried_out { position < @done }
   claim every step in @steps { @commands.has(key_of(step.action)) }
-  claim every crossing: Crossing {
-    @abandoned.has(crossing) == went_wrong(crossing, @steps[..@done], @carried_out)
+  claim every sequence: Sequence {
+    @abandoned.has(sequence) == went_wrong(sequence, @steps[..@done], @carried_out)
   }
   claim every position in @done..@steps.size {
-    crossing = @steps[position].crossing
-    @abandoned.has(crossing) or is_latest(@last_sent.get(crossing), crossing, @steps[..@done])
+    sequence = sequence_of(@steps[position])
+    @abandoned.has(sequence) or is_latest(@last_sent.get(sequence), sequence, @steps[..@done])
   }
 
-// It has the lead of the crossing's last step among these, if there is one.
-spec fn is_latest(sent: Sent?, crossing: Crossing, steps: [Step]) -> Bool {
+// It has the lead and duration of the sequence's last step among these, if there is one.
+spec fn is_latest(sent: Sent?, sequence: Sequence, steps: [Step]) -> Bool {
   every i in 0..steps.size {
-    steps[i].crossing != crossing
-      or (sent is some(latest) and latest.lead == steps[i].action.lead)
-      or any j in i + 1..steps.size { steps[j].crossing == crossing }
+    sequence_of(steps[i]) != sequence
+      or (sent is some(latest)
+        and latest.lead == steps[i].action.lead
+        and latest.duration == steps[i].action.duration)
+      or any j in i + 1..steps.size { sequence_of(steps[j]) == sequence }
   }
 }
 
-// One of these steps is for the crossing, and wasn't carried out.
-spec fn went_wrong(crossing: Crossing, steps: [Step], carried_out: [Size]) -> Bool {
+// One of these steps is in the sequence, and wasn't carried out.
+spec fn went_wrong(sequence: Sequence, steps: [Step], carried_out: [Size]) -> Bool {
   any position in 0..steps.size {
-    steps[position].crossing == crossing and not carried_out.has(position)
+    sequence_of(steps[position]) == sequence and not carried_out.has(position)
   }
 }
 
@@ -80,6 +95,7 @@ Trouble is Shown {
 }
 
 fn purpose_of(step: Step) -> Text {
+  if step.winds_down() { return "the wind-down" }
   Set.of(step.crossings().map(crossing => crossing.district)).keys().join(", ")
 }
 
@@ -90,6 +106,8 @@ fn purpose_of(step: Step) -> Text {
 // gives up the rest of that crossing's steps, since they may depend on it, and fails at once so
 // that someone can be told. Call it again to go on with the other crossings. After `:interrupted`,
 // nothing has been given up.
+//
+// A wind-down counts as a crossing of its own, in which a step's head start is its whole duration.
 pub fn Plan.run(edit self) fails Trouble uses Clock, Timer, tasks {
   claim @steps == old @steps and old @done <= @done
   claim if succeeds { @done == @steps.size }
@@ -110,7 +128,7 @@ pub fn Plan.run(edit self) fails Trouble uses Clock, Timer, tasks {
   // A step fires only once each earlier step for its crossing has been carried out.
   claim before fire(steps, position, _, _) {
     steps == old @steps and position < steps.size and every earlier in 0..position {
-      steps[earlier].crossing != steps[position].crossing
+      sequence_of(steps[earlier]) != sequence_of(steps[position])
         or (old @carried_out).has(earlier)
         or fire(position: earlier) returned _
     }
@@ -122,13 +140,13 @@ pub fn Plan.run(edit self) fails Trouble uses Clock, Timer, tasks {
   // Its equipment has just been found free, and its crossing's previous step's head start over.
   claim before fire(steps, position, _, _) {
     last wait_for_turn(step: steps[position], previous: sent) returned (_, :ready)
-      and is_latest(sent, steps[position].crossing, steps[..position])
+      and is_latest(sent, sequence_of(steps[position]), steps[..position])
   }
 
   // A step is given up only if it's reported, or follows one that went wrong for the same crossing.
   claim every position in old @done..@done {
     @carried_out.has(position)
-      or went_wrong(@steps[position].crossing, @steps[..position], @carried_out)
+      or went_wrong(sequence_of(@steps[position]), @steps[..position], @carried_out)
       or (position == @done - 1
         and (fails :late(_) or fails :busy(_) or fails :no_head_start(_) or fails :failed(_, _)))
   }
@@ -159,34 +177,40 @@ pub fn Plan.run(edit self) fails Trouble uses Clock, Timer, tasks {
   while @done < @steps.size {
     position = @done
     step = @steps[position]
-    if @abandoned.has(step.crossing) {
+    sequence = sequence_of(step)
+    if @abandoned.has(sequence) {
       @done += 1
       continue
     }
 
     free_at = @free_at.get(step.action.equipment) else MonotonicTime.distant_past()
-    (now, turn) = wait_for_turn(step, free_at, @last_sent.get(step.crossing))
+    (now, turn) = wait_for_turn(step, free_at, @last_sent.get(sequence))
     @done += 1
     if now - step.fires_at > step.grace {
-      @abandoned.add(step.crossing)
+      @abandoned.add(sequence)
       fail :late(step)
     }
 
     if turn is not :ready {
-      @abandoned.add(step.crossing)
+      @abandoned.add(sequence)
       fail if turn is :busy { :busy(step) } else { :no_head_start(step) }
     }
 
     command = @commands.get(key_of(step.action)) else panic("every action has a command")
     fire(@steps, position, now, command) catch fault {
-      @abandoned.add(step.crossing)
+      @abandoned.add(sequence)
       fail :failed(step, fault)
     }
 
     // The order may only just have got through, so the action is timed from here.
     returned_at = Clock.monotonic()
     @free_at[step.action.equipment] = returned_at + step.action.duration
-    @last_sent[step.crossing] = Sent { lead: step.action.lead, returned_at }
+    @last_sent[sequence] = Sent {
+      lead: step.action.lead,
+      duration: step.action.duration,
+      returned_at,
+    }
+
     @carried_out = proof_only(@carried_out + [position])
   }
 }
@@ -217,7 +241,7 @@ fn wait_for_turn(step: Step, free_at: MonotonicTime, previous: Sent?) -> (Moment
     reading = Clock.monotonic()
     busy_for = free_at - reading
     head_start_left =
-      previous.map(sent => sent.lead - step.action.lead - (reading - sent.returned_at)) else 0s
+      previous.map(sent => sent.head_start(step) - (reading - sent.returned_at)) else 0s
     if busy_for <= 0s and head_start_left <= 0s { return (now, :ready) }
 
     grace_left = max(step.grace - (now - step.fires_at), 0s)
@@ -231,7 +255,9 @@ fn wait_for_turn(step: Step, free_at: MonotonicTime, previous: Sent?) -> (Moment
 
 spec fn has_had_head_start(previous: Sent?, step: Step, reading: MonotonicTime) -> Bool {
   sent = previous else return true
-  (reading - sent.returned_at).micros() >= sent.lead.micros() - step.action.lead.micros()
+  elapsed = (reading - sent.returned_at).micros()
+  if step.action.limit is none { return elapsed >= sent.duration.micros() }
+  elapsed >= sent.lead.micros() - step.action.lead.micros()
 }
 
 // Returns the time on waking. It's checked again because the clock may have been set back.
