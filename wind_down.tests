@@ -1,5 +1,6 @@
 import runs
 import ./samples { at, lean_and_rich, near_and_far, plant_action, sample_plant, with_plant_actions }
+import ./scenes { Machine, Scene, SlowSpell }
 
 fn with_wind_down(take planner: Planner, stop_takes: Span = 10m) -> Planner {
   planner.add(Action.wind_down("close", "valve", 5m), _ => {})
@@ -129,4 +130,103 @@ test "a wind-down with a step past the end of the calendar is left out whole" {
 
     expect wind_down_times(planner.plan(forecast, at(0h))) == []
   })
+}
+
+// A spell is live, or a crossing has its steps, from one time until the other.
+data Period { spell: SlowSpell, from: Moment, until: Moment }
+
+fn period_of(spell: SlowSpell, steps: [Step]) -> Period {
+  own = steps.filter(step => step.crossings().has(spell.crossing))
+  longest_lead = spell.actions.map(action => action.lead).max() else 0s
+  from = own.first()?.fires_at else (spell.begins_leaving - longest_lead)
+  var until = own.map(step => step.fires_at + step.grace + step.action.duration).max() else from
+  if spell.crossing.limit is :lower {
+    until = if spell.reaches_the_end { at(forever) } else { max(until, spell.has_left) }
+  }
+
+  Period { spell, from, until }
+}
+
+// The periods that a wind-down with these actions has to keep out of.
+fn periods_in(scene: Scene, steps: [Step], actions: [Action]) -> List<Period> {
+  scene.spells().map(spell => period_of(spell, steps)).filter(period => {
+    period.spell.crossing.limit is :lower or steps.any(step => {
+      step.crossings().has(period.spell.crossing)
+        and actions.any(action => action.equipment == step.action.equipment)
+    })
+  })
+}
+
+// Tries every time at which anything ends, for each lean spell.
+fn slow_starts(periods: [Period], length: Duration, now: Moment) -> List<Moment> {
+  free = periods
+    .map(period => max(period.until, now))
+    .filter(
+      time => time < at(forever)
+        and periods.all(other => other.until <= time or time + length <= other.from)
+    )
+  lean = periods.filter(period => period.spell.crossing.limit is :lower)
+  starts = lean.filter_map(period => free.filter(time => time >= period.until).min())
+  Set.of(starts).keys().sorted()
+}
+
+type Tens = Int where 0 <= it <= 3
+
+test "wind-downs agree with a slow model, and change nothing else" (
+  scene: Scene,
+  first: (Machine, Tens),
+  rest: [(Machine, Tens)?; 2],
+) {
+  (forecast, now, grace) = (scene.forecast(), scene.now(), scene.grace())
+  var actions = List<Action>()
+  for (machine, tens) in [first].list() + rest.filter_map(job => job) {
+    actions.push(Action.wind_down("{actions.size}", machine.name, 10m * tens))
+  }
+
+  runs.keeping(() => {
+    var planner = scene.planner()
+    (without, misses_without) = planner.plan_what_fits(forecast, now, grace)
+    for action in actions {
+      planner.add(action, _ => {})
+    }
+
+    (plan, misses) = planner.plan_what_fits(forecast, now, grace)
+    expect plan.steps.filter(step => not step.winds_down()) == without.steps
+    expect misses == misses_without and plan.steps.map(step => step.fires_at).is_sorted()
+    expect plan.ends_with_plant_on
+      == scene.spells().any(spell => spell.crossing.limit is :lower and spell.reaches_the_end)
+
+    periods = periods_in(scene, without.steps, actions)
+    length = 1us * actions.sum(action => (grace + action.duration).micros())
+    var expected = List<(Action, Moment, Span)>()
+    for start in slow_starts(periods, length, now) {
+      var time = start
+      for action in actions {
+        expected.push((action, time, grace))
+        time += grace + action.duration
+      }
+    }
+
+    closing = plan.steps.filter(step => step.winds_down())
+    expect closing.map(step => (step.action, step.fires_at, step.grace)) == expected
+
+    for _, wind_down in closing.group_by(step => step.crossing) {
+      expect wind_down.map(step => step.action) == actions
+      expect_in_its_place(wind_down, plan.steps, periods)
+    }
+  })
+}
+
+// Even if their steps tie, a wind-down comes before every period that isn't over when it begins,
+// and after the others. If the plan's order doesn't allow both, the first matters more.
+fn expect_in_its_place(wind_down: [Step], steps: [Step], periods: [Period]) {
+  var rest = steps[..]
+  while rest.first() is some(step) {
+    own = periods.filter(period => step.crossings().has(period.spell.crossing))
+    if own.any(period => period.until > wind_down[0].fires_at) { break }
+    if not own.is_empty() { expect rest.has(wind_down[0]) }
+    rest = rest[1..]
+  }
+
+  expect not wind_down.any(step => rest.has(step))
 }
