@@ -46,29 +46,31 @@ fn town_planner() -> Planner {
   ]
 
   var planner = Planner(plant, districts)
-  for district in districts {
-    start = Action {
-      name: "start the vaporizer",
-      district: district.name,
-      limit: :lower,
-      equipment: "vaporizer",
-      lead: 45m,
-      duration: 30m,
-    }
 
-    open = Action {
-      ..start,
-      name: "open the valve",
-      equipment: "blend valve",
-      lead: 10m,
-      duration: 5m,
-    }
-
-    planner.add(start, step => order(step, "on"))
-    planner.add(open, step => order(step, "open"))
-    planner.add(Action { ..open, name: "ramp down", limit: :upper }, step => order(step, "low"))
+  // There's one blend, so these name no district, and serve them all.
+  start = Action {
+    name: "start the vaporizer",
+    district: none,
+    limit: :lower,
+    equipment: "vaporizer",
+    lead: 45m,
+    duration: 30m,
   }
 
+  open = Action {
+    ..start,
+    name: "open the valve",
+    equipment: "blend valve",
+    lead: 10m,
+    duration: 5m,
+  }
+
+  planner.add(start, step => order(step, "on"))
+  planner.add(open, step => order(step, "open"))
+  planner.add(Action { ..open, name: "ramp down", limit: :upper }, step => order(step, "low"))
+
+  planner.add(Action.wind_down("close the valve", "blend valve", 5m), step => order(step, "shut"))
+  planner.add(Action.wind_down("stop the vaporizer", "vaporizer", 10m), step => order(step, "off"))
   planner
 }
 
@@ -77,16 +79,22 @@ fn time_of_day(moment: Moment) -> Text {
   "{(minutes / 60 % 24).zero_pad(2)}:{(minutes % 60).zero_pad(2)}"
 }
 
+fn why(step: Step) -> Text {
+  if step.winds_down() { return "the lean gas has left" }
+
+  reasons = step.crossings().map(crossing => "{crossing.district} at {time_of_day(crossing.at)}")
+  "the {step.crossing.limit.name} limit is crossed in {reasons.join(" and ")}"
+}
+
 fn dispatch(should_run: Bool) {
   runs.keeping(() => {
     now = Clock.now()
     var plan = town_planner().plan(cold_day(now.round_down(24h) + 24h), now)
     for step in plan.steps {
-      crossing = step.crossing
-      why =
-        "{crossing.district} crosses its {crossing.limit.name} limit at {time_of_day(crossing.at)}"
-      Console.print("{time_of_day(step.fires_at)}  {step.action.name.pad_end(19)}  {why}")
+      Console.print("{time_of_day(step.fires_at)}  {step.action.name.pad_end(19)}  {why(step)}")
     }
+
+    if plan.ends_with_plant_on { Console.print("The day ends with the plant on.") }
 
     while should_run and plan.done < plan.steps.size {
       plan.run() catch trouble {

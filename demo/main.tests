@@ -4,15 +4,15 @@ test "the demo prints its plan, and then fires it" {
   var stdout = FakeStdout.new()
   with Console = edit stdout { dispatch(should_run: true) }
   expect stdout.out.utf8_lossy().lines() == [
-    "05:57  ramp down            Hills crosses its upper limit at 07:00",
-    "11:05  start the vaporizer  Hills crosses its lower limit at 13:00",
-    "11:40  open the valve       Hills crosses its lower limit at 13:00",
-    "11:47  start the vaporizer  Harbor crosses its lower limit at 13:00",
-    "12:22  open the valve       Harbor crosses its lower limit at 13:00",
+    "05:57  ramp down            the upper limit is crossed in Hills at 07:00",
+    "11:05  start the vaporizer  the lower limit is crossed in Hills at 13:00 and Harbor at 13:00",
+    "11:40  open the valve       the lower limit is crossed in Hills at 13:00 and Harbor at 13:00",
+    "15:35  close the valve      the lean gas has left",
+    "15:41  stop the vaporizer   the lean gas has left",
     "blend valve: low",
     "vaporizer: on",
     "blend valve: open",
-    "vaporizer: on",
-    "blend valve: open",
+    "blend valve: shut",
+    "vaporizer: off",
   ]
 }
