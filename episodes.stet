@@ -3,8 +3,15 @@
 part of peakshave
 
 // The spells that share one set of steps, in the order that their gas sets out. Only plant actions
-// answer more than one.
-type Episode = List<Spell>
+// answer more than one. Any other spell is borrowed, since a winter has very many.
+type Episode = alone([Spell]) | of_plant(List<Spell>)
+
+fn Episode.spells(self) -> [Spell] {
+  match self {
+    :alone(spells) => spells
+    :of_plant(spells) => spells
+  }
+}
 
 // The latest episode of plant actions, while other crossings may still join it.
 data Ongoing { position: Size, limit: Limit, began_at: Moment, gone_at: Moment }
@@ -16,28 +23,27 @@ fn Ongoing.admits(self, spell: Spell) -> Bool {
 // Puts each spell in an episode, and lists those in the order of their first spells.
 fn Planner.episodes(self, spells: [Spell]) -> List<Episode> {
   var episodes = List<Episode>(), ongoing: Ongoing? = none
-  for spell in spells {
+  for at, spell in spells {
     crossing = spell.crossing
-    if crossing.delay is not none {
-      if ongoing?.limit != crossing.limit { ongoing = none }
+    if crossing.delay is not none and ongoing?.limit != crossing.limit { ongoing = none }
 
-      if @is_for_plant(crossing) {
-        if edit ongoing is some(latest) and latest.admits(spell) {
-          episodes[latest.position].push(spell)
-          latest.gone_at = max(latest.gone_at, spell.gone_at)
-          continue
-        }
-
-        ongoing = Ongoing {
-          position: episodes.size,
-          limit: crossing.limit,
-          began_at: spell.begins_at,
-          gone_at: spell.gone_at,
-        }
+    if crossing.delay is none or not @is_for_plant(crossing) {
+      episodes.push(:alone(spells[at..at + 1]))
+    } else if edit ongoing is some(latest)
+        and latest.admits(spell)
+        and edit episodes[latest.position] is :of_plant(members) {
+      members.push(spell)
+      latest.gone_at = max(latest.gone_at, spell.gone_at)
+    } else {
+      ongoing = Ongoing {
+        position: episodes.size,
+        limit: crossing.limit,
+        began_at: spell.begins_at,
+        gone_at: spell.gone_at,
       }
-    }
 
-    episodes.push([spell])
+      episodes.push(:of_plant([spell]))
+    }
   }
 
   episodes

@@ -209,12 +209,12 @@ pub fn Planner.plan_what_fits(
   var times = Timetable(now, grace), misses = List<Miss>()
   for at, episode in reverse episodes {
     invariant every done in episodes[at..] {
-      every spell in done { @is_dealt_with(spell.crossing, times.steps, misses) }
+      every spell in done.spells() { @is_dealt_with(spell.crossing, times.steps, misses) }
     }
 
     invariant every step in times.steps {
       any done in episodes[at..] {
-        any spell in done { spell.crossing == step.crossing }
+        any spell in done.spells() { spell.crossing == step.crossing }
       }
     }
 
@@ -227,7 +227,7 @@ pub fn Planner.plan_what_fits(
     invariant every step in times.steps { @is_wanted(step, now, grace) }
     invariant every miss in misses {
       any done in episodes[at..] {
-        any spell in done { spell.crossing == miss.crossing }
+        any spell in done.spells() { spell.crossing == miss.crossing }
       }
     }
 
@@ -249,7 +249,7 @@ pub fn Planner.plan_what_fits(
       every step in times.steps { @lets_earlier_gas_leave(forecast, step) }
     }
 
-    misses.append(@fit(episode, edit times).reversed())
+    misses.append(@fit(episode.spells(), edit times).reversed())
   }
 
   misses.reverse()
