@@ -22,8 +22,32 @@ fn Ongoing.admits(self, spell: Spell) -> Bool {
 
 // Puts each spell in an episode, and lists those in the order of their first spells.
 fn Planner.episodes(self, spells: [Spell]) -> List<Episode> {
+  proved require are_in_order(spells)
+
+  claim @are_episodes_of(result, spells)
+
   var episodes = List<Episode>(), ongoing: Ongoing? = none
   for at, spell in spells {
+    invariant every episode in episodes { @is_episode(episode.spells()) }
+    invariant every episode in episodes {
+      every member in episode.spells() { spells[..at].has(member) }
+    }
+
+    invariant every done in spells[..at] {
+      any episode in episodes { episode.spells().has(done) }
+    }
+
+    invariant are_in_turn(episodes)
+    invariant if are_distinct(spells) { are_disjoint(episodes) }
+    invariant if ongoing is some(latest) {
+      latest.position < episodes.size and every member in episodes[latest.position].spells() {
+        member.crossing.limit == latest.limit
+          and member.crossing.delay is not none
+          and not @has_own_actions(member.crossing)
+          and latest.began_at <= member.begins_at
+      }
+    }
+
     crossing = spell.crossing
     if crossing.delay is not none and ongoing?.limit != crossing.limit { ongoing = none }
 
@@ -49,6 +73,63 @@ fn Planner.episodes(self, spells: [Spell]) -> List<Episode> {
   episodes
 }
 
+spec fn are_in_order(spells: [Spell]) -> Bool {
+  (every spell in spells {
+    if spell.crossing.delay is some(delay) {
+      spell.begins_at.micros() == spell.crossing.at.micros() - delay.micros()
+    }
+  })
+    and every j in 0..spells.size {
+      every i in 0..j { sets_out(spells[i].crossing) <= sets_out(spells[j].crossing) }
+    }
+}
+
+spec fn Planner.are_episodes_of(self, episodes: [Episode], spells: [Spell]) -> Bool {
+  (every episode in episodes { @is_episode(episode.spells()) })
+    and (every episode in episodes {
+      every member in episode.spells() { spells.has(member) }
+    })
+    and (every spell in spells {
+      any episode in episodes { episode.spells().has(spell) }
+    })
+    and are_in_turn(episodes)
+    and (not are_distinct(spells) or are_disjoint(episodes))
+}
+
+// Steps for any one of these spells would do for those after it.
+spec fn Planner.is_episode(self, spells: [Spell]) -> Bool {
+  not spells.is_empty() and every j in 0..spells.size {
+    every i in 0..j {
+      @can_share(spells[i].crossing, spells[j].crossing)
+        and timetable.sets_out_no_sooner(spells[j].crossing, spells[i].crossing)
+        and not spells[i].crossing.is_hopeless(spells[j].clear_at)
+    }
+  }
+}
+
+// No gas of a later episode sets out before an earlier one's first.
+spec fn are_in_turn(episodes: [Episode]) -> Bool {
+  every j in 0..episodes.size {
+    every i in 0..j {
+      every later in episodes[j].spells() {
+        episodes[i].spells().first() is some(first)
+          and sets_out(first.crossing) <= sets_out(later.crossing)
+      }
+    }
+  }
+}
+
+// No crossing is in two episodes, or twice in one.
+spec fn are_disjoint(episodes: [Episode]) -> Bool {
+  every j in 0..episodes.size {
+    are_distinct(episodes[j].spells()) and every i in 0..j {
+      every a in episodes[i].spells() {
+        every b in episodes[j].spells() { a.crossing != b.crossing }
+      }
+    }
+  }
+}
+
 fn Planner.is_for_plant(self, crossing: Crossing) -> Bool {
   @actions.has((none, crossing.limit)) and not @actions.has((crossing.district, crossing.limit))
 }
@@ -56,10 +137,66 @@ fn Planner.is_for_plant(self, crossing: Crossing) -> Bool {
 // Adds an episode's steps, and returns its misses. If it can't fit, its first crossing is a miss,
 // and the rest are tried as one episode.
 fn Planner.fit(self, episode: [Spell], edit times: Timetable) -> List<Miss> {
+  proved require @is_episode(episode)
+
+  spec had = old times.steps
+
+  claim times.not_before == old times.not_before and times.grace == old times.grace
+  claim had.is_prefix_of(times.steps)
+  claim every miss in result {
+    has_crossing(episode, miss.crossing) and @has_true_reason(miss)
+  }
+
+  claim every spell in episode {
+    @is_dealt_with(spell.crossing, times.steps[had.size..], result)
+  }
+
+  claim every step in times.steps[had.size..] {
+    @is_wanted(step, times.not_before, times.grace) and is_within(step, episode)
+  }
+
+  claim if are_distinct(episode) {
+    every step in times.steps[had.size..] { waits_until_clear(step, episode) }
+  }
+
+  claim if are_distinct(episode) {
+    every miss in result {
+      every step in times.steps[had.size..] { not is_for(step, miss.crossing) }
+    }
+  }
+
+  claim every j in had.size..times.steps.size {
+    every i in had.size..j { @may_precede(times.steps[j], times.steps[i]) }
+  }
+
+  claim if timetable.keeps_limits_apart(had)
+      and every step in had { not has_crossing(episode, step.crossing) } {
+    timetable.keeps_limits_apart(times.steps)
+  }
+
+  claim if (every spell in episode { not spell.crossing.is_hopeless(spell.clear_at) })
+      and every step in had { sets_out(step.crossing) >= sets_out(episode[0].crossing) } {
+    every miss in result {
+      miss.reason != :too_late or @lacks_room(miss.crossing, times.not_before, times.grace, had)
+    }
+  }
+
   actions = @answering(episode[0].crossing)
   clear_at = clear_times(episode)
   var misses = List<Miss>()
   for at, spell in episode {
+    invariant identical(times, old times)
+    invariant misses.size == at and every i in 0..at { misses[i].crossing == episode[i].crossing }
+    invariant every miss in misses { @has_true_reason(miss) }
+    invariant if (every member in episode { not member.crossing.is_hopeless(member.clear_at) })
+        and every step in times.steps { sets_out(step.crossing) >= sets_out(episode[0].crossing) } {
+      every miss in misses {
+        miss.reason != :too_late
+          or @lacks_room(miss.crossing, times.not_before, times.grace, times.steps)
+      }
+    }
+
+    prove actions == @actions_due(spell.crossing)
     reason = times.add(spell.crossing, actions, clear_at[at], episode[at + 1..]) else break
     misses.push(Miss { crossing: spell.crossing, reason })
   }
@@ -67,12 +204,48 @@ fn Planner.fit(self, episode: [Spell], edit times: Timetable) -> List<Miss> {
   misses
 }
 
+spec fn has_crossing(spells: [Spell], crossing: Crossing) -> Bool {
+  any spell in spells { spell.crossing == crossing }
+}
+
+spec fn is_within(step: Step, spells: [Spell]) -> Bool {
+  has_crossing(spells, step.crossing)
+    and every crossing in step.joined { has_crossing(spells, crossing) }
+}
+
+spec fn waits_until_clear(step: Step, spells: [Spell]) -> Bool {
+  every spell in spells {
+    if is_for(step, spell.crossing) and spell.clear_at is some(time) {
+      time.micros() <= timetable.takes_effect(step)
+    }
+  }
+}
+
 // For each spell, when the earlier opposite gas has left for both it and those after it.
 fn clear_times(episode: [Spell]) -> List<Moment?> {
+  claim result.size == episode.size
+  claim every i in 0..result.size { is_latest_clear_time(result[i], episode, i) }
+
   var times = episode.map(spell => spell.clear_at)
   for at in reverse 1..times.size {
+    invariant times.size == episode.size
+    invariant every i in 0..times.size {
+      if i < at - 1 {
+        times[i] == episode[i].clear_at
+      } else {
+        is_latest_clear_time(times[i], episode, i)
+      }
+    }
+
     if times[at] is some(later) { times[at - 1] = max(times[at - 1] else later, later) }
   }
 
   times
+}
+
+spec fn is_latest_clear_time(latest: Moment?, episode: [Spell], from: Int) -> Bool {
+  (any j in 0..episode.size { j >= from and episode[j].clear_at == latest })
+    and every j in 0..episode.size {
+      if j >= from and episode[j].clear_at is some(time) { latest is some(last) and time <= last }
+    }
 }

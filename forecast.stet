@@ -168,6 +168,26 @@ pub spec fn Crossing.reverses(
     and limit != @limit
 }
 
+// The crossing's spell has begun by this hour, and is still going on in it.
+pub spec fn Crossing.lasts_through(
+  self,
+  plant: Plant,
+  forecast: Forecast,
+  district: District,
+  hour: Int,
+) -> Bool {
+  @at.micros() <= forecast.start.micros() + hour * 1h.micros() and every since in 0..=hour {
+    forecast.start.micros() + since * 1h.micros() < @at.micros()
+      or limit_broken(plant, forecast, district, since) == @limit
+  }
+}
+
+// When the crossing's gas begins to leave the plant, in microseconds.
+pub spec fn Crossing.begins_to_leave(self, forecast: Forecast) -> Int {
+  delay = @delay else return forecast.start.micros()
+  @at.micros() - delay.micros()
+}
+
 spec fn send_outs(forecast: Forecast) -> [Flow] { forecast.hours.map(hour => hour.send_out) }
 
 // A forecast, with the send-out and the blend's heating value for each of its hours.
@@ -220,6 +240,16 @@ pub spec fn Spell.is_cleared(
   }) and not @crossing.is_hopeless(@clear_at)
 }
 
+// All of the spell's gas has left the plant by `gone_at`, and it says if it includes the last hour.
+pub spec fn Spell.is_gone(self, plant: Plant, forecast: Forecast, district: District) -> Bool {
+  every hour in 0..forecast.hours.size {
+    if @crossing.lasts_through(plant, forecast, district, hour) {
+      leaves_plant(forecast, district, hour + 1) <= @gone_at.micros()
+        and (@includes_last_hour or hour < forecast.hours.size - 1)
+    }
+  }
+}
+
 // Its actions would take effect too soon, even if they were as late as their leads allow.
 pub spec fn Crossing.is_hopeless(self, clear_at: Moment?) -> Bool {
   clear_at is some(time) and @delay is some(delay) and @at.micros() - delay.micros() < time.micros()
@@ -262,6 +292,14 @@ pub fn Outlook.spells(self, district: District, first: Size) -> List<Spell> {
     every found in result { found.is_cleared(@plant, @forecast, district, first) }
   }
 
+  claim every found in result {
+    found.begins_at.micros() == found.crossing.begins_to_leave(@forecast)
+  }
+
+  claim if @forecast.fits_calendar() {
+    every found in result { found.is_gone(@plant, @forecast, district) }
+  }
+
   // `latest` is the last bad hour so far, and the limit that it's beyond.
   var spells = List<Spell>(), latest: (Size, Limit)? = none, clear_at: Moment? = none
   for hour in first..@values.size {
@@ -288,6 +326,10 @@ pub fn Outlook.spells(self, district: District, first: Size) -> List<Spell> {
       every found in spells { found.is_cleared(@plant, @forecast, district, first) }
     }
 
+    invariant if @forecast.fits_calendar() {
+      every found in spells { found.is_gone(@plant, @forecast, district) }
+    }
+
     proof gas_leaves_in_order(@forecast, district, hour)
     proof gas_leaves_in_order(@forecast, district, hour + 1)
     limit = district.limits.broken_by(@values[hour]) else continue
@@ -308,6 +350,7 @@ pub fn Outlook.spells(self, district: District, first: Size) -> List<Spell> {
     }
 
     last = @last_hour_of_spell(district, hour)
+    proof gas_leaves_in_order(@forecast, district, last + 1)
     spells.push(Spell {
       crossing,
       clear_at,
@@ -323,6 +366,13 @@ pub fn Outlook.spells(self, district: District, first: Size) -> List<Spell> {
 // The last hour in a row, from this one on, whose gas is beyond the same limit.
 fn Outlook.last_hour_of_spell(self, district: District, hour: Size) -> Size {
   require hour < @values.size
+
+  spec broken = limit_broken(@plant, @forecast, district, hour)
+
+  claim hour <= result < @values.size
+  claim every since in hour..=result { limit_broken(@plant, @forecast, district, since) == broken }
+  claim result == @values.size - 1
+    or limit_broken(@plant, @forecast, district, result + 1) != broken
 
   limit = district.limits.broken_by(@values[hour])
   var last = hour

@@ -9,7 +9,7 @@ import tasks
 import ./forecast { Outlook, Spell, begins_spell, leaves_plant }
 import ./gas
 import ./pipe
-import ./timetable { Timetable }
+import ./timetable { Timetable, is_for, latest_end }
 
 pub type BadComposition = gas.BadComposition
 pub type Composition = gas.Composition

@@ -13,7 +13,7 @@ pub type Planner {
   claim every name, district in @districts { district.name == name }
   claim every _, district in @districts { has_absolute_pressures(district) }
   claim every key, actions in @actions {
-    is_longest_lead_first(actions) and every action in actions {
+    not actions.is_empty() and is_longest_lead_first(actions) and every action in actions {
       (action.district, action.limit) == key and @commands.has(key_of(action))
     }
   }
@@ -205,35 +205,78 @@ pub fn Planner.plan_what_fits(
   if this_hour >= forecast.hours.size { fail StaleForecast {} }
 
   spells = @spells(forecast, this_hour)
+  (answering, misses) = @answer(spells, now, grace)
+  prove @answers_rightly(forecast, now, grace, answering, misses)
+  spec answered = answering
+  steps = @with_wind_downs(answering, spells, now, grace)
+  prove if forecast.fits_calendar() {
+    every step in steps.filter(step => step.winds_down()) {
+      @spares_lean_gas(forecast, step, answered, misses)
+    }
+  }
+
+  prove every step in steps { @commands.has(key_of(step.action)) }
+  ends_with_plant_on =
+    spells.any(spell => spell.crossing.limit is :lower and spell.includes_last_hour)
+  (Plan { steps, ends_with_plant_on, commands: @commands }, misses)
+}
+
+// Returns the steps that answer these spells, and the misses, both in order of time.
+fn Planner.answer(self, spells: [Spell], now: Moment, grace: Span) -> (List<Step>, List<Miss>) {
+  proved require are_in_order(spells)
+
+  spec steps = result.0
+  spec missed = result.1
+
+  claim timetable.is_safe(steps) and are_in_time_order(steps, missed)
+  claim every spell in spells { @is_dealt_with(spell.crossing, steps, missed) }
+  claim every step in steps { @is_wanted(step, now, grace) and is_within(step, spells) }
+  claim every miss in missed {
+    has_crossing(spells, miss.crossing) and @has_true_reason(miss)
+  }
+
+  claim if every spell in spells { not spell.crossing.is_hopeless(spell.clear_at) } {
+    every miss in missed {
+      miss.reason != :too_late or @lacks_room(miss.crossing, now, grace, steps)
+    }
+  }
+
+  claim if are_distinct(spells) { @is_all_or_none_in_order(steps, missed) }
+  claim if are_distinct(spells) { timetable.keeps_limits_apart(steps) }
+  claim if are_distinct(spells) {
+    every step in steps { waits_until_clear(step, spells) }
+  }
+
   episodes = @episodes(spells)
   var times = Timetable(now, grace), misses = List<Miss>()
   for at, episode in reverse episodes {
+    invariant times.not_before == now and times.grace == grace
     invariant every done in episodes[at..] {
       every spell in done.spells() { @is_dealt_with(spell.crossing, times.steps, misses) }
     }
 
     invariant every step in times.steps {
-      any done in episodes[at..] {
-        any spell in done.spells() { spell.crossing == step.crossing }
-      }
+      any done in episodes[at..] { is_within(step, done.spells()) }
     }
 
     invariant every miss in misses {
-      miss.reason != :too_late
-        or not forecast.fits_calendar()
-        or @lacks_room(miss.crossing, now, grace, times.steps)
+      any done in episodes[at..] { has_crossing(done.spells(), miss.crossing) }
     }
 
-    invariant every step in times.steps { @is_wanted(step, now, grace) }
+    invariant every step in times.steps { @is_wanted(step, now, grace) and is_within(step, spells) }
     invariant every miss in misses {
-      any done in episodes[at..] {
-        any spell in done.spells() { spell.crossing == miss.crossing }
+      @has_true_reason(miss) and has_crossing(spells, miss.crossing)
+    }
+
+    invariant if every spell in spells { not spell.crossing.is_hopeless(spell.clear_at) } {
+      every miss in misses {
+        miss.reason != :too_late or @lacks_room(miss.crossing, now, grace, times.steps)
       }
     }
 
     invariant if are_distinct(spells) {
       every miss in misses {
-        every step in times.steps { step.crossing != miss.crossing }
+        every step in times.steps { not is_for(step, miss.crossing) }
       }
     }
 
@@ -244,26 +287,42 @@ pub fn Planner.plan_what_fits(
     }
 
     invariant if are_distinct(spells) { timetable.keeps_limits_apart(times.steps) }
+    invariant if are_distinct(spells) {
+      every step in times.steps { waits_until_clear(step, spells) }
+    }
 
-    invariant if forecast.fits_calendar() {
-      every step in times.steps { @lets_earlier_gas_leave(forecast, step) }
+    prove every step in times.steps {
+      sets_out(step.crossing) >= sets_out(episode.spells()[0].crossing)
+    }
+
+    prove if are_distinct(spells) {
+      every step in times.steps {
+        every spell in episode.spells() { not is_for(step, spell.crossing) }
+      }
+    }
+
+    prove if are_distinct(spells) {
+      every miss in misses { not has_crossing(episode.spells(), miss.crossing) }
     }
 
     misses.append(@fit(episode.spells(), edit times).reversed())
   }
 
+  prove every spell in spells { @is_dealt_with(spell.crossing, times.steps, misses) }
   misses.reverse()
   misses.sort_by(miss => miss.crossing.at)
-  steps = times.into_steps()
-  prove every spell in spells { @is_dealt_with(spell.crossing, steps, misses) }
-  prove every step in steps { @foresees(forecast, this_hour, step.crossing) }
-  prove every step in steps { @is_wanted(step, now, grace) }
-  prove if are_distinct(spells) { timetable.keeps_limits_apart(steps) }
-  prove if are_distinct(spells) { @is_all_or_none_in_order(steps, misses) }
-  ends_with_plant_on =
-    spells.any(spell => spell.crossing.limit is :lower and spell.includes_last_hour)
-  all_steps = @with_wind_downs(steps, spells, now, grace)
-  (Plan { steps: all_steps, ends_with_plant_on, commands: @commands }, misses)
+  in_order = times.into_steps()
+  prove every spell in spells { @is_dealt_with(spell.crossing, in_order, misses) }
+  prove every step in in_order { @is_wanted(step, now, grace) }
+  prove every step in in_order { is_within(step, spells) }
+  prove every miss in misses { has_crossing(spells, miss.crossing) }
+  prove if are_distinct(spells) { timetable.keeps_limits_apart(in_order) }
+  prove if are_distinct(spells) { @is_all_or_none_in_order(in_order, misses) }
+  prove if are_distinct(spells) {
+    every step in in_order { waits_until_clear(step, spells) }
+  }
+
+  (in_order, misses)
 }
 
 // Lists every district's spells from the hour `first` on, in the order that their gas sets out.
@@ -281,10 +340,16 @@ fn Planner.spells(self, forecast: Forecast, first: Size) -> List<Spell> {
     every spell in result { @is_cleared(forecast, first, spell) }
   }
 
-  claim if forecast.fits_calendar() { are_distinct(result) }
-  claim every j in 0..result.size {
-    every i in 0..j { sets_out(result[i].crossing) <= sets_out(result[j].crossing) }
+  claim every spell in result {
+    spell.begins_at.micros() == spell.crossing.begins_to_leave(forecast)
   }
+
+  claim if forecast.fits_calendar() {
+    every spell in result { @is_gone(forecast, spell) }
+  }
+
+  claim if forecast.fits_calendar() { are_distinct(result) }
+  claim are_in_order(result)
 
   outlook = Outlook(@plant, forecast)
   var spells = List<Spell>()
@@ -293,6 +358,10 @@ fn Planner.spells(self, forecast: Forecast, first: Size) -> List<Spell> {
     invariant if forecast.fits_calendar() { are_distinct(spells) }
     invariant if forecast.fits_calendar() {
       every spell in spells { @is_cleared(forecast, first, spell) }
+    }
+
+    invariant if forecast.fits_calendar() {
+      every spell in spells { @is_gone(forecast, spell) }
     }
 
     spells.append(outlook.spells(district, first))

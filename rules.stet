@@ -11,7 +11,25 @@ spec fn is_stale(forecast: Forecast, now: Moment) -> Bool {
   current_hour(forecast, now) >= forecast.hours.size
 }
 
+// The steps that answer crossings are right by themselves, and the wind-downs are safe among them.
 spec fn Planner.is_right(
+  self,
+  forecast: Forecast,
+  now: Moment,
+  grace: Span,
+  steps: [Step],
+  misses: [Miss],
+) -> Bool {
+  answering = steps.filter(step => not step.winds_down())
+  closing = steps.filter(step => step.winds_down())
+  are_by_time(steps)
+    and @answers_rightly(forecast, now, grace, answering, misses)
+    and are_whole(closing, @actions_for(none, none), now, grace)
+    and (not forecast.fits_calendar()
+      or every step in closing { @spares_lean_gas(forecast, step, answering, misses) })
+}
+
+spec fn Planner.answers_rightly(
   self,
   forecast: Forecast,
   now: Moment,
@@ -21,7 +39,9 @@ spec fn Planner.is_right(
 ) -> Bool {
   first = current_hour(forecast, now)
   (every step in steps {
-    @foresees(forecast, first, step.crossing) and @is_wanted(step, now, grace)
+    @foresees(forecast, first, step.crossing)
+      and (every crossing in step.joined { @foresees(forecast, first, crossing) })
+      and @is_wanted(step, now, grace)
   })
     and (every miss in misses {
       @foresees(forecast, first, miss.crossing) and @has_true_reason(miss)
@@ -55,24 +75,42 @@ spec fn Planner.actions_due(self, crossing: Crossing) -> [Action] {
   @actions_for(if @has_own_actions(crossing) { crossing.district } else { none }, crossing.limit)
 }
 
-spec fn Planner.is_wanted(self, step: Step, now: Moment, grace: Span) -> Bool {
-  @actions_due(step.crossing).has(step.action) and step.fires_at >= now and step.grace == grace
+// The plant's actions for one limit answer them both.
+spec fn Planner.can_share(self, a: Crossing, b: Crossing) -> Bool {
+  a.limit == b.limit and not @has_own_actions(a) and not @has_own_actions(b)
 }
 
-// By the time that the step takes effect, all of its district's earlier gas beyond the other limit
+spec fn Planner.is_wanted(self, step: Step, now: Moment, grace: Span) -> Bool {
+  @actions_due(step.crossing).has(step.action)
+    and (every crossing in step.joined { @can_share(step.crossing, crossing) })
+    and step.fires_at >= now
+    and step.grace == grace
+}
+
+// By the time that the step takes effect, all of its districts' earlier gas beyond the other limit
 // has left the plant.
 spec fn Planner.lets_earlier_gas_leave(self, forecast: Forecast, step: Step) -> Bool {
-  @districts.get(step.crossing.district) is some(district)
-    and every hour in 0..forecast.hours.size {
-      if step.crossing.reverses(@plant, forecast, district, hour) {
-        leaves_plant(forecast, district, hour + 1) <= timetable.takes_effect(step)
-      }
+  time = timetable.takes_effect(step)
+  @is_clear_by(forecast, step.crossing, time)
+    and every crossing in step.joined { @is_clear_by(forecast, crossing, time) }
+}
+
+spec fn Planner.is_clear_by(self, forecast: Forecast, crossing: Crossing, time: Int) -> Bool {
+  @districts.get(crossing.district) is some(district) and every hour in 0..forecast.hours.size {
+    if crossing.reverses(@plant, forecast, district, hour) {
+      leaves_plant(forecast, district, hour + 1) <= time
     }
+  }
 }
 
 spec fn Planner.is_cleared(self, forecast: Forecast, first: Int, spell: Spell) -> Bool {
   @districts.get(spell.crossing.district) is some(district)
     and spell.is_cleared(@plant, forecast, district, first)
+}
+
+spec fn Planner.is_gone(self, forecast: Forecast, spell: Spell) -> Bool {
+  @districts.get(spell.crossing.district) is some(district)
+    and spell.is_gone(@plant, forecast, district)
 }
 
 spec fn Planner.has_true_reason(self, miss: Miss) -> Bool {
@@ -85,7 +123,8 @@ spec fn Planner.has_true_reason(self, miss: Miss) -> Bool {
 }
 
 // The crossing's actions can't each fire as late as their leads allow. They would be in the past,
-// clash with each other, or clash with a step for gas that sets out no sooner.
+// clash with each other, or clash with a step for gas that sets out no sooner. An episode keeps its
+// first crossing's place, so for plant actions that may be any step.
 spec fn Planner.lacks_room(
   self,
   crossing: Crossing,
@@ -95,7 +134,7 @@ spec fn Planner.lacks_room(
 ) -> Bool {
   actions = @actions_due(crossing)
   not timetable.fits_alone(crossing, actions, now, grace) or any step in steps {
-    sets_out(step.crossing) >= sets_out(crossing)
+    (sets_out(step.crossing) >= sets_out(crossing) or not @has_own_actions(crossing))
       and timetable.is_in_the_way(step, crossing, actions)
   }
 }
@@ -126,23 +165,26 @@ spec fn Planner.is_dealt_with(self, crossing: Crossing, steps: [Step], misses: [
   actions = @actions_due(crossing)
   (any miss in misses { miss.crossing == crossing })
     or (not actions.is_empty() and every action in actions {
-      any step in steps { step.crossing == crossing and step.action == action }
+      any step in steps { is_for(step, crossing) and step.action == action }
     })
 }
 
-spec fn are_in_time_order(steps: [Step], misses: [Miss]) -> Bool {
-  (every j in 0..steps.size {
+spec fn are_by_time(steps: [Step]) -> Bool {
+  every j in 0..steps.size {
     every i in 0..j { steps[i].fires_at <= steps[j].fires_at }
-  })
-    and every j in 0..misses.size {
-      every i in 0..j { misses[i].crossing.at <= misses[j].crossing.at }
-    }
+  }
+}
+
+spec fn are_in_time_order(steps: [Step], misses: [Miss]) -> Bool {
+  are_by_time(steps) and every j in 0..misses.size {
+    every i in 0..j { misses[i].crossing.at <= misses[j].crossing.at }
+  }
 }
 
 // A crossing that's missed has no steps, and any other's follow the order of its actions.
 spec fn Planner.is_all_or_none_in_order(self, steps: [Step], misses: [Miss]) -> Bool {
   (every miss in misses {
-    every step in steps { step.crossing != miss.crossing }
+    every step in steps { not is_for(step, miss.crossing) }
   })
     and every j in 0..steps.size {
       every i in 0..j { @may_precede(steps[i], steps[j]) }
@@ -153,13 +195,70 @@ spec fn Planner.is_all_or_none_in_order(self, steps: [Step], misses: [Miss]) -> 
 // difference in their leads. No action comes before itself, so none has two steps.
 spec fn Planner.may_precede(self, first: Step, second: Step) -> Bool {
   actions = @actions_due(first.crossing)
-  first.crossing != second.crossing
-    or (appears_before(actions, first.action, second.action)
+  are_for_different_crossings(first, second)
+    or (first.crossing == second.crossing
+      and appears_before(actions, first.action, second.action)
       and timetable.ready_at(first) <= timetable.ready_at(second))
+}
+
+spec fn are_for_different_crossings(a: Step, b: Step) -> Bool {
+  every crossing: Crossing { not (is_for(a, crossing) and is_for(b, crossing)) }
 }
 
 spec fn are_distinct(spells: [Spell]) -> Bool {
   every j in 0..spells.size {
     every i in 0..j { spells[i].crossing != spells[j].crossing }
+  }
+}
+
+// Each of these wind-down steps has the first action, or else follows a step of the same wind-down
+// that has the action before, just as that one is over. None is left without the rest.
+spec fn are_whole(steps: [Step], actions: [Action], now: Moment, grace: Span) -> Bool {
+  (steps.is_empty() or steps.last()?.action == actions.last()) and every i in 0..steps.size {
+    steps[i].fires_at >= now and steps[i].grace == grace and any k in 0..actions.size {
+      steps[i].action == actions[k]
+        and if k == 0 {
+          i == 0 or steps[i - 1].action == actions[actions.size - 1]
+        } else {
+          i > 0
+            and steps[i - 1].action == actions[k - 1]
+            and steps[i - 1].crossing == steps[i].crossing
+            and latest_end(steps[i - 1]) == steps[i].fires_at.micros()
+        }
+    }
+  }
+}
+
+// A wind-down's step is over before the first step for any lean gas, or else comes once those steps
+// are over and that gas has all left the plant. Gas that's missed counts from when it begins to
+// leave.
+spec fn Planner.spares_lean_gas(
+  self,
+  forecast: Forecast,
+  closing: Step,
+  steps: [Step],
+  misses: [Miss],
+) -> Bool {
+  time = closing.fires_at.micros()
+  (every step in steps {
+    step.crossing.limit != :lower
+      or latest_end(closing) <= step.fires_at.micros()
+      or (latest_end(step) <= time
+        and @has_left(forecast, step.crossing, time)
+        and every crossing in step.joined { @has_left(forecast, crossing, time) })
+  })
+    and every miss in misses {
+      miss.crossing.limit != :lower
+        or latest_end(closing) <= miss.crossing.begins_to_leave(forecast)
+        or @has_left(forecast, miss.crossing, time)
+    }
+}
+
+// The crossing's spell ends before the forecast does, and its last gas has left the plant by then.
+spec fn Planner.has_left(self, forecast: Forecast, crossing: Crossing, time: Int) -> Bool {
+  @districts.get(crossing.district) is some(district) and every hour in 0..forecast.hours.size {
+    if crossing.lasts_through(@plant, forecast, district, hour) {
+      hour < forecast.hours.size - 1 and leaves_plant(forecast, district, hour + 1) <= time
+    }
   }
 }

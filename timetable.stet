@@ -37,15 +37,36 @@ pub data Step {
 
 // Every crossing that the step answers, in the order that their gas sets out.
 pub fn Step.crossings(self) -> List<Crossing> {
+  claim every crossing: Crossing {
+    result.has(crossing) == (not @winds_down() and is_for(self, crossing))
+  }
+
   if @winds_down() { [] } else { [@crossing].list() + @joined }
 }
 
 pub fn Step.winds_down(self) -> Bool { @action.limit is none }
 
+pub spec fn is_for(step: Step, crossing: Crossing) -> Bool {
+  step.crossing == crossing or step.joined.has(crossing)
+}
+
 // The rules are in microseconds, since sums of Moments and Durations are clamped.
-pub spec fn is_in_time(step: Step, fired: Moment) -> Bool {
-  step.crossing.delay is some(delay)
-    and fired.micros() + step.action.lead.micros() + delay.micros() <= step.crossing.at.micros()
+pub spec fn is_in_time(step: Step, fired: Moment) -> Bool { meets_lead(step, fired.micros()) }
+
+// Firing then is at least the lead and the delay ahead of every crossing that the step answers.
+spec fn meets_lead(step: Step, fired: Int) -> Bool {
+  ready = fired + step.action.lead.micros()
+  step.winds_down()
+    or (is_ahead_of(ready, step.crossing)
+      and every crossing in step.joined { is_ahead_of(ready, crossing) })
+}
+
+spec fn is_ahead_of(time: Int, crossing: Crossing) -> Bool {
+  crossing.delay is some(delay) and time + delay.micros() <= crossing.at.micros()
+}
+
+pub spec fn sets_out_no_sooner(crossing: Crossing, than: Crossing) -> Bool {
+  than.delay is some(delay) and is_ahead_of(than.at.micros() - delay.micros(), crossing)
 }
 
 pub spec fn allows(step: Step, fired: Moment) -> Bool {
@@ -54,12 +75,10 @@ pub spec fn allows(step: Step, fired: Moment) -> Bool {
 
 // The step meets its lead time even if it fires at the end of its grace.
 pub spec fn is_early_enough(step: Step) -> Bool {
-  step.crossing.delay is some(delay)
-    and step.fires_at.micros() + step.grace.micros() + step.action.lead.micros() + delay.micros()
-      <= step.crossing.at.micros()
+  meets_lead(step, step.fires_at.micros() + step.grace.micros())
 }
 
-spec fn latest_end(step: Step) -> Int {
+pub spec fn latest_end(step: Step) -> Int {
   step.fires_at.micros() + step.grace.micros() + step.action.duration.micros()
 }
 
@@ -96,7 +115,7 @@ pub spec fn takes_effect(step: Step) -> Int { ready_at(step) + step.grace.micros
 
 // The steps are these actions in reverse, and each is ahead of those that follow it by at least the
 // difference in their leads.
-spec fn answers(steps: [Step], crossing: Crossing, actions: [Action]) -> Bool {
+pub spec fn answers(steps: [Step], crossing: Crossing, actions: [Action]) -> Bool {
   steps.size == actions.size and every i in 0..steps.size {
     steps[i].crossing == crossing
       and steps[i].action == actions[actions.size - 1 - i]
@@ -183,7 +202,13 @@ pub fn Timetable.add(
   clear_at: Moment? = none,
   joined: [Spell] = [],
 ) -> Reason? {
+  proved require every spell in joined { sets_out_no_sooner(spell.crossing, crossing) }
+
   claim if result is not none { identical(self, old self) }
+  claim every step in @steps[old @steps.size..] {
+    step.joined == joined.map(spell => spell.crossing)
+  }
+
   claim if result is none {
     (old @steps).is_prefix_of(@steps) and answers(@steps[old @steps.size..], crossing, actions)
   }
@@ -264,7 +289,11 @@ pub fn Timetable.add(
   }
 
   // This is left until now, since a long episode may be tried many times.
+  spec unshared = added
   for edit step in added { step.joined = joined.map(spell => spell.crossing) }
+  prove added.size == unshared.size and every i in 0..added.size {
+    added[i] == Step { ..unshared[i], joined: joined.map(spell => spell.crossing) }
+  }
 
   @steps.append(added)
   for key, time in booked {
