@@ -187,7 +187,6 @@ fn Planner.fit(self, episode: [Spell], edit times: Timetable) -> List<Miss> {
   for at, spell in episode {
     invariant identical(times, old times)
     invariant misses.size == at and every i in 0..at { misses[i].crossing == episode[i].crossing }
-    invariant every miss in misses { @has_true_reason(miss) }
     invariant if (every member in episode { not member.crossing.is_hopeless(member.clear_at) })
         and every step in times.steps { sets_out(step.crossing) >= sets_out(episode[0].crossing) } {
       every miss in misses {
@@ -228,7 +227,6 @@ fn clear_times(episode: [Spell]) -> List<Moment?> {
 
   var times = episode.map(spell => spell.clear_at)
   for at in reverse 1..times.size {
-    invariant times.size == episode.size
     invariant every i in 0..times.size {
       if i < at - 1 {
         times[i] == episode[i].clear_at

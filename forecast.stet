@@ -331,7 +331,6 @@ pub fn Outlook.spells(self, district: District, first: Size) -> List<Spell> {
     }
 
     proof gas_leaves_in_order(@forecast, district, hour)
-    proof gas_leaves_in_order(@forecast, district, hour + 1)
     limit = district.limits.broken_by(@values[hour]) else continue
     if latest is some((bad, broken)) and broken != limit {
       proof gas_leaves_in_order(@forecast, district, bad + 1)

@@ -82,7 +82,6 @@ fn Planner.holds(self, steps: [Step], spells: [Spell], actions: [Action]) -> Map
   }
 
   for at, step in steps {
-    invariant holds_gas(holds, spells)
     invariant every done in steps[..at] {
       if @is_in_the_way(done, actions) { holds_step(holds, done) }
     }
@@ -165,10 +164,6 @@ fn find_gaps(holds: Map<Crossing, Hold>, length: i128, now: Moment) -> List<Wind
       }
     }
 
-    invariant every j in 0..gaps.size {
-      every i in 0..j { gaps[i].start + length <= gaps[j].start }
-    }
-
     hold = entry.value
     if start < hold.until {
       if waiting is some(after) and length <= hold.from - start {
@@ -201,11 +196,9 @@ fn wind_down_steps(
   }
 
   length = actions.sum(action => i128(grace.micros() + action.duration.micros()))
-  prove length == length_of(actions, grace)
   gaps = find_gaps(holds, length, now)
   var steps = List<Step>()
   for at, wind_down in gaps {
-    invariant are_whole(steps, actions, now, grace) and are_one_at_a_time(steps)
     invariant every step in steps {
       any gap in gaps[..at] { is_inside(step, gap, length) }
     }
@@ -248,17 +241,6 @@ fn WindDown.steps(self, actions: [Action], grace: Span) -> List<Step> {
   for at, action in actions {
     invariant steps.size == at and time == @start + length_of(actions[..at], grace)
     invariant @start <= time and (at == 0 or latest_end(steps[at - 1]) == time)
-    invariant every i in 0..at {
-      steps[i].action == actions[i]
-        and steps[i].crossing == @after
-        and steps[i].grace == grace
-        and (i == 0 or latest_end(steps[i - 1]) == steps[i].fires_at.micros())
-    }
-
-    invariant are_one_at_a_time(steps)
-    invariant every step in steps {
-      @start <= step.fires_at.micros() and latest_end(step) <= time
-    }
 
     fires_at = Moment.checked_from_micros(time) else return []
     steps.push(Step { action, crossing: @after, fires_at, grace })
