@@ -94,6 +94,7 @@ Trouble is Shown {
   }
 }
 
+// The districts that a step answers, or else the wind-down.
 fn purpose_of(step: Step) -> Text {
   if step.winds_down() { return "the wind-down" }
   Set.of(step.crossings().map(crossing => crossing.district)).keys().join(", ")

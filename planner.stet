@@ -166,8 +166,9 @@ StaleForecast is Shown {
   fn text(self) -> Text { "the forecast has no hours left" }
 }
 
-// Plans the actions for every crossing, with none before `now`. Each step may fire up to `grace`
-// after its time. If any crossing can't be answered, this fails with the earliest.
+// Plans the actions for every crossing, and the wind-downs, with none before `now`. Each step may
+// fire up to `grace` after its time. If any crossing can't be answered, this fails with the
+// earliest.
 pub fn Planner.plan(self, forecast: Forecast, now: Moment, grace: Span = 1m) -> Plan
     fails Miss | StaleForecast {
   claim (fails StaleForecast) == is_stale(forecast, now)

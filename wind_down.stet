@@ -287,14 +287,14 @@ fn merge(
       }
     }
 
-    if next_closing == closing.size
-        or (next < steps.size
-          and goes_before(
-            steps[next],
-            closing[next_closing],
-            closing[next_closing - next_closing % per_wind_down].fires_at,
-            holds,
-          )) {
+    is_crossings_turn = if next < steps.size and next_closing < closing.size {
+      began = closing[next_closing - next_closing % per_wind_down].fires_at
+      goes_before(steps[next], closing[next_closing], began, holds)
+    } else {
+      next < steps.size
+    }
+
+    if is_crossings_turn {
       merged.push(steps[next])
       next += 1
     } else {
@@ -306,8 +306,9 @@ fn merge(
   merged
 }
 
-// Whether a crossing's step fires before one of a wind-down's. With no grace, they can tie even if
-// the wind-down only touches that crossing's hold, and then it has to keep to its own side.
+// Whether a crossing's step fires before one of the wind-down that `began` then. With no grace,
+// they can tie where the wind-down only touches that crossing's hold, and it has to keep to its
+// side.
 fn goes_before(step: Step, closing: Step, began: Moment, holds: Map<Crossing, Hold>) -> Bool {
   if step.fires_at != closing.fires_at { return step.fires_at < closing.fires_at }
 
