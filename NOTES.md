@@ -100,9 +100,11 @@
   that it ends with the plant on, whichever actions the planner has.
 - Once each lean spell stops being live, a wind-down is planned for the earliest time, not before
   `now`, at which the whole of it overlaps no live lean spell, and no crossing that uses any of its
-  equipment, from that crossing's first step until its steps are over. It may touch them, but one
-  that lasts no time still can't fall inside it.
+  equipment, from that crossing's first step until its steps are over. It may touch them, but a
+  spell that's live for only an instant still can't fall inside it.
 - Spells that get the same time share one wind-down. If there's no such time, there's none. It never
   moves another step, or causes a miss.
+- If a wind-down's step ties with a crossing's, the crossing's comes first, unless it's for a spell
+  or a crossing that the wind-down has to be over before.
 - A run treats a wind-down as a crossing of its own, with the same grace and trouble, whatever went
   wrong before it. A step's head start is its whole duration.

@@ -2,7 +2,7 @@
 Plans propane-air peak shaving. Give it hourly forecasts of send-out and supply composition, and the
 pipe that leads to each district. It finds when the blend will cross a district's heating value
 limits, and fires your stored actions ahead of that, allowing for the time that gas spends in the
-pipe.
+pipe. It can start the plant once for all the districts, and wind it down afterward.
 
 Add it with `stet add PATH/TO/peakshave gas/peakshave`. `Plan.run` reads the clock and waits, so put
 `may use Clock, Timer, tasks, clock.sleep_until`, indented, below the package's entry in package.stet.
@@ -27,7 +27,7 @@ fn main() {
 
   open = Action {
     name: "open",
-    district: "north",
+    district: "north",  // With `none`, it would be a plant action.
     limit: :lower,
     equipment: "valve 1",
     lead: 15m,
@@ -54,15 +54,19 @@ fn main() {
 ```
 
 That step is due at the crossing (3 h), less the travel delay (3,534 s), the lead (15 min) and a
-minute's grace for waking late. demo/main.stet plans a whole day for two districts.
+minute's grace for waking late. demo/main.stet plans a whole day for two districts, with plant
+actions and a wind-down.
 
 | Call | What it does |
 |-|-|
 | `Gas(composition)`, `Gas.blend(portions)` | Check an analysis, or mix gases, and give the heating value. |
 | `plant.blend(hour)` | Gives an hour's blend. Propane-air makes up send-out above the pipeline's limit. |
 | `planner.add(action, command)` | Stores an action. Its command should send the order and return, or fail with a `Fault`. |
-| `planner.plan(forecast, now, grace = 1m)` | Times the actions for every crossing, or fails with the first `Miss`. |
+| `Action.wind_down(name, equipment, duration)` | Makes a wind-down action, for `planner.add`. |
+| `planner.plan(forecast, now, grace = 1m)` | Times the actions for every crossing, and the wind-downs, or fails with the first `Miss`. |
 | `planner.plan_what_fits(…)` | Returns a plan for the crossings that can be answered, and a list of the rest. |
+| `step.crossings()`, `step.winds_down()` | List every crossing that a step answers, and say whether it's a wind-down's, which answers none. |
+| `plan.ends_with_plant_on` | Says that a lean spell includes the forecast's last hour, so no wind-down follows it. That's no miss. |
 | `plan.run()` | Fires each step at its time. If one is late, finds its equipment busy, can't leave the step before it a whole head start, or fails, it gives up that crossing and fails. Call it again to go on. |
 
 Heating values are gross kJ per standard cubic meter (15 °C, 101.325 kPa), flows are standard cubic
@@ -79,6 +83,21 @@ A clash over equipment moves steps earlier. A step takes effect at its planned t
 and its lead, and that's never before the last gas of its district's previous spell beyond the other
 limit leaves the plant. Nothing else but `now` limits how early a clash moves a step.
 
+## Plant actions and wind-downs
+An action with `district: none` is a plant action. Those answer their limit for every district that
+has no actions of its own for it. They fire once for each episode, which is a run of crossings whose
+gas leaves the plant together, and are timed for the first. That one is `step.crossing`.
+
+Wind-down actions fire in the order that you add them, so add the valve's before the vaporizer's.
+They follow each lean spell, answered or missed, as soon as its gas has left the plant and there's
+room for them all. Their `step.crossing` is that of a lean spell that they follow, and their
+action's `district` and `limit` are `none`. NOTES.md has the exact rules for both kinds.
+
+- **A wind-down ignores send-out.** It's planned even for an hour in which send-out is above the
+  pipeline's limit, when propane-air is making up the rest.
+- **A new plan has no wind-down for a spell that's past.** If you plan again once a lean spell's
+  hours are over, and the old plan's wind-down hasn't finished, that's left to you.
+
 ## What's proved
 **Gas and pipe**
 - An analysis is accepted just when no fraction is negative and they add up to between 0.99 and 1.01,
@@ -91,27 +110,35 @@ limit leaves the plant. Nothing else but `now` limits how early a clash moves a 
 - A planner is refused just when two districts share a name, or a segment is below 101 kPa.
 
 **A plan,** from `plan` or `plan_what_fits`, for the districts and actions that you gave the planner
-- Every spell of bad gas from the current hour on has a step for each of its actions, or is a `Miss`.
-- Every step and miss is for such a spell, with the time that it begins in your forecast and the
-  delay along that district's route. A spell that's already under way is dated from the start of the
-  current hour. A step has one of that district's actions for that limit.
-- Every step has the grace that you asked for, isn't before `now`, and is at least its lead time and
-  its delay ahead of its crossing, even at the end of its grace.
+- Every spell of bad gas from the current hour on has a step for each of its actions, or is a
+  `Miss`. Those are its district's own actions for that limit, or else the plant's.
+- Every crossing that's answered or missed is such a spell, with the time that it begins in your
+  forecast and the delay along that district's route. A spell that's already under way is dated from
+  the start of the current hour. A step that answers it has one of its actions.
+- Every step has the grace that you asked for, and isn't before `now`. It's at least its lead time
+  and the delay ahead of every crossing that it answers, even at the end of its grace.
 - No two steps' planned times overlap on one piece of equipment, wherever in its grace each one
   fires, given the durations that you state.
 - Once a crossing has used a piece of equipment, no step for the opposite limit is planned on it
   until all of that crossing's steps are over, grace and duration included. (*)
-- No step takes effect while its district's earlier gas beyond the other limit is still to leave the
-  plant. Where that gas's delay is unknown, it's taken to leave as the forecast starts. (*)
+- No step takes effect while earlier gas beyond the other limit is still to leave the plant, for any
+  district that it answers. Where that gas's delay is unknown, it's taken to leave as the forecast
+  starts. (*)
 - A crossing that's missed has no steps. Any other has each action once, longest lead first. (*)
 - A crossing is only too late if its actions can't each fire as late as their leads allow. That
   moving them earlier is then tried as far back as the rules allow is only tested. (*)
+- No wind-down is planned to be under way from the first step for a lean spell until its steps are
+  over and its last gas has left the plant. A missed spell counts from when its gas begins to leave,
+  and one that includes the last hour never ends. (*)
+- A wind-down has all of its actions in the order that you added them, each planned for when the one
+  before is over. That there is a wind-down wherever one is due is only tested.
 - `plan` gives the same steps as `plan_what_fits`, or fails with the earliest miss. Both refuse a
   forecast as stale just when it has no hours left.
 
 Those marked (*) leave out a forecast that runs past the last `Moment`, at about the year 20,000.
 
-**A run,** over any number of calls of `run` on one plan
+**A run,** over any number of calls of `run` on one plan. A wind-down counts as a crossing here
+and in the next section.
 - No step fires twice, or before each earlier step for its crossing has been carried out.
 - A step is given up only if `run` fails with it, or an earlier step for the same crossing went
   wrong. It's only called late once its grace is over.
@@ -122,19 +149,26 @@ command. The proofs don't see that line, or what your command does.
 ## What's checked as it runs
 The clock is read just before each command is called, and a step that's outside its window isn't
 fired. Nor is one whose equipment is still busy with an earlier step of the same plan, or whose
-crossing's previous step hasn't had its head start, which is the difference in their leads. It's
-proved that no call of `fire` gets round those checks. A jump of the clock just after them isn't
-seen. Opposite limits are kept apart by the plan's times and order, and that isn't checked again.
+crossing's previous step hasn't had its head start, which is the difference in their leads, or in a
+wind-down its whole duration. It's proved that no call of `fire` gets round those checks. A jump of
+the clock just after them isn't seen. Opposite limits are kept apart by the plan's times and order,
+and so are wind-downs and lean gas. Neither is checked again.
 
 ## What's only tested
 - An analysis's heating value, a blend's composition, and the formula for the gas that a segment
   holds. They agree with hand calculations, and with following a parcel of gas.
 - A step is earlier than its lead calls for only when another step forces that, and equipment takes
   crossings in the order that their gas sets out. Plans agree with a slow model of those rules.
+- Which crossings share an episode, and how the rest are tried when it can't fit. That agrees with a
+  slow model.
+- Each lean spell gets the earliest wind-down that's allowed, which moves no other step and causes
+  no miss, and `ends_with_plant_on` is right. Those agree with a slow model too.
+- A wind-down goes ahead whatever went wrong before it.
 - A step calls its own command, once, and that command's failure is reported.
 - An action's duration and its head start count from when its command returns, in real time, even if
   the clock is set or a command is slow.
 - A run takes the steps in order, fires each as soon as it's due and passes those checks, and stops
   when it's canceled. It notices a change of the clock in time, if the grace is a second or more.
 - A caller can't copy or rewind a plan.
-- A winter of hourly forecasts for 500 districts, about a million steps, is planned in full.
+- A winter of hourly forecasts for 500 districts, about a million steps, is planned in full. So is
+  one with plant actions and a wind-down, even if it's all one episode.

@@ -683,7 +683,7 @@ test "a wind-down that goes wrong stops neither the next episode nor the next wi
   })
 }
 
-test "a wind-down's step waits out the whole of the one before, whatever the clock and commands do" (
+test "a wind-down's step has its whole duration, whatever the clock and commands do" (
   minutes: [u8; 3],
   upsets: [Upset; 3],
   jumps: [(u8, i8); 2],
