@@ -1,9 +1,11 @@
 # Notes
 
 ## Open questions
-1. **Should a spell that's past keep a crossing out of an episode?** Here it doesn't, since past
-   hours count only toward the delay. It can only matter when the episode's first gas left before
-   `now`, and the past spell's gas has all left by then too.
+1. **Should a valve open if its vaporizer's start was struck?** The ticket on strikes has a run go
+   on with the rest of the plan, but rules 6, 8 and 12 forbid that for the later steps of the same
+   crossing or wind-down. Here the rules win, and those steps are given up and reported. So striking
+   "close" loses its "stop", and striking "start" loses its "open", even if an earlier strike has
+   left the vaporizer warm.
 
 ## Rules that must always hold
 1. A blend's heating value lies between the lowest and the highest of the gases in it.
@@ -27,6 +29,7 @@
     has left the plant.
 12. A wind-down doesn't stop the vaporizer until the valve has had its whole time to close, whatever
     the clock and the commands do.
+13. A step that has been struck never fires.
 
 ## Other rules
 - The travel delay shifts an action earlier. A forecast hour is the hour in which customers get that
@@ -85,7 +88,7 @@
     began.
   - Its gas begins to leave no later than the episode's last gas leaves.
   - Its district's earlier gas beyond the other limit has left by the time that the episode's gas
-    begins to.
+    begins to. A spell that's wholly past keeps no crossing out.
 - An episode is planned and run as its first crossing would be, but takes effect only once all of
   its districts' earlier opposite gas has left. If it can't fit, its first crossing is a miss as too
   late, and the rest are tried as one episode, in the same place in the order.
@@ -108,3 +111,14 @@
   or a crossing that the wind-down has to be over before.
 - A run treats a wind-down as a crossing of its own, with the same grace and trouble, whatever went
   wrong before it. A step's head start is its whole duration.
+
+### Strikes
+- A strike is of one step, by its position, for every crossing that it answers. It strikes no other
+  step, and changes no step's time or position, nor whether the plan ends with the plant on.
+- A position that the plan doesn't have is refused, and so is a step that's counted as done, even a
+  struck one. A refusal changes nothing. Otherwise steps can be struck in any order, and again.
+- A run counts a struck step as done when it comes to it. It doesn't wait for it or report it, and
+  the step takes up no equipment.
+- A step that isn't struck, but follows a struck one in its crossing or wind-down, is given up with
+  the rest of them, as `:follows_struck`. That's reported as soon as the run comes to it, without
+  waiting for its time, unless that crossing or wind-down has already been given up.
