@@ -36,11 +36,15 @@ pub unique type Plan {
   pub readonly steps: List<Step>,
   // A lean spell includes the forecast's last hour, so no wind-down follows it.
   pub readonly ends_with_plant_on: Bool,
-  // How many of the steps have been fired or given up.
+  // How many of the steps have been fired, given up or passed over as struck.
   pub readonly done: Size = 0,
   commands: Map<ActionKey, Command>,
+  // The position of each step that has been struck.
+  struck: Set<Int> = Set(),
   // Each sequence that had a step go wrong.
   abandoned: Set<Sequence> = Set(),
+  // Each sequence in which a run has passed over a struck step.
+  cut_short: Set<Sequence> = Set(),
   // When each piece of equipment finishes its latest action. The steps' times can't say, since a
   // command may be slow, and the wall clock may be set forward.
   free_at: Map<Text, MonotonicTime> = Map(),
@@ -78,7 +82,36 @@ spec fn went_wrong(sequence: Sequence, steps: [Step], carried_out: [Size]) -> Bo
   }
 }
 
-pub type Trouble = late(Step) | busy(Step) | no_head_start(Step) | failed(Step, Fault) | interrupted
+pub type StrikeError = no_such_step | already_done
+
+StrikeError is Shown {
+  fn text(self) -> Text {
+    match self {
+      :no_such_step => "the plan has no such step"
+      :already_done => "that step is already done"
+    }
+  }
+}
+
+// Keeps the step at this position in `steps` from ever firing. There's no way to take that back.
+//
+// The later steps of its crossing or wind-down may depend on it, so they can't fire either. Strike
+// them too, or a run will report the first of them as `:follows_struck`.
+pub fn Plan.strike(edit self, position: Int) fails StrikeError {
+  if not 0 <= position < @steps.size { fail :no_such_step }
+  if position < @done { fail :already_done }
+  @struck.add(position)
+}
+
+pub fn Plan.is_struck(self, position: Int) -> Bool { @struck.has(position) }
+
+pub type Trouble =
+  | late(Step)
+  | busy(Step)
+  | no_head_start(Step)
+  | follows_struck(Step)
+  | failed(Step, Fault)
+  | interrupted
 
 Trouble is Shown {
   fn text(self) -> Text {
@@ -88,6 +121,8 @@ Trouble is Shown {
         "couldn't {step.action.name} for {purpose_of(step)}: {step.action.equipment} is busy"
       :no_head_start(step) =>
         "couldn't {step.action.name} for {purpose_of(step)}: the step before it needs more time"
+      :follows_struck(step) =>
+        "couldn't {step.action.name} for {purpose_of(step)}: a step before it was struck"
       :failed(step, fault) => "couldn't {step.action.name} for {purpose_of(step)}: {fault.reason}"
       :interrupted => "the wait for the next step was interrupted"
     }
@@ -107,6 +142,9 @@ fn purpose_of(step: Step) -> Text {
 // gives up the rest of that crossing's steps, since they may depend on it, and fails at once so
 // that someone can be told. Call it again to go on with the other crossings. After `:interrupted`,
 // nothing has been given up.
+//
+// A struck step is passed over at once. A step that follows one in its crossing, and isn't struck
+// itself, is given up in the same way as one that can't fire, but without waiting for its time.
 //
 // A wind-down counts as a crossing of its own, in which a step's head start is its whole duration.
 pub fn Plan.run(edit self) fails Trouble uses Clock, Timer, tasks {
@@ -179,9 +217,22 @@ pub fn Plan.run(edit self) fails Trouble uses Clock, Timer, tasks {
     position = @done
     step = @steps[position]
     sequence = sequence_of(step)
+    if @struck.has(position) {
+      @cut_short.add(sequence)
+      @done += 1
+      continue
+    }
+
     if @abandoned.has(sequence) {
       @done += 1
       continue
+    }
+
+    // This may be a valve whose vaporizer wasn't started. The sooner someone knows, the better.
+    if @cut_short.has(sequence) {
+      @abandoned.add(sequence)
+      @done += 1
+      fail :follows_struck(step)
     }
 
     free_at = @free_at.get(step.action.equipment) else MonotonicTime.distant_past()

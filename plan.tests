@@ -143,6 +143,8 @@ test "trouble says which step it was with" {
     expect "{Trouble.busy(step)}" == "couldn't start for near: vaporizer is busy"
     expect "{Trouble.no_head_start(step)}"
       == "couldn't start for near: the step before it needs more time"
+    expect "{Trouble.follows_struck(step)}"
+      == "couldn't start for near: a step before it was struck"
     jammed = Trouble.failed(step, Fault { reason: "it's jammed" })
     expect "{jammed}" == "couldn't start for near: it's jammed"
   })
@@ -479,6 +481,7 @@ test "a run agrees with a dispatcher's, whichever commands are slow or fail" (
           :late(step) => Diary.note(:late(step))
           :busy(step) => Diary.note(:busy(step))
           :no_head_start(step) => Diary.note(:no_head_start(step))
+          :follows_struck(_) => panic("nothing is struck")
           :failed(step, _) => Diary.note(:failed(step))
           :interrupted => panic("nothing interrupts it")
         }
@@ -718,4 +721,191 @@ test "a wind-down's step has its whole duration, whatever the clock and commands
   for i in 1..calls.size {
     expect calls[i].began - calls[i - 1].ended >= calls[i - 1].step.action.duration
   }
+}
+
+// It has the plant's actions for both limits, and a wind-down. The command of the action that's
+// named `jammed` fails.
+fn whole_plant(districts: [District], jammed: Str = "") -> Planner {
+  var planner = Planner(sample_plant(), districts)
+  for action in [
+    plant_action("start", :lower, "vaporizer", 45m, 10m),
+    plant_action("open", :lower, "valve", 15m, 5m),
+    plant_action("ramp", :upper, "valve", 15m, 5m),
+    Action.wind_down("close", "valve", 5m),
+    Action.wind_down("stop", "vaporizer", 10m),
+  ] {
+    planner.add(action, _ => {
+      if action.name == jammed { fail Fault { reason: "it's jammed" } }
+      order(action.name)
+    })
+  }
+
+  planner
+}
+
+fn rich_then_lean() -> Plan {
+  whole_plant(near_and_far()).plan(lean_and_rich([5, 6], [2], 12), at(0h))
+}
+
+const five_steps: List<(Text, Duration)> = [
+  ("ramp", 1h + 14m),
+  ("start", 3h + 44m),
+  ("open", 4h + 14m),
+  ("close", 7h),
+  ("stop", 7h + 6m),
+]
+
+fn Plan.times(self) -> List<(Text, Duration)> {
+  @steps.map(step => (step.action.name, step.fires_at - at(0h)))
+}
+
+fn Plan.struck_positions(self) -> List<Int> {
+  List.filled_by(@steps.size, position => position).filter(position => @is_struck(position))
+}
+
+test "a struck step stays in the plan and doesn't fire, even if it's struck twice" {
+  strikes = each(1, 2)
+  runs.keeping(() => {
+    var plan = rich_then_lean()
+    expect plan.times() == five_steps and plan.steps[0].crossings().size == 2
+    for _ in 0..strikes { plan.strike(0) }
+    expect plan.struck_positions() == [0] and plan.done == 0
+
+    plan.run()
+    expect Equipment.taken == five_steps[1..]
+    expect plan.times() == five_steps and plan.done == 5 and plan.struck_positions() == [0]
+  })
+}
+
+test "a step whose time is past is only late if it isn't struck" {
+  is_struck = each(true, false)
+  runs.keeping(() => {
+    var plan = rich_then_lean()
+    _ = tasks.sleep(3h)
+    if is_struck {
+      plan.strike(0)
+    } else {
+      expect plan.run() fails :late(Step { action: Action { name: "ramp", .. }, .. })
+    }
+
+    plan.run()
+    expect Equipment.taken == five_steps[1..]
+  })
+}
+
+test "a run doesn't wait for a struck stop, which doesn't end the plan with the plant on" {
+  runs.keeping(() => {
+    var plan = rich_then_lean()
+    plan.strike(4)
+    plan.run()
+    expect Equipment.taken == five_steps[..4] and Clock.now() == at(7h)
+    expect plan.done == 5 and not plan.ends_with_plant_on
+  })
+}
+
+test "every step can be struck, in either order, and a new plan knows nothing of it" {
+  positions = each([4, 3, 2, 1, 0], [0, 1, 2, 3, 4])
+  runs.keeping(() => {
+    (planner, forecast) = (whole_plant(near_and_far()), lean_and_rich([5, 6], [2], 12))
+    var plan = planner.plan(forecast, at(0h))
+    for position in positions { plan.strike(position) }
+    plan.run()
+    expect Equipment.taken == [] and Clock.now() == at(0h) and plan.done == 5
+
+    var next = planner.plan(forecast, at(0h))
+    expect next.struck_positions() == []
+    next.run()
+    expect Equipment.taken == five_steps
+  })
+}
+
+test "a strike leaves the same action's other steps alone" {
+  runs.keeping(() => {
+    var plan = whole_plant(near_and_far()[..1]).plan(lean_and_rich([5, 9], [], 12), at(0h))
+    planned = plan.times()
+    expect planned == [
+      ("start", 4h + 14m),
+      ("open", 4h + 44m),
+      ("close", 6h),
+      ("stop", 6h + 6m),
+      ("start", 8h + 14m),
+      ("open", 8h + 44m),
+      ("close", 10h),
+      ("stop", 10h + 6m),
+    ]
+
+    plan.strike(3)
+    plan.run()
+    expect Equipment.taken == planned[..3] + planned[4..]
+  })
+}
+
+test "between runs, only a step that isn't done can be struck" {
+  runs.keeping(() => {
+    planner = whole_plant(near_and_far()[..1], jammed: "open")
+    var plan = planner.plan(lean_and_rich([5, 6], [], 12), at(0h))
+    expect plan.run() fails :failed(Step { action: Action { name: "open", .. }, .. }, _)
+    expect Clock.now() == at(4h + 44m)
+    expect plan.strike(0) fails :already_done
+    expect plan.strike(1) fails :already_done
+    expect plan.struck_positions() == []
+
+    plan.strike(3)
+    plan.run()
+    expect Equipment.taken == [("start", 4h + 14m), ("close", 7h)] and Clock.now() == at(7h)
+    expect plan.strike(3) fails :already_done
+    expect plan.struck_positions() == [3]
+  })
+}
+
+test "a position that the plan doesn't have is refused" {
+  position = each(5, -1, Int.max_value(), Int.min_value())
+  runs.keeping(() => {
+    var plan = rich_then_lean()
+    expect plan.strike(position) fails :no_such_step
+    expect not plan.is_struck(position)
+    plan.run()
+    expect Equipment.taken == five_steps
+
+    var empty = whole_plant(near_and_far()).plan(lean_and_rich([], [], 12), at(0h))
+    expect empty.strike(0) fails :no_such_step
+  })
+}
+
+test "a refused strike says why" {
+  expect "{StrikeError.no_such_step}" == "the plan has no such step"
+  expect "{StrikeError.already_done}" == "that step is already done"
+}
+
+test "a struck step takes up no equipment" {
+  // This leaves "west" two minutes after "east", which would keep the valve for ten.
+  Clock.jump_after(94m, 8m)
+  runs.keeping(() => {
+    var plan = one_valve()
+    _ = tasks.sleep(93m)
+    plan.strike(0)
+    plan.run()
+    expect Equipment.taken == [("west", 104m)]
+  })
+}
+
+test "a valve stays shut if its vaporizer's start is struck, and that's reported at once" {
+  runs.keeping(() => {
+    var plan = rich_then_lean()
+    plan.strike(1)
+    expect plan.run() fails :follows_struck(Step { action: Action { name: "open", .. }, .. })
+    expect Clock.now() == at(1h + 14m)
+    plan.run()
+    expect Equipment.taken == five_steps[..1] + five_steps[3..]
+    expect plan.done == 5 and plan.struck_positions() == [1]
+  })
+}
+
+test "a vaporizer keeps running if its valve's close is struck" {
+  runs.keeping(() => {
+    var plan = rich_then_lean()
+    plan.strike(3)
+    expect plan.run() fails :follows_struck(Step { action: Action { name: "stop", .. }, .. })
+    expect Equipment.taken == five_steps[..3] and plan.done == 5
+  })
 }
