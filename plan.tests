@@ -383,14 +383,36 @@ test "whatever wakes late, an order is in its window and follows the one that it
 // How a command behaves: whether it then fails, and how many minutes it takes first.
 data Conduct { is_jammed: Bool, minutes: u8 }
 
-type Event = ordered(Step, Moment) | late(Step) | busy(Step) | no_head_start(Step) | failed(Step)
+// A strike that's tried once this many calls of `run` have ended.
+data Strike { position: Int where 0 <= it <= 11, after_runs: Int where 0 <= it <= 3 }
+
+type Event =
+  | ordered(Step, Moment)
+  | late(Step)
+  | busy(Step)
+  | no_head_start(Step)
+  | follows_struck(Step)
+  | failed(Step)
 
 // Goes down the steps as a dispatcher with a watch would.
-fn expected_events(steps: [Step], conduct: [Conduct]) -> List<Event> {
+fn expected_events(steps: [Step], conduct: [Conduct], strikes: [Strike]) -> List<Event> {
   var events = List<Event>(), gone_wrong = List<Crossing>(), now = at(0h), orders = 0
   var free_at = Map<Text, Moment>(), finished = List<(Step, Moment)>()
-  for step in steps {
+  var struck = List<Step>()
+  for position, step in steps {
     if gone_wrong.has(step.crossing) { continue }
+
+    // Each thing that goes wrong ends a run.
+    if strikes.any(strike => strike.position == position and strike.after_runs <= gone_wrong.size) {
+      struck.push(step)
+      continue
+    }
+
+    if struck.any(other => other.crossing == step.crossing) {
+      events.push(:follows_struck(step))
+      gone_wrong.push(step.crossing)
+      continue
+    }
 
     now = max(now, step.fires_at)
     if now > step.fires_at + step.grace {
@@ -450,6 +472,21 @@ test "a run agrees with a dispatcher's, whichever commands are slow or fail" (
   conduct: [Conduct; 12],
   grace_minutes: u8,
 ) with Diary = FakeDiary {} {
+  steps = run_with_diary(conduct, grace_minutes, [])
+  expect Diary.events == expected_events(steps, conduct, [])
+}
+
+test "a run agrees with a dispatcher's, whichever steps are struck before it or between calls" (
+  conduct: [Conduct; 12],
+  grace_minutes: u8,
+  strikes: [Strike],
+) with Diary = FakeDiary {} {
+  steps = run_with_diary(conduct, grace_minutes, strikes)
+  expect Diary.events == expected_events(steps, conduct, strikes)
+}
+
+// Runs a plan of twelve steps to its end, and returns them.
+fn run_with_diary(conduct: [Conduct], grace_minutes: u8, strikes: [Strike]) -> List<Step> {
   runs.keeping(() => {
     districts = [sample_district("east", 0), sample_district("west", 4_000)]
     var planner = Planner(sample_plant(), districts)
@@ -475,20 +512,30 @@ test "a run agrees with a dispatcher's, whichever commands are slow or fail" (
     var plan = planner.plan(forecast, at(0h), 1m * Int(grace_minutes))
     expect plan.steps.size == 12
 
+    var run_count = 0
     while plan.done < plan.steps.size {
+      for strike in strikes.filter(strike => strike.after_runs == run_count) {
+        if strike.position < plan.done {
+          expect plan.strike(strike.position) fails :already_done
+        } else {
+          plan.strike(strike.position)
+        }
+      }
+
+      run_count += 1
       plan.run() catch trouble {
         match trouble {
           :late(step) => Diary.note(:late(step))
           :busy(step) => Diary.note(:busy(step))
           :no_head_start(step) => Diary.note(:no_head_start(step))
-          :follows_struck(_) => panic("nothing is struck")
+          :follows_struck(step) => Diary.note(:follows_struck(step))
           :failed(step, _) => Diary.note(:failed(step))
           :interrupted => panic("nothing interrupts it")
         }
       }
     }
 
-    expect Diary.events == expected_events(plan.steps, conduct)
+    copy plan.steps
   })
 }
 
@@ -907,5 +954,41 @@ test "a vaporizer keeps running if its valve's close is struck" {
     plan.strike(3)
     expect plan.run() fails :follows_struck(Step { action: Action { name: "stop", .. }, .. })
     expect Equipment.taken == five_steps[..3] and plan.done == 5
+  })
+}
+
+test "whatever is struck, a valve only opens after a start, and a stop only follows a close" {
+  chosen = each(0..32)
+  struck = [0, 1, 2, 3, 4].list().filter(position => (chosen >> position) % 2 == 1)
+  runs.keeping(() => {
+    var plan = rich_then_lean()
+    for position in struck { plan.strike(position) }
+
+    // The run is also interrupted and taken up again.
+    var reported = List<Text>()
+    while plan.done < plan.steps.size {
+      tasks.limit_waits(50m, () => plan.run()) catch trouble {
+        if trouble is :follows_struck(step) {
+          reported.push(step.action.name)
+        } else {
+          expect trouble is :interrupted
+        }
+      }
+    }
+
+    fired = Equipment.taken.map(((name, _)) => name)
+    expect fired.has("start") or not fired.has("open")
+    expect fired.has("close") or not fired.has("stop")
+    expect reported.all(
+      name => name == "open" and struck.has(1) or name == "stop" and struck.has(3)
+    )
+
+    // Each step is struck, reported or fired on time, and only one of those.
+    for position, (name, time) in five_steps {
+      outcomes = [struck.has(position), reported.has(name), Equipment.taken.has((name, time))]
+      expect outcomes.count(happened => happened) == 1
+    }
+
+    expect struck.size + reported.size + fired.size == 5
   })
 }
