@@ -57,11 +57,16 @@ pub unique type Plan {
   claim @done <= @steps.size and every position in @carried_out { position < @done }
   claim every step in @steps { @commands.has(key_of(step.action)) }
   claim every sequence: Sequence {
-    @abandoned.has(sequence) == went_wrong(sequence, @steps[..@done], @carried_out)
+    @abandoned.has(sequence) == went_wrong(sequence, @steps[..@done], @carried_out, @struck)
+  }
+  claim every sequence: Sequence {
+    @cut_short.has(sequence) == has_struck(sequence, @steps[..@done], @struck)
   }
   claim every position in @done..@steps.size {
     sequence = sequence_of(@steps[position])
-    @abandoned.has(sequence) or is_latest(@last_sent.get(sequence), sequence, @steps[..@done])
+    @abandoned.has(sequence)
+      or @cut_short.has(sequence)
+      or is_latest(@last_sent.get(sequence), sequence, @steps[..@done])
   }
 
 // It has the lead and duration of the sequence's last step among these, if there is one.
@@ -75,10 +80,24 @@ spec fn is_latest(sent: Sent?, sequence: Sequence, steps: [Step]) -> Bool {
   }
 }
 
-// One of these steps is in the sequence, and wasn't carried out.
-spec fn went_wrong(sequence: Sequence, steps: [Step], carried_out: [Size]) -> Bool {
+// One of these steps is in the sequence, and was neither carried out nor struck.
+spec fn went_wrong(
+  sequence: Sequence,
+  steps: [Step],
+  carried_out: [Size],
+  struck: Set<Int>,
+) -> Bool {
   any position in 0..steps.size {
-    sequence_of(steps[position]) == sequence and not carried_out.has(position)
+    sequence_of(steps[position]) == sequence
+      and not carried_out.has(position)
+      and not struck.has(position)
+  }
+}
+
+// One of these steps is in the sequence, and is struck.
+spec fn has_struck(sequence: Sequence, steps: [Step], struck: Set<Int>) -> Bool {
+  any position in 0..steps.size {
+    sequence_of(steps[position]) == sequence and struck.has(position)
   }
 }
 
@@ -98,6 +117,16 @@ StrikeError is Shown {
 // The later steps of its crossing or wind-down may depend on it, so they can't fire either. Strike
 // them too, or a run will report the first of them as `:follows_struck`.
 pub fn Plan.strike(edit self, position: Int) fails StrikeError {
+  claim (fails :no_such_step) == (position < 0 or position >= @steps.size)
+  claim (fails :already_done) == (0 <= position < @done)
+
+  // It strikes just that step, and a refusal strikes none. Nothing else changes.
+  claim every other: Int {
+    @is_struck(other) == ((old self).is_struck(other) or (succeeds and other == position))
+  }
+
+  claim identical(self, Plan { ..old self, struck: @struck })
+
   if not 0 <= position < @steps.size { fail :no_such_step }
   if position < @done { fail :already_done }
   @struck.add(position)
@@ -149,6 +178,7 @@ fn purpose_of(step: Step) -> Text {
 // A wind-down counts as a crossing of its own, in which a step's head start is its whole duration.
 pub fn Plan.run(edit self) fails Trouble uses Clock, Timer, tasks {
   claim @steps == old @steps and old @done <= @done
+  claim @struck == old @struck and @ends_with_plant_on == old @ends_with_plant_on
   claim if succeeds { @done == @steps.size }
   claim every position: Size {
     @carried_out.has(position)
@@ -163,6 +193,10 @@ pub fn Plan.run(edit self) fails Trouble uses Clock, Timer, tasks {
   claim every position: Size {
     if position >= @done { fire(position: position) never called }
   }
+
+  // A struck step never fires, and is never what a run reports.
+  claim before fire(_, position, _, _) { not (old self).is_struck(position) }
+  claim succeeds or fails :interrupted or not @is_struck(@done - 1)
 
   // A step fires only once each earlier step for its crossing has been carried out.
   claim before fire(steps, position, _, _) {
@@ -182,12 +216,18 @@ pub fn Plan.run(edit self) fails Trouble uses Clock, Timer, tasks {
       and is_latest(sent, sequence_of(steps[position]), steps[..position])
   }
 
-  // A step is given up only if it's reported, or follows one that went wrong for the same crossing.
+  // A step that isn't struck is given up only if it's reported, or follows one that went wrong for
+  // the same crossing.
   claim every position in old @done..@done {
     @carried_out.has(position)
-      or went_wrong(sequence_of(@steps[position]), @steps[..position], @carried_out)
+      or @is_struck(position)
+      or went_wrong(sequence_of(@steps[position]), @steps[..position], @carried_out, @struck)
       or (position == @done - 1
-        and (fails :late(_) or fails :busy(_) or fails :no_head_start(_) or fails :failed(_, _)))
+        and (fails :late(_)
+          or fails :busy(_)
+          or fails :no_head_start(_)
+          or fails :follows_struck(_)
+          or fails :failed(_, _)))
   }
 
   // What's reported is true.
@@ -207,6 +247,12 @@ pub fn Plan.run(edit self) fails Trouble uses Clock, Timer, tasks {
     @done > 0
       and step == @steps[@done - 1]
       and last wait_for_turn(step: step) returned (_, :no_head_start)
+  }
+
+  claim if fails :follows_struck(step) {
+    @done > 0
+      and step == @steps[@done - 1]
+      and has_struck(sequence_of(step), @steps[..@done - 1], @struck)
   }
 
   claim if fails :failed(step, fault) {

@@ -176,6 +176,8 @@ pub fn Planner.plan(self, forecast: Forecast, now: Moment, grace: Span = 1m) -> 
     @is_right(forecast, now, grace, result.steps, []) and result.done == 0
   }
 
+  claim if succeeds { result.struck.is_empty() }
+
   // It agrees with `plan_what_fits`.
   claim if @plan_what_fits(forecast, now, grace) returns (fitted, left_out) {
     if left_out.is_empty() {
@@ -201,6 +203,8 @@ pub fn Planner.plan_what_fits(
   claim if succeeds {
     @is_right(forecast, now, grace, result.0.steps, result.1) and result.0.done == 0
   }
+
+  claim if succeeds { result.0.struck.is_empty() }
 
   this_hour = max(0, (now - forecast.start) / 1h)
   if this_hour >= forecast.hours.size { fail StaleForecast {} }
