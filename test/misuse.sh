@@ -1,5 +1,6 @@
 #!/bin/sh
 # A caller who could copy or rewind a plan could fire its steps twice, so neither may compile.
+# Nor may taking a strike back.
 
 mkdir -p tmp
 file=tmp/misuse.stet
@@ -21,3 +22,4 @@ must_refuse() {
 check 'plan.run()' || exit 1
 must_refuse 'var again = copy plan; again.run()' 'unique'
 must_refuse 'plan.done = 0' 'private-field'
+must_refuse 'plan.struck = Set()' 'private-field'

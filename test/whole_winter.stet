@@ -1,4 +1,5 @@
-// Plans a winter for a large network whose gas crosses a limit every three hours.
+// Plans a winter for a large network whose gas crosses a limit every three hours, and
+// strikes every step.
 
 import peakshave {
   Action, Composition, District, Forecast, Gas, Hour, Limits, Planner, Plant, Segment,
@@ -42,7 +43,12 @@ fn main() -> u8 {
       planner.add(action, _ => {})
     }
 
-    planner.plan(Forecast { start: Moment.epoch(), hours }, Moment.epoch()).steps.size
+    var plan = planner.plan(Forecast { start: Moment.epoch(), hours }, Moment.epoch())
+
+    // These steps are long past, so the run would fail as late at any that wasn't struck.
+    for position in 0..plan.steps.size { plan.strike(position) }
+    plan.run()
+    plan.done
   })
 
   Console.print("{step_count} steps")
