@@ -67,7 +67,9 @@ actions and a wind-down.
 | `planner.plan_what_fits(…)` | Returns a plan for the crossings that can be answered, and a list of the rest. |
 | `step.crossings()`, `step.winds_down()` | List every crossing that a step answers, and say whether it's a wind-down's, which answers none. |
 | `plan.ends_with_plant_on` | Says that a lean spell includes the forecast's last hour, so no wind-down follows it. That's no miss. |
-| `plan.run()` | Fires each step at its time. If one is late, finds its equipment busy, can't leave the step before it a whole head start, or fails, it gives up that crossing and fails. Call it again to go on. |
+| `plan.run()` | Fires each step at its time. If one is late, finds its equipment busy, can't leave the step before it a whole head start, follows a struck step, or fails, it gives up that crossing and fails. Call it again to go on. |
+| `plan.strike(position)` | Keeps `plan.steps[position]` from firing, or fails with `:no_such_step` or `:already_done`. |
+| `plan.is_struck(position)` | Says whether that step is struck, before or after a run. |
 
 Heating values are gross kJ per standard cubic meter (15 °C, 101.325 kPa), flows are standard cubic
 meters an hour, and pressures are absolute. `Planner(…)` refuses a segment below 101 kPa, which is
@@ -97,6 +99,18 @@ action's `district` and `limit` are `none`. NOTES.md has the exact rules for bot
   pipeline's limit, when propane-air is making up the rest.
 - **A new plan has no wind-down for a spell that's past.** If you plan again once a lean spell's
   hours are over, and the old plan's wind-down hasn't finished, that's left to you.
+
+## Striking a step
+Strike a step before a plan is run, or between runs. A run never calls its command, doesn't wait for
+it or report it, and counts it as done. That's one firing, for every crossing that it answers. The
+step stays in `plan.steps`, and no time or position changes, nor does `ends_with_plant_on`.
+
+- **There's no way to take a strike back, and a new plan knows nothing of it.** If you plan again,
+  the step may be in the new plan, and fires unless you strike it there too.
+- **The later steps of the same crossing or wind-down can't fire either.** A valve doesn't open if
+  its vaporizer's start is struck, and a vaporizer isn't stopped if its valve's close is. Strike
+  those steps too, in any order. Otherwise a run gives them up, and fails with `:follows_struck` as
+  soon as it comes to the first of them.
 
 ## What's proved
 **Gas and pipe**
@@ -134,16 +148,22 @@ action's `district` and `limit` are `none`. NOTES.md has the exact rules for bot
   before is over. That there is a wind-down wherever one is due is only tested.
 - `plan` gives the same steps as `plan_what_fits`, or fails with the earliest miss. Both refuse a
   forecast as stale just when it has no hours left.
+- A new plan has nothing struck.
 
 Those marked (*) leave out a forecast that runs past the last `Moment`, at about the year 20,000.
 
 **A run,** over any number of calls of `run` on one plan. A wind-down counts as a crossing here
 and in the next section.
 - No step fires twice, or before each earlier step for its crossing has been carried out.
-- A step is given up only if `run` fails with it, or an earlier step for the same crossing went
-  wrong. It's only called late once its grace is over.
+- A struck step never fires, and `run` never fails with it. A run changes no strike.
+- Any other step is given up only if `run` fails with it, or an earlier step for the same crossing
+  went wrong. It's only called late once its grace is over, and only said to follow a struck step if
+  an earlier one for its crossing is struck.
+- A strike is refused just when the plan has no such position or the step is already done, each
+  with its own reason, and then changes nothing. Otherwise it marks that one step as struck, and
+  changes nothing else.
 
-The two rules for a run are about calls of `fire` in plan.stet, whose one line calls a step's
+The rules for a run are about calls of `fire` in plan.stet, whose one line calls a step's
 command. The proofs don't see that line, or what your command does.
 
 ## What's checked as it runs
@@ -169,6 +189,8 @@ and so are wind-downs and lean gas. Neither is checked again.
   the clock is set or a command is slow.
 - A run takes the steps in order, fires each as soon as it's due and passes those checks, and stops
   when it's canceled. It notices a change of the clock in time, if the grace is a second or more.
-- A caller can't copy or rewind a plan.
+- A run doesn't wait for a struck step, which takes up no equipment. Runs with strikes, and with
+  none, agree with a slow model.
+- A caller can't copy or rewind a plan, or take a strike back.
 - A winter of hourly forecasts for 500 districts, about a million steps, is planned in full. So is
   one with plant actions and a wind-down, even if it's all one episode.
