@@ -172,8 +172,8 @@ fn purpose_of(step: Step) -> Text {
 // that someone can be told. Call it again to go on with the other crossings. After `:interrupted`,
 // nothing has been given up.
 //
-// A struck step is passed over at once. A step that follows one in its crossing, and isn't struck
-// itself, is given up in the same way as one that can't fire, but without waiting for its time.
+// A struck step is passed over at once. A later step of its crossing that isn't struck too is given
+// up in the same way as one that can't fire, but without waiting for its time.
 //
 // A wind-down counts as a crossing of its own, in which a step's head start is its whole duration.
 pub fn Plan.run(edit self) fails Trouble uses Clock, Timer, tasks {
