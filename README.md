@@ -139,8 +139,9 @@ step stays in `plan.steps`, and no time or position changes, nor does `ends_with
   district that it answers. Where that gas's delay is unknown, it's taken to leave as the forecast
   starts. (*)
 - A crossing that's missed has no steps. Any other has each action once, longest lead first. (*)
-- A crossing is only too late if its actions can't each fire as late as their leads allow. That
-  moving them earlier is then tried as far back as the rules allow is only tested. (*)
+- A crossing isn't missed as too late if its actions can each fire as late as their leads allow, in
+  their turn on the equipment. For plant actions, that's proved just for the first use of their
+  equipment in a plan. Later uses are only tested, and so is trying earlier times after a clash. (*)
 - No wind-down is planned to be under way from the first step for a lean spell until its steps are
   over and its last gas has left the plant. A missed spell counts from when its gas begins to leave,
   and one that includes the last hour never ends. (*)
@@ -163,24 +164,31 @@ and in the next section.
   with its own reason, and then changes nothing. Otherwise it marks that one step as struck, and
   changes nothing else.
 
-The rules for a run are about calls of `fire` in plan.stet, whose one line calls a step's
-command. The proofs don't see that line, or what your command does.
+Two things that these rules rest on are only tested: how a run tells which steps belong to one
+crossing, and the one line that calls a step's command. The proofs don't see what your command does.
 
 ## What's checked as it runs
-The clock is read just before each command is called, and a step that's outside its window isn't
-fired. Nor is one whose equipment is still busy with an earlier step of the same plan, or whose
-crossing's previous step hasn't had its head start, which is the difference in their leads, or in a
-wind-down its whole duration. It's proved that no call of `fire` gets round those checks. A jump of
-the clock just after them isn't seen. Opposite limits are kept apart by the plan's times and order,
-and so are wind-downs and lean gas. Neither is checked again.
+Just before it calls a command, a run reads the clock and checks that:
+- The step's time has come, and its grace isn't over.
+- Its equipment has finished any earlier step of the same plan.
+- Its crossing's previous step has had its head start. That's the difference in their leads, or in a
+  wind-down that step's whole duration.
+
+It's proved that no step fires without those checks. The last two use the run's record of when each
+command returned and when its equipment is free, and that record is only tested. So it's tested, and
+not proved, that actions never overlap in real time and that a head start is never cut short.
+
+A jump of the clock just after the checks isn't seen. Only the plan's times and order keep opposite
+limits apart, and keep wind-downs clear of lean gas. A run doesn't check those again.
 
 ## What's only tested
 - An analysis's heating value, a blend's composition, and the formula for the gas that a segment
   holds. They agree with hand calculations, and with following a parcel of gas.
 - A step is earlier than its lead calls for only when another step forces that, and equipment takes
   crossings in the order that their gas sets out. Plans agree with a slow model of those rules.
-- Which crossings share an episode, and how the rest are tried when it can't fit. That agrees with a
-  slow model.
+- Which crossings share an episode, and what happens when it can't fit. Both agree with a slow model.
+  Its first crossing is then missed, and the rest are tried in that one's turn on the equipment. So
+  they can be missed as too late even if the equipment is free at their own time.
 - Each lean spell gets the earliest wind-down that's allowed, which moves no other step and causes
   no miss, and `ends_with_plant_on` is right. Those agree with a slow model too.
 - A wind-down goes ahead whatever went wrong before it.
