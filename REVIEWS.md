@@ -54,3 +54,48 @@ README.md said more than the claims do in three places, and is corrected in the 
   each action's duration, or when its command returned.
 - The rules about "the same crossing" in a run. The claims group steps with the code's own
   `sequence_of`, and still pass if that parts a valve from its vaporizer.
+
+## 2027-01-07, second review, at 50259e2
+**No bug found.** The first review mostly tried planning, so this one looked at runs that go wrong,
+and at misuse. There are six more cases for the owner to decide, numbered on from the first six.
+
+### What was tried
+- 5,000 random plans, run from a separate project (32,632 commands, 4,625 reports of trouble). Two
+  thirds had slow and failing commands, a clock set both ways, and strikes, all together. Deadlines
+  cut into waits and commands. No step fired twice, outside its grace, on busy equipment, without
+  its head start or when struck, and none was lost unless its crossing was reported. With deadlines
+  alone, every step fired.
+- A run on the real clock, canceled 14 times while a valve waited for its time and its head start.
+- Eight ways for a caller to rewind, edit, duplicate or share a plan. None compiles.
+- Analyses in percent, empty, infinite, NaN or made by vector arithmetic, and a blend of blends 1,000
+  deep, whose rounding drifted by 13 kJ (0.03%).
+- Planning again in mid-spell, spells near the forecast's end, and idle hours around a spell.
+- A winter for 500 districts with 2,000 segments each (0.3 s), or with 90 actions (2.6 s), and a week
+  for 10,000 districts (0.3 s). `stet release` passes on a clone.
+
+### For the owner to decide
+Each was seen, and breaks no written rule, but could hurt someone. The setting is the first review's,
+with only "near" and lean gas from 05:00 to 07:00, unless it says otherwise. The first four come with
+no warning.
+
+7. **A lean spell that's called off leaves the plant on.** "start" and "open" fire at 04:14 and 04:44.
+   A revised forecast has no lean gas, and the plan made from it at 04:50 has no steps or misses, and
+   `ends_with_plant_on` is false. README.md warns of this only for a spell that's past (case 3).
+8. **A long grace lets a ramp-down act on lean gas.** The hour from 05:00 is lean, the next is rich,
+   and the grace is 30 minutes. "ramp" fires at 05:15, so its lead is over at 05:30, with half the
+   lean gas still to leave. Rule 10 counts from the end of the grace, but a run fires at its start.
+9. **One action of a district's own drops all of the plant's.** Give "near" its own opening of the
+   valve (lead 10, duration 5). That fires at 04:49, and "start" isn't planned, so the valve opens
+   with the vaporizer off. "stop" still fires at 07:06.
+10. **A bore of 0 is taken as no pipe.** With only "far", at 20,376 m, "open" is at 02:44. With
+    `bore_mm: 0`, as a blank in a pipe register might give, it's accepted, and "open" is at 04:44, two
+    hours late. A pressure of 0 is refused.
+11. **A command's time is the caller's to limit, and a cancel reaches into it.**
+    - If "start" hangs for 4 hours, nothing is reported until 08:14, and then "open" and the whole
+      wind-down are given up as late.
+    - To strike a later step, you have to stop the run. If that comes 2 s into a "start" that takes 5
+      and fails when it's canceled, the crossing is given up as `:failed`, and the valve never opens.
+12. **Any clash loses a crossing that directly follows opposite gas.** The hour from 04:00 is rich,
+    and the next is lean. Add a second plant action like "open", on the same valve. With five hours'
+    notice, the crossing is missed as "there isn't time for its actions", since rule 10 lets no step
+    move earlier at all. With a normal hour between the two, it's answered.
