@@ -51,6 +51,12 @@ pub fn lean_and_rich(lean: [Int], rich: [Int], hour_count: Size = 24) -> Forecas
   Forecast { start: at(0h), hours }
 }
 
+// At 30,000 with methane, a fifth of the blend is propane-air, and it's inside the limits.
+pub fn with_peaks(take forecast: Forecast, hours: [Int], send_out: u32 = 30_000) -> Forecast {
+  for hour in hours { forecast.hours[hour].send_out = send_out }
+  forecast
+}
+
 // Outside a peak, gas takes 3,534 s for each 10 km of this district's route.
 pub fn sample_district(name: Str, length_m: u32) -> District {
   District {

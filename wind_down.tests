@@ -1,5 +1,7 @@
 import runs
-import ./samples { at, lean_and_rich, near_and_far, plant_action, sample_plant, with_plant_actions }
+import ./samples {
+  at, lean_and_rich, near_and_far, plant_action, sample_plant, with_peaks, with_plant_actions,
+}
 import ./scenes { Machine, Scene, SlowSpell }
 
 fn with_wind_down(take planner: Planner, stop_takes: Span = 10m) -> Planner {
@@ -129,6 +131,52 @@ test "a wind-down with a step past the end of the calendar is left out whole" {
     }
 
     expect wind_down_times(planner.plan(forecast, at(0h))) == []
+  })
+}
+
+test "a wind-down waits until send-out is back within the pipeline's limit" {
+  (send_out, closes_at) = each((30_000, 7h), (24_001, 7h), (24_000, 6h))
+  runs.keeping(() => {
+    forecast = with_peaks(lean_and_rich([5], [], 12), [6], u32(send_out))
+    expect times(only_near().plan(forecast, at(0h)))
+      == [("start", 4h + 14m), ("open", 4h + 44m), ("close", closes_at), ("stop", closes_at + 6m)]
+  })
+}
+
+test "a peak alone gets no steps, and doesn't leave the plant on" {
+  runs.keeping(() => {
+    plan = only_near().plan(with_peaks(lean_and_rich([], [], 12), [each(6, 11)]), at(0h))
+    expect plan.steps == [] and not plan.ends_with_plant_on
+  })
+}
+
+test "a peak counts from the longest lead before it, which a wind-down may touch" {
+  (stop_takes, closes_at) = each((10m, 8h), (8m, 6h), (8m + 1s, 8h))
+  runs.keeping(() => {
+    forecast = with_peaks(lean_and_rich([5], [], 12), [7])
+    expect wind_down_times(only_near(stop_takes).plan(forecast, at(0h)))
+      == [closes_at, closes_at + 6m]
+  })
+}
+
+test "a peak that includes the last hour leaves the plant on, unless a wind-down fits before it" {
+  runs.keeping(() => {
+    forecast = lean_and_rich([5], [], 12)
+    plan = only_near().plan(with_peaks(forecast, [6, 7, 8, 9, 10, 11]), at(0h))
+    expect times(plan) == [("start", 4h + 14m), ("open", 4h + 44m)] and plan.ends_with_plant_on
+
+    late_peak = only_near().plan(with_peaks(forecast, [11]), at(0h))
+    expect wind_down_times(late_peak) == [6h, 6h + 6m] and not late_peak.ends_with_plant_on
+  })
+}
+
+test "with no wind-down actions, the plant is left on only if there isn't an instant for one" {
+  (lead, is_left_on) = each((1h, false), (1h + 1us, true))
+  runs.keeping(() => {
+    var planner = with_plant_actions(near_and_far()[..1])
+    planner.add(plant_action("warm", :lower, "bypass", lead, 5m), _ => {})
+    forecast = with_peaks(lean_and_rich([5], [], 9), [7, 8])
+    expect planner.plan(forecast, at(0h)).ends_with_plant_on == is_left_on
   })
 }
 
