@@ -27,6 +27,7 @@ spec fn Planner.is_right(
     and are_whole(closing, @actions_for(none, none), now, grace)
     and (not forecast.fits_calendar()
       or every step in closing { @spares_lean_gas(forecast, step, answering, misses) })
+    and (not forecast.fits_calendar() or every step in closing { @spares_peaks(forecast, step) })
 }
 
 spec fn Planner.answers_rightly(
@@ -259,6 +260,26 @@ spec fn Planner.has_left(self, forecast: Forecast, crossing: Crossing, time: Int
   @districts.get(crossing.district) is some(district) and every hour in 0..forecast.hours.size {
     if crossing.lasts_through(@plant, forecast, district, hour) {
       hour < forecast.hours.size - 1 and leaves_plant(forecast, district, hour + 1) <= time
+    }
+  }
+}
+
+// A wind-down's step is clear of every hour in which propane-air makes up send-out. It leaves time
+// to start the plant again before that hour, or else comes after it, if it isn't the last.
+spec fn Planner.spares_peaks(self, forecast: Forecast, closing: Step) -> Bool {
+  every hour in 0..forecast.hours.size {
+    begins = forecast.start.micros() + hour * 1h.micros()
+    forecast.hours[hour].send_out <= @plant.pipeline_limit
+      or @has_time_to_start(latest_end(closing), begins)
+      or (hour < forecast.hours.size - 1 and begins + 1h.micros() <= closing.fires_at.micros())
+  }
+}
+
+// From one time until the other is at least the lead of every action for the lower limit.
+spec fn Planner.has_time_to_start(self, from: Int, until: Int) -> Bool {
+  from <= until and every _, actions in @actions {
+    every action in actions {
+      action.limit != :lower or from + action.lead.micros() <= until
     }
   }
 }

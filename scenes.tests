@@ -23,6 +23,8 @@ table Demand | send_out: u32 {
   usual      | 20_000
   low        | 10_000
   idle       | 0
+  at_limit   | 24_000
+  peak       | 30_000
 }
 
 // A tolerant district only minds very lean or very rich gas.
@@ -105,8 +107,23 @@ pub fn Scene.spells(self) -> List<SlowSpell> {
   spells.sorted_by(spell => spell.begins_leaving)
 }
 
+// When each peak counts from, and when it ends.
+pub fn Scene.peaks(self) -> List<(Moment, Moment)> {
+  leads = @actions().filter(action => action.limit == :lower).map(action => action.lead)
+  var peaks = List<(Moment, Moment)>(), end = 0
+  for run in @hours.chunks_by(((_, demand)) => demand is :peak) {
+    from = at(1h * end) - (leads.max() else 0s)
+    end += run.size
+    if run[0].1 is :peak {
+      peaks.push((from, at(if end == @hours.size { forever } else { 1h * end })))
+    }
+  }
+
+  peaks
+}
+
 fn Scene.spells_of(self, district: District) -> List<SlowSpell> {
-  values = @forecast().hours.map(hour => hour.supply.heating_value)
+  values = @forecast().hours.map(hour => sample_plant().blend(hour).heating_value)
   var spells = List<SlowSpell>(), end = max(0, @half_hours_in / 2)
   for run in values[end..].chunks_by(value => beyond(district.limits, value)) {
     hour = end

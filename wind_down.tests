@@ -205,17 +205,18 @@ fn periods_in(scene: Scene, steps: [Step], actions: [Action]) -> List<Period> {
   })
 }
 
-// Tries every time at which anything ends, for each lean spell.
-fn slow_starts(periods: [Period], length: Duration, now: Moment) -> List<Moment> {
-  free = periods
-    .map(period => max(period.until, now))
+// The earliest time for each lean spell's wind-down, if there's any. It tries every time at which
+// anything ends.
+fn slow_starts(scene: Scene, periods: [Period], length: Duration) -> List<Moment?> {
+  taken = periods.map(period => (period.from, period.until)) + scene.peaks()
+  free = taken
+    .map(((_, until)) => max(until, scene.now()))
     .filter(
       time => time < at(forever)
-        and periods.all(other => other.until <= time or time + length <= other.from)
+        and taken.all(((from, until)) => until <= time or time + length <= from)
     )
   lean = periods.filter(period => period.spell.crossing.limit is :lower)
-  starts = lean.filter_map(period => free.filter(time => time >= period.until).min())
-  Set.of(starts).keys().sorted()
+  lean.map(period => free.filter(time => time >= period.until).min())
 }
 
 type Tens = Int where 0 <= it <= 3
@@ -241,13 +242,16 @@ test "wind-downs agree with a slow model, and change nothing else" (
     (plan, misses) = planner.plan_what_fits(forecast, now, grace)
     expect plan.steps.filter(step => not step.winds_down()) == without.steps
     expect misses == misses_without and plan.steps.map(step => step.fires_at).is_sorted()
-    expect plan.ends_with_plant_on
-      == scene.spells().any(spell => spell.crossing.limit is :lower and spell.reaches_the_end)
+    expect without.ends_with_plant_on
+      == slow_starts(scene, periods_in(scene, without.steps, []), 0s).has(none)
 
     periods = periods_in(scene, without.steps, actions)
     length = 1us * actions.sum(action => (grace + action.duration).micros())
+    starts = slow_starts(scene, periods, length)
+    expect plan.ends_with_plant_on == starts.has(none)
+
     var expected = List<(Action, Moment, Span)>()
-    for start in slow_starts(periods, length, now) {
+    for start in Set.of(starts.filter_map(start => start)).keys().sorted() {
       var time = start
       for action in actions {
         expected.push((action, time, grace))
