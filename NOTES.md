@@ -30,6 +30,7 @@
 12. A wind-down doesn't stop the vaporizer until the valve has had its whole time to close, whatever
     the clock and the commands do.
 13. A step that has been struck never fires.
+14. Nothing is wound down while the forecast has propane-air making up send-out.
 
 ## Other rules
 - The travel delay shifts an action earlier. A forecast hour is the hour in which customers get that
@@ -99,12 +100,16 @@
 - A lean spell is any district's spell below its lower limit, from the current hour on, answered or
   not. It's live from its first step until its steps are over and its last gas has left. A missed
   one is live from when its gas begins to leave, less its longest lead, if any.
-- A lean spell that includes the forecast's last hour stays live. That's no miss, and the plan says
-  that it ends with the plant on, whichever actions the planner has.
+- A peak is a run of hours whose send-out is above the pipeline's limit. It ends with its last hour,
+  with no shift for delay. It counts from its first hour less the longest lead of any action for the
+  lower limit, the plant's or any district's. A peak alone gets no start or wind-down.
+- A lean spell that includes the forecast's last hour stays live, and such a peak never ends.
 - Once each lean spell stops being live, a wind-down is planned for the earliest time, not before
-  `now`, at which the whole of it overlaps no live lean spell, and no crossing that uses any of its
-  equipment, from that crossing's first step until its steps are over. It may touch them, but a
-  spell that's live for only an instant still can't fall inside it.
+  `now`, at which the whole of it overlaps no live lean spell, no peak, and no crossing that uses any
+  of its equipment, from that crossing's first step until its steps are over. It may touch them, but
+  a spell that's live for only an instant still can't fall inside it.
+- A plan says that it ends with the plant on just when some lean spell is left with no such time.
+  That's no miss. With no wind-down actions, it's judged by a wind-down that takes no time.
 - Spells that get the same time share one wind-down. If there's no such time, there's none. It never
   moves another step, or causes a miss.
 - If a wind-down's step ties with a crossing's, the crossing's comes first, unless it's for a spell

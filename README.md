@@ -66,7 +66,7 @@ actions and a wind-down.
 | `planner.plan(forecast, now, grace = 1m)` | Times the actions for every crossing, and the wind-downs, or fails with the first `Miss`. |
 | `planner.plan_what_fits(…)` | Returns a plan for the crossings that can be answered, and a list of the rest. |
 | `step.crossings()`, `step.winds_down()` | List every crossing that a step answers, and say whether it's a wind-down's, which answers none. |
-| `plan.ends_with_plant_on` | Says that a lean spell includes the forecast's last hour, so no wind-down follows it. That's no miss. |
+| `plan.ends_with_plant_on` | Says that some lean spell is left with no time for a wind-down, as when it or a peak after it includes the forecast's last hour. That's no miss. |
 | `plan.run()` | Fires each step at its time. If one is late, finds its equipment busy, can't leave the step before it a whole head start, follows a struck step, or fails, it gives up that crossing and fails. Call it again to go on. |
 | `plan.strike(position)` | Keeps `plan.steps[position]` from firing, or fails with `:no_such_step` or `:already_done`. |
 | `plan.is_struck(position)` | Says whether that step is struck, before or after a run. |
@@ -92,11 +92,12 @@ gas leaves the plant together, and are timed for the first. That one is `step.cr
 
 Wind-down actions fire in the order that you add them, so add the valve's before the vaporizer's.
 They follow each lean spell, answered or missed, as soon as its gas has left the plant and there's
-room for them all. Their `step.crossing` is that of a lean spell that they follow, and their
-action's `district` and `limit` are `none`. NOTES.md has the exact rules for both kinds.
+room for them all. They wait out a peak, which is a run of hours whose send-out is above the
+pipeline's limit, and leave the longest lead for the lower limit free before it. Their
+`step.crossing` is that of a lean spell that they follow, and their action's `district` and `limit`
+are `none`. NOTES.md has the exact rules for both kinds.
 
-- **A wind-down ignores send-out.** It's planned even for an hour in which send-out is above the
-  pipeline's limit, when propane-air is making up the rest.
+- **Nothing starts the plant for a peak.** A peak only keeps a running plant from being wound down.
 - **A new plan has no wind-down for a spell that's past.** If you plan again once a lean spell's
   hours are over, and the old plan's wind-down hasn't finished, that's left to you.
 
@@ -145,6 +146,9 @@ step stays in `plan.steps`, and no time or position changes, nor does `ends_with
 - No wind-down is planned to be under way from the first step for a lean spell until its steps are
   over and its last gas has left the plant. A missed spell counts from when its gas begins to leave,
   and one that includes the last hour never ends. (*)
+- No wind-down is planned to be under way in an hour whose send-out is above the pipeline's limit,
+  or closer before one than the lead of any action for the lower limit. None follows such an hour
+  if it's the forecast's last. (*)
 - A wind-down has all of its actions in the order that you added them, each planned for when the one
   before is over. That there is a wind-down wherever one is due is only tested.
 - `plan` gives the same steps as `plan_what_fits`, or fails with the earliest miss. Both refuse a

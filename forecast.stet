@@ -23,13 +23,15 @@ pub data Plant {
   equipment: List<Text>,
 }
 
+internal fn Plant.is_peak(self, hour: Hour) -> Bool { hour.send_out > @pipeline_limit }
+
 // Returns the blend that the plant sends out in an hour.
 pub fn Plant.blend(self, hour: Hour) -> Gas {
   claim min(hour.supply.heating_value, @propane_air.heating_value) <= result.heating_value
   claim result.heating_value <= max(hour.supply.heating_value, @propane_air.heating_value)
   claim result.heating_value == blend_value(self, hour)
 
-  if hour.send_out <= @pipeline_limit { return hour.supply }
+  if not @is_peak(hour) { return hour.supply }
 
   supply = Portion { gas: hour.supply, volume: @pipeline_limit }
   shortfall = Portion { gas: @propane_air, volume: hour.send_out - @pipeline_limit }

@@ -34,7 +34,7 @@ fn Sent.head_start(self, next: Step) -> Duration {
 pub unique type Plan {
   // In the order that they fire.
   pub readonly steps: List<Step>,
-  // A lean spell includes the forecast's last hour, so no wind-down follows it.
+  // Some lean spell is left with no time for a wind-down, as when it includes the last hour.
   pub readonly ends_with_plant_on: Bool,
   // How many of the steps have been fired, given up or passed over as struck.
   pub readonly done: Size = 0,

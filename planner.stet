@@ -213,7 +213,7 @@ pub fn Planner.plan_what_fits(
   (answering, misses) = @answer(spells, now, grace)
   prove @answers_rightly(forecast, now, grace, answering, misses)
   spec answered = answering
-  steps = @with_wind_downs(answering, spells, now, grace)
+  (steps, ends_with_plant_on) = @with_wind_downs(answering, spells, forecast, now, grace)
   prove if forecast.fits_calendar() {
     every step in steps.filter(step => step.winds_down()) {
       @spares_lean_gas(forecast, step, answered, misses)
@@ -221,8 +221,6 @@ pub fn Planner.plan_what_fits(
   }
 
   prove every step in steps { @commands.has(key_of(step.action)) }
-  ends_with_plant_on =
-    spells.any(spell => spell.crossing.limit is :lower and spell.includes_last_hour)
   (Plan { steps, ends_with_plant_on, commands: @commands }, misses)
 }
 

@@ -347,7 +347,7 @@ test "a plant action needs declared equipment, and a name that's new for its lim
   })
 }
 
-test "a plan ends with the plant on just when the last hour is lean" {
+test "with no peak, a plan ends with the plant on just when the last hour is lean" {
   runs.keeping(() => {
     planner = opens_and_ramps(1)
     expect planner.plan(lean_and_rich([5, 23], []), at(0h)).ends_with_plant_on

@@ -1,37 +1,54 @@
-// Fits a wind-down in after each lean spell, around the steps that answer crossings.
+// Fits a wind-down in after each lean spell, around the peaks and the steps that answer crossings.
 
 part of peakshave
 
 // A time that no wind-down may overlap, in microseconds.
 data Hold { from: Int, until: Int } where from <= until
 
-// When a spell that stays live is over, which is later than any Moment.
+// What a hold is for. A peak is known by its first hour.
+type Holder = crossing(Crossing) | peak(Size)
+
+// When a spell or a peak that includes the last hour is over, which is later than any Moment.
 const end_of_time = 1 << 62
 
 // When a wind-down begins, in microseconds, and the crossing of a lean spell that it follows.
 data WindDown { start: Int, after: Crossing }
 
-// Adds the wind-downs to the steps that answer these spells, which keep their times and order.
+// Adds the wind-downs to the steps that answer these spells, which keep their times and order. Also
+// says whether some lean spell is left with no time for one.
 fn Planner.with_wind_downs(
   self,
   take steps: List<Step>,
   spells: [Spell],
+  forecast: Forecast,
   now: Moment,
   grace: Span,
-) -> List<Step> {
+) -> (List<Step>, Bool) {
   proved require timetable.is_safe(steps) and are_by_time(steps)
   proved require every step in steps { @is_wanted(step, now, grace) }
 
-  spec closing = result.filter(step => step.winds_down())
+  spec closing = result.0.filter(step => step.winds_down())
 
-  claim result.filter(step => not step.winds_down()) == old steps
-  claim timetable.is_safe(result) and are_by_time(result)
+  claim result.0.filter(step => not step.winds_down()) == old steps
+  claim timetable.is_safe(result.0) and are_by_time(result.0)
   claim are_whole(closing, @actions_for(none, none), now, grace)
   claim every step in closing { spares(step, old steps, spells) }
+  claim if forecast.fits_calendar() {
+    every step in closing { @spares_peaks(forecast, step) }
+  }
 
-  actions = @actions.get((none, none)) else return steps
-  holds = @holds(steps, spells, actions)
-  closing_steps = wind_down_steps(holds, actions, now, grace)
+  actions = @actions.get((none, none)) else []
+
+  // A winter's holds are slow to make, and with no actions only one that never ends can matter.
+  if actions.is_empty() and not @has_endless_peak_or_step(forecast, steps) {
+    return (steps, spells.any(spell => spell.crossing.limit is :lower and spell.includes_last_hour))
+  }
+
+  var holds = @holds(steps, spells, actions)
+  @hold_peaks(edit holds, forecast)
+  (closing_steps, is_left_on) = wind_down_steps(holds, actions, now, grace)
+  if actions.is_empty() { return (steps, is_left_on) }
+
   prove every step in closing_steps { actions.has(step.action) and step.winds_down() }
   prove every step in steps { not step.winds_down() }
   prove every step in closing_steps { spares(step, steps, spells) }
@@ -39,7 +56,12 @@ fn Planner.with_wind_downs(
     every other in steps { not timetable.may_overlap(step, other) }
   }
 
-  merge(steps, closing_steps, actions.size, holds)
+  (merge(steps, closing_steps, actions.size, holds), is_left_on)
+}
+
+fn Planner.has_endless_peak_or_step(self, forecast: Forecast, steps: [Step]) -> Bool {
+  forecast.hours.last() is some(hour) and @plant.is_peak(hour)
+    or steps.any(step => Moment.checked_from_micros(hold_of(step).until) is none)
 }
 
 // The step is clear of the time for which each lean spell is live, as far as its gas and steps say.
@@ -59,13 +81,13 @@ spec fn spares(closing: Step, steps: [Step], spells: [Spell]) -> Bool {
 
 // When each lean spell is live, and when each other crossing that uses any of the wind-down's
 // equipment has its steps.
-fn Planner.holds(self, steps: [Step], spells: [Spell], actions: [Action]) -> Map<Crossing, Hold> {
+fn Planner.holds(self, steps: [Step], spells: [Spell], actions: [Action]) -> Map<Holder, Hold> {
   claim holds_gas(result, spells)
   claim every step in steps {
     if @is_in_the_way(step, actions) { holds_step(result, step) }
   }
 
-  var holds = Map<Crossing, Hold>()
+  var holds = Map<Holder, Hold>()
 
   // This is all of a missed spell's hold. One that's answered has a step at least this early.
   for at, spell in spells {
@@ -77,7 +99,7 @@ fn Planner.holds(self, steps: [Step], spells: [Spell], actions: [Action]) -> Map
       until = if spell.includes_last_hour { end_of_time } else { spell.gone_at.micros() }
 
       // Those can be out of order past the last Moment, where hours share one time.
-      widen(edit holds, spell.crossing, Hold { from, until: max(from, until) })
+      widen(edit holds, :crossing(spell.crossing), Hold { from, until: max(from, until) })
     }
   }
 
@@ -87,20 +109,75 @@ fn Planner.holds(self, steps: [Step], spells: [Spell], actions: [Action]) -> Map
     }
 
     if @is_in_the_way(step, actions) {
-      from = step.fires_at.micros()
-      hold = Hold { from, until: from + step.grace.micros() + step.action.duration.micros() }
+      hold = hold_of(step)
       crossings = step.crossings()
       spec before = holds
       for i, crossing in crossings {
         invariant every other, was in before { covers(holds, other, was.from, was.until) }
-        invariant every done in crossings[..i] { covers(holds, done, hold.from, hold.until) }
+        invariant every done in crossings[..i] {
+          covers(holds, :crossing(done), hold.from, hold.until)
+        }
 
-        widen(edit holds, crossing, hold)
+        widen(edit holds, :crossing(crossing), hold)
       }
     }
   }
 
   holds
+}
+
+fn hold_of(step: Step) -> Hold {
+  from = step.fires_at.micros()
+  Hold { from, until: from + step.grace.micros() + step.action.duration.micros() }
+}
+
+// Adds a hold for each peak, which begins soon enough before it for the plant to be started again.
+fn Planner.hold_peaks(self, edit holds: Map<Holder, Hold>, forecast: Forecast) {
+  claim every other, was in old holds { covers(holds, other, was.from, was.until) }
+  claim every hour in 0..forecast.hours.size { @holds_peak(holds, forecast, hour) }
+
+  lead = @longest_lower_lead()
+  var first: Size = 0
+  for at, hour in forecast.hours {
+    invariant every other, was in old holds { covers(holds, other, was.from, was.until) }
+    invariant every done in 0..at { @holds_peak(holds, forecast, done) }
+
+    if not @plant.is_peak(hour) {
+      first = at + 1
+      continue
+    }
+
+    from = forecast.start_of(at).micros() - lead.micros()
+    until = if at + 1 == forecast.hours.size {
+      end_of_time
+    } else {
+      forecast.start_of(at + 1).micros()
+    }
+
+    widen(edit holds, :peak(first), Hold { from, until })
+  }
+}
+
+fn Planner.longest_lower_lead(self) -> Span {
+  claim every _, actions in @actions {
+    every action in actions { action.limit != :lower or action.lead <= result }
+  }
+
+  var longest: Span = 0s
+  for (_, limit), actions in @actions {
+    if limit == :lower { longest = max(longest, actions[0].lead) }
+  }
+
+  longest
+}
+
+spec fn Planner.holds_peak(self, holds: Map<Holder, Hold>, forecast: Forecast, hour: Int) -> Bool {
+  begins = forecast.start.micros() + hour * 1h.micros()
+  ends = if hour == forecast.hours.size - 1 { end_of_time } else { begins + 1h.micros() }
+  not (forecast.fits_calendar()
+      and forecast.hours.get(hour) is some(found)
+      and found.send_out > @plant.pipeline_limit)
+    or any _, hold in holds { @has_time_to_start(hold.from, begins) and ends <= hold.until }
 }
 
 // The step is for lean gas, or its crossing uses some of the wind-down's equipment.
@@ -110,35 +187,36 @@ fn Planner.is_in_the_way(self, step: Step, wind_down: [Action]) -> Bool {
       .any(action => wind_down.any(other => other.equipment == action.equipment))
 }
 
-spec fn covers(holds: Map<Crossing, Hold>, crossing: Crossing, from: Int, until: Int) -> Bool {
-  holds.get(crossing) is some(hold) and hold.from <= from and until <= hold.until
+spec fn covers(holds: Map<Holder, Hold>, holder: Holder, from: Int, until: Int) -> Bool {
+  holds.get(holder) is some(hold) and hold.from <= from and until <= hold.until
 }
 
-spec fn holds_gas(holds: Map<Crossing, Hold>, spells: [Spell]) -> Bool {
+spec fn holds_gas(holds: Map<Holder, Hold>, spells: [Spell]) -> Bool {
   every spell in spells {
     until = if spell.includes_last_hour { end_of_time } else { spell.gone_at.micros() }
-    spell.crossing.limit != :lower or covers(holds, spell.crossing, spell.begins_at.micros(), until)
+    spell.crossing.limit != :lower
+      or covers(holds, :crossing(spell.crossing), spell.begins_at.micros(), until)
   }
 }
 
-spec fn holds_step(holds: Map<Crossing, Hold>, step: Step) -> Bool {
+spec fn holds_step(holds: Map<Holder, Hold>, step: Step) -> Bool {
   (from, until) = (step.fires_at.micros(), latest_end(step))
   step.winds_down()
-    or (covers(holds, step.crossing, from, until)
-      and every crossing in step.joined { covers(holds, crossing, from, until) })
+    or (covers(holds, :crossing(step.crossing), from, until)
+      and every crossing in step.joined { covers(holds, :crossing(crossing), from, until) })
 }
 
-fn widen(edit holds: Map<Crossing, Hold>, crossing: Crossing, by: Hold) {
-  claim covers(holds, crossing, by.from, by.until)
+fn widen(edit holds: Map<Holder, Hold>, holder: Holder, by: Hold) {
+  claim covers(holds, holder, by.from, by.until)
   claim every other, was in old holds { covers(holds, other, was.from, was.until) }
 
-  edit hold = holds.get_or_insert(crossing, by)
+  edit hold = holds.get_or_insert(holder, by)
   hold = Hold { from: min(hold.from, by.from), until: max(hold.until, by.until) }
 }
 
 // Finds the first gap of this length after each lean spell's hold. They're in order, and spells
 // that get the same one share it.
-fn find_gaps(holds: Map<Crossing, Hold>, length: i128, now: Moment) -> List<WindDown> {
+fn find_gaps(holds: Map<Holder, Hold>, length: i128, now: Moment) -> List<WindDown> {
   proved require length >= 0
 
   claim every gap in result {
@@ -174,22 +252,22 @@ fn find_gaps(holds: Map<Crossing, Hold>, length: i128, now: Moment) -> List<Wind
       start = hold.until
     }
 
-    if entry.key.limit is :lower { waiting = entry.key }
+    if entry.key is :crossing(crossing) and crossing.limit is :lower { waiting = crossing }
   }
 
   if waiting is some(after) { gaps.push(WindDown { start, after }) }
   gaps
 }
 
-// The steps of every wind-down, in order.
+// The steps of every wind-down, in order, and whether there was no time for one.
 fn wind_down_steps(
-  holds: Map<Crossing, Hold>,
+  holds: Map<Holder, Hold>,
   actions: [Action],
   now: Moment,
   grace: Span,
-) -> List<Step> {
-  claim are_whole(result, actions, now, grace) and are_one_at_a_time(result)
-  claim every step in result {
+) -> (List<Step>, Bool) {
+  claim are_whole(result.0, actions, now, grace) and are_one_at_a_time(result.0)
+  claim every step in result.0 {
     every _, hold in holds {
       hold.until <= step.fires_at.micros() or latest_end(step) <= hold.from
     }
@@ -203,10 +281,10 @@ fn wind_down_steps(
       any gap in gaps[..at] { is_inside(step, gap, length) }
     }
 
-    steps.append(wind_down.steps(actions, grace))
+    steps.append(wind_down.steps(actions, grace) else return (steps, true))
   }
 
-  steps
+  (steps, false)
 }
 
 spec fn length_of(actions: [Action], grace: Span) -> Int {
@@ -223,26 +301,30 @@ spec fn are_one_at_a_time(steps: [Step]) -> Bool {
   }
 }
 
-// Each step is planned for when the one before is over. There are none if one would come after the
-// last Moment, as they do after a spell that stays live.
-fn WindDown.steps(self, actions: [Action], grace: Span) -> List<Step> {
-  claim result.is_empty() or result.size == actions.size
-  claim every i in 0..result.size {
-    result[i].action == actions[i]
-      and result[i].crossing == @after
-      and result[i].grace == grace
-      and (i == 0 or latest_end(result[i - 1]) == result[i].fires_at.micros())
+// Each step is planned for when the one before is over. Returns none if the wind-down or one of its
+// steps would begin after the last Moment, as it does after a hold that never ends.
+fn WindDown.steps(self, actions: [Action], grace: Span) -> List<Step>? {
+  spec planned = result else []
+
+  claim result is none or planned.size == actions.size
+  claim every i in 0..planned.size {
+    planned[i].action == actions[i]
+      and planned[i].crossing == @after
+      and planned[i].grace == grace
+      and (i == 0 or latest_end(planned[i - 1]) == planned[i].fires_at.micros())
   }
 
-  claim are_one_at_a_time(result)
-  claim every step in result { is_inside(step, self, length_of(actions, grace)) }
+  claim are_one_at_a_time(planned)
+  claim every step in planned { is_inside(step, self, length_of(actions, grace)) }
+
+  if Moment.checked_from_micros(@start) is none { return none }
 
   var steps = List<Step>(), time = @start
   for at, action in actions {
     invariant steps.size == at and time == @start + length_of(actions[..at], grace)
     invariant @start <= time and (at == 0 or latest_end(steps[at - 1]) == time)
 
-    fires_at = Moment.checked_from_micros(time) else return []
+    fires_at = try Moment.checked_from_micros(time)
     steps.push(Step { action, crossing: @after, fires_at, grace })
     time += grace.micros() + action.duration.micros()
   }
@@ -255,7 +337,7 @@ fn merge(
   steps: [Step],
   closing: [Step],
   per_wind_down: Size,
-  holds: Map<Crossing, Hold>,
+  holds: Map<Holder, Hold>,
 ) -> List<Step> {
   require per_wind_down > 0
   proved require timetable.is_safe(steps) and are_by_time(steps) and are_one_at_a_time(closing)
@@ -309,9 +391,9 @@ fn merge(
 // Whether a crossing's step fires before one of the wind-down that `began` then. With no grace,
 // they can tie where the wind-down only touches that crossing's hold, and it has to keep to its
 // side.
-fn goes_before(step: Step, closing: Step, began: Moment, holds: Map<Crossing, Hold>) -> Bool {
+fn goes_before(step: Step, closing: Step, began: Moment, holds: Map<Holder, Hold>) -> Bool {
   if step.fires_at != closing.fires_at { return step.fires_at < closing.fires_at }
 
   not step.crossings()
-    .any(crossing => holds.get(crossing) is some(hold) and hold.until > began.micros())
+    .any(crossing => holds.get(:crossing(crossing)) is some(hold) and hold.until > began.micros())
 }

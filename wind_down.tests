@@ -130,7 +130,8 @@ test "a wind-down with a step past the end of the calendar is left out whole" {
       planner.add(Action.wind_down("vent {i}", "bypass", longest), _ => {})
     }
 
-    expect wind_down_times(planner.plan(forecast, at(0h))) == []
+    plan = planner.plan(forecast, at(0h))
+    expect wind_down_times(plan) == [] and plan.ends_with_plant_on
   })
 }
 
@@ -177,6 +178,16 @@ test "with no wind-down actions, the plant is left on only if there isn't an ins
     planner.add(plant_action("warm", :lower, "bypass", lead, 5m), _ => {})
     forecast = with_peaks(lean_and_rich([5], [], 9), [7, 8])
     expect planner.plan(forecast, at(0h)).ends_with_plant_on == is_left_on
+  })
+}
+
+test "a lean spell whose step never ends leaves the plant on" {
+  runs.keeping(() => {
+    var planner = each(with_plant_actions(near_and_far()[..1]), only_near())
+    longest = Duration.from_seconds(Int.max_value())
+    planner.add(plant_action("warm", :lower, "bypass", 1h, longest), _ => {})
+    plan = planner.plan(lean_and_rich([5], [], 12), at(0h))
+    expect wind_down_times(plan) == [] and plan.ends_with_plant_on
   })
 }
 

@@ -7,8 +7,8 @@ test "the demo prints its plan, and then fires it" {
     "05:57  ramp down            the upper limit is crossed in Hills at 07:00",
     "11:05  start the vaporizer  the lower limit is crossed in Hills at 13:00 and Harbor at 13:00",
     "11:40  open the valve       the lower limit is crossed in Hills at 13:00 and Harbor at 13:00",
-    "15:35  close the valve      the lean gas has left",
-    "15:41  stop the vaporizer   the lean gas has left",
+    "21:00  close the valve      the lean gas has left",
+    "21:06  stop the vaporizer   the lean gas has left",
     "blend valve: low",
     "vaporizer: on",
     "blend valve: open",
