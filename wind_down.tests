@@ -191,6 +191,34 @@ test "a lean spell whose step never ends leaves the plant on" {
   })
 }
 
+test "planning again keeps a past spell's wind-down, until the instant that it's due" {
+  runs.keeping(() => {
+    forecast = lean_and_rich([5, 6], [], 12)
+    expect times(only_near().plan(forecast, at(7h))) == [("close", 7h), ("stop", 7h + 6m)]
+
+    after = only_near().plan(forecast, at(7h + each(1us, 1m)))
+    expect after.steps == [] and not after.ends_with_plant_on
+  })
+}
+
+test "a past spell's wind-down waits for a peak, even one that's past too" {
+  runs.keeping(() => {
+    forecast = with_peaks(lean_and_rich([5], [], 12), [6, 7])
+    expect times(only_near().plan(forecast, at(each(7h + 30m, 8h))))
+      == [("close", 8h), ("stop", 8h + 6m)]
+    expect only_near().plan(forecast, at(8h + 1m)).steps == []
+  })
+}
+
+test "a past spell leaves the plant on if a peak has followed it ever since" {
+  runs.keeping(() => {
+    planner = each(only_near(), with_plant_actions(near_and_far()[..1]))
+    forecast = with_peaks(lean_and_rich([5], [], 12), [6, 7, 8, 9, 10, 11])
+    plan = planner.plan(forecast, at(7h + 30m))
+    expect plan.steps == [] and plan.ends_with_plant_on
+  })
+}
+
 // A spell is live, or a crossing has its steps, from one time until the other.
 data Period { spell: SlowSpell, from: Moment, until: Moment }
 
