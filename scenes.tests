@@ -56,7 +56,7 @@ pub fn Scene.forecast(self) -> Forecast {
   Forecast { start: at(0h), hours }
 }
 
-fn Scene.districts(self) -> List<District> {
+pub fn Scene.districts(self) -> List<District> {
   List.filled_by(@towns.size, index => District {
     ..sample_district("{index}", u32(5_094 * @towns[index].half_hours_away)),
     limits: Limits {
@@ -98,13 +98,20 @@ pub data SlowSpell {
   has_left: Moment,
   opposite_has_left: Moment?,
   reaches_the_end: Bool,
+  is_past: Bool,
 }
+
+fn Scene.current_hour(self) -> Int { max(0, @half_hours_in / 2) }
 
 // Every district's spells from the current hour on, in the order that their gas begins to leave.
 pub fn Scene.spells(self) -> List<SlowSpell> {
   var spells = List<SlowSpell>()
-  for district in @districts() { spells.append(@spells_of(district)) }
+  for district in @districts() { spells.append(@spells_of(district, @current_hour())) }
   spells.sorted_by(spell => spell.begins_leaving)
+}
+
+pub fn Scene.past_spells(self) -> List<SlowSpell> {
+  @districts().flat_map(district => @spells_of(district, 0).filter(spell => spell.is_past))
 }
 
 // When each peak counts from, and when it ends.
@@ -122,9 +129,9 @@ pub fn Scene.peaks(self) -> List<(Moment, Moment)> {
   peaks
 }
 
-fn Scene.spells_of(self, district: District) -> List<SlowSpell> {
+fn Scene.spells_of(self, district: District, first: Int) -> List<SlowSpell> {
   values = @forecast().hours.map(hour => sample_plant().blend(hour).heating_value)
-  var spells = List<SlowSpell>(), end = max(0, @half_hours_in / 2)
+  var spells = List<SlowSpell>(), end = first
   for run in values[end..].chunks_by(value => beyond(district.limits, value)) {
     hour = end
     end += run.size
@@ -143,6 +150,7 @@ fn Scene.spells_of(self, district: District) -> List<SlowSpell> {
       has_left: @leaves(district, end),
       opposite_has_left: spells.last_where(other => other.crossing.limit != limit)?.has_left,
       reaches_the_end: end == values.size,
+      is_past: end <= @current_hour(),
     })
   }
 

@@ -236,7 +236,7 @@ fn period_of(spell: SlowSpell, steps: [Step]) -> Period {
 
 // The periods that a wind-down with these actions has to keep out of.
 fn periods_in(scene: Scene, steps: [Step], actions: [Action]) -> List<Period> {
-  scene.spells().map(spell => period_of(spell, steps)).filter(period => {
+  (scene.past_spells() + scene.spells()).map(spell => period_of(spell, steps)).filter(period => {
     period.spell.crossing.limit is :lower or steps.any(step => {
       step.crossings().has(period.spell.crossing)
         and actions.any(action => action.equipment == step.action.equipment)
@@ -245,17 +245,19 @@ fn periods_in(scene: Scene, steps: [Step], actions: [Action]) -> List<Period> {
 }
 
 // The earliest time for each lean spell's wind-down, if there's any. It tries every time at which
-// anything ends.
+// anything ends. Only a past spell's can be before now.
 fn slow_starts(scene: Scene, periods: [Period], length: Duration) -> List<Moment?> {
   taken = periods.map(period => (period.from, period.until)) + scene.peaks()
-  free = taken
-    .map(((_, until)) => max(until, scene.now()))
-    .filter(
-      time => time < at(forever)
-        and taken.all(((from, until)) => until <= time or time + length <= from)
-    )
+  free = (taken.map(((_, until)) => until) + [scene.now()]).filter(
+    time => time < at(forever)
+      and taken.all(((from, until)) => until <= time or time + length <= from)
+  )
   lean = periods.filter(period => period.spell.crossing.limit is :lower)
-  lean.map(period => free.filter(time => time >= period.until).min())
+  lean.map(period => {
+    free
+      .filter(time => time >= period.until and (period.spell.is_past or time >= scene.now()))
+      .min()
+  })
 }
 
 type Tens = Int where 0 <= it <= 3
@@ -291,6 +293,8 @@ test "wind-downs agree with a slow model, and change nothing else" (
 
     var expected = List<(Action, Moment, Span)>()
     for start in Set.of(starts.filter_map(start => start)).keys().sorted() {
+      if start < now { continue }
+
       var time = start
       for action in actions {
         expected.push((action, time, grace))
@@ -304,6 +308,26 @@ test "wind-downs agree with a slow model, and change nothing else" (
     for _, wind_down in closing.group_by(step => step.crossing) {
       expect wind_down.map(step => step.action) == actions
       expect_in_its_place(wind_down, plan.steps, periods)
+    }
+  })
+}
+
+type HalfHour = Int where 0 <= it < 20
+
+// There are no other actions here, since a new plan knows nothing of the last one's steps.
+test "planning again never loses a wind-down that's still to come, or a plant that's left on" (
+  scene: Scene,
+  half_hours_later: HalfHour,
+  stop_takes: Tens,
+) {
+  (forecast, later, grace) = (scene.forecast(), at(30m * half_hours_later), scene.grace())
+  runs.keeping(() => {
+    planner = with_wind_down(Planner(sample_plant(), scene.districts()), 10m * stop_takes)
+    (first, _) = planner.plan_what_fits(forecast, at(0h), grace)
+    (second, _) = planner.plan_what_fits(forecast, later, grace)
+    expect second.ends_with_plant_on == first.ends_with_plant_on
+    for pair in times(first).chunks(2) {
+      if at(pair[0].1) >= later { expect pair.all(step => times(second).has(step)) }
     }
   })
 }
