@@ -43,9 +43,9 @@
 - Forecast values hold for their whole hour, so a crossing is at the start of the first bad hour. A
   value that's exactly at a limit is inside it. An hour with no send-out is judged by its supply.
 - The forecast is of what happens if nobody acts. Actions don't change it.
-- Past hours count only toward the delay. Gas that's already bad in the current hour counts as a
-  crossing at the start of that hour. That's a miss, unless `now` is that very instant and its
-  actions need no time. A forecast with no hours left is refused.
+- Past hours count only toward the delay and wind-downs. Gas that's already bad in the current hour
+  counts as a crossing at the start of that hour. That's a miss, unless `now` is that very instant
+  and its actions need no time. A forecast with no hours left is refused.
 - The delay follows each hour's flow back from the crossing, at 15 °C, for an ideal gas. If that
   reaches back before the forecast starts, the crossing is a miss, since the flow then is unknown.
 - A planner refuses a district whose route has a segment below 101 kPa, as `:low_pressure`.
@@ -108,8 +108,12 @@
   `now`, at which the whole of it overlaps no live lean spell, no peak, and no crossing that uses any
   of its equipment, from that crossing's first step until its steps are over. It may touch them, but
   a spell that's live for only an instant still can't fall inside it.
+- A lean spell that's wholly past in the forecast counts as a missed one does, though it's no miss,
+  and past peaks count too. Its wind-down's earliest time is found without regard to `now`, and if
+  that's before `now`, it gets none.
 - A plan says that it ends with the plant on just when some lean spell is left with no such time.
-  That's no miss. With no wind-down actions, it's judged by a wind-down that takes no time.
+  That's no miss. With no wind-down actions, it's judged by a wind-down that takes no time. A past
+  spell whose time was before `now` did have one, so it doesn't count.
 - Spells that get the same time share one wind-down. If there's no such time, there's none. It never
   moves another step, or causes a miss.
 - If a wind-down's step ties with a crossing's, the crossing's comes first, unless it's for a spell

@@ -98,8 +98,9 @@ pipeline's limit, and leave the longest lead for the lower limit free before it.
 are `none`. NOTES.md has the exact rules for both kinds.
 
 - **Nothing starts the plant for a peak.** A peak only keeps a running plant from being wound down.
-- **A new plan has no wind-down for a spell that's past.** If you plan again once a lean spell's
-  hours are over, and the old plan's wind-down hasn't finished, that's left to you.
+- **A new plan has no wind-down for a spell that's been called off, nor for a past one whose
+  wind-down was due to begin before `now`.** Those are left to you, and `ends_with_plant_on` doesn't
+  tell of them. Any other past spell keeps its wind-down, so leave its hours in the forecast.
 
 ## Striking a step
 Strike a step before a plan is run, or between runs. A run never calls its command, doesn't wait for
@@ -193,8 +194,8 @@ limits apart, and keep wind-downs clear of lean gas. A run doesn't check those a
 - Which crossings share an episode, and what happens when it can't fit. Both agree with a slow model.
   Its first crossing is then missed, and the rest are tried in that one's turn on the equipment. So
   they can be missed as too late even if the equipment is free at their own time.
-- Each lean spell gets the earliest wind-down that's allowed, which moves no other step and causes
-  no miss, and `ends_with_plant_on` is right. Those agree with a slow model too.
+- Each lean spell, past ones included, gets the earliest wind-down that's allowed, which moves no
+  other step and causes no miss, and `ends_with_plant_on` is right. Those agree with a slow model too.
 - A wind-down goes ahead whatever went wrong before it.
 - A step calls its own command, once, and that command's failure is reported.
 - An action's duration and its head start count from when its command returns, in real time, even if

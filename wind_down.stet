@@ -6,7 +6,7 @@ part of peakshave
 data Hold { from: Int, until: Int } where from <= until
 
 // What a hold is for. A peak is known by its first hour.
-type Holder = crossing(Crossing) | peak(Size)
+type Holder = crossing(Crossing) | past_spell(Crossing) | peak(Size)
 
 // When a spell or a peak that includes the last hour is over, which is later than any Moment.
 const end_of_time = 1 << 62
@@ -21,6 +21,7 @@ fn Planner.with_wind_downs(
   take steps: List<Step>,
   spells: [Spell],
   forecast: Forecast,
+  this_hour: Size,
   now: Moment,
   grace: Span,
 ) -> (List<Step>, Bool) {
@@ -45,6 +46,7 @@ fn Planner.with_wind_downs(
   }
 
   var holds = @holds(steps, spells, actions)
+  @hold_past_spells(edit holds, forecast, this_hour)
   @hold_peaks(edit holds, forecast)
   (closing_steps, is_left_on) = wind_down_steps(holds, actions, now, grace)
   if actions.is_empty() { return (steps, is_left_on) }
@@ -89,17 +91,11 @@ fn Planner.holds(self, steps: [Step], spells: [Spell], actions: [Action]) -> Map
 
   var holds = Map<Holder, Hold>()
 
-  // This is all of a missed spell's hold. One that's answered has a step at least this early.
   for at, spell in spells {
     invariant holds_gas(holds, spells[..at])
 
     if spell.crossing.limit is :lower {
-      lead = @answering(spell.crossing).first()?.lead else 0s
-      from = spell.begins_at.micros() - lead.micros()
-      until = if spell.includes_last_hour { end_of_time } else { spell.gone_at.micros() }
-
-      // Those can be out of order past the last Moment, where hours share one time.
-      widen(edit holds, :crossing(spell.crossing), Hold { from, until: max(from, until) })
+      widen(edit holds, :crossing(spell.crossing), @hold_if_missed(spell))
     }
   }
 
@@ -126,9 +122,43 @@ fn Planner.holds(self, steps: [Step], spells: [Spell], actions: [Action]) -> Map
   holds
 }
 
+// This is all of a missed spell's hold. One that's answered has a step at least this early.
+fn Planner.hold_if_missed(self, spell: Spell) -> Hold {
+  lead = @answering(spell.crossing).first()?.lead else 0s
+  from = spell.begins_at.micros() - lead.micros()
+  until = if spell.includes_last_hour { end_of_time } else { spell.gone_at.micros() }
+
+  // Those can be out of order past the last Moment, where hours share one time.
+  Hold { from, until: max(from, until) }
+}
+
 fn hold_of(step: Step) -> Hold {
   from = step.fires_at.micros()
   Hold { from, until: from + step.grace.micros() + step.action.duration.micros() }
+}
+
+// Adds a hold for each lean spell that ended before this hour.
+fn Planner.hold_past_spells(
+  self,
+  edit holds: Map<Holder, Hold>,
+  forecast: Forecast,
+  this_hour: Size,
+) {
+  claim every other, was in old holds { covers(holds, other, was.from, was.until) }
+
+  so_far =
+    Outlook(@plant, Forecast { ..forecast, hours: forecast.hours.first_items(this_hour + 1) })
+  for _, district in @districts {
+    invariant every other, was in old holds { covers(holds, other, was.from, was.until) }
+
+    for spell in so_far.spells(district, 0) {
+      invariant every other, was in old holds { covers(holds, other, was.from, was.until) }
+
+      if spell.crossing.limit is :lower and not spell.includes_last_hour {
+        widen(edit holds, :past_spell(spell.crossing), @hold_if_missed(spell))
+      }
+    }
+  }
 }
 
 // Adds a hold for each peak, which begins soon enough before it for the plant to be started again.
@@ -214,8 +244,17 @@ fn widen(edit holds: Map<Holder, Hold>, holder: Holder, by: Hold) {
   hold = Hold { from: min(hold.from, by.from), until: max(hold.until, by.until) }
 }
 
-// Finds the first gap of this length after each lean spell's hold. They're in order, and spells
-// that get the same one share it.
+// A lean spell that's yet to be given a time for its wind-down.
+data Waiting { crossing: Crossing, is_past: Bool }
+
+// When its wind-down would begin, if nothing holds it after `free_from`. Only a past spell's can be
+// before `now`. That was an earlier plan's to fire, so it isn't put off.
+fn Waiting.start(self, free_from: Int, now: Moment) -> Int {
+  if @is_past { free_from } else { max(free_from, now.micros()) }
+}
+
+// Finds the first gap of this length after each lean spell's hold, leaving out those before `now`.
+// They're in order, and spells that get the same one share it.
 fn find_gaps(holds: Map<Holder, Hold>, length: i128, now: Moment) -> List<WindDown> {
   proved require length >= 0
 
@@ -231,31 +270,45 @@ fn find_gaps(holds: Map<Holder, Hold>, length: i128, now: Moment) -> List<WindDo
   var in_order = holds.entry_list()
   in_order.sort_by(entry => (entry.value.from, entry.value.until))
 
-  // `start` is when the holds so far are all over, and `waiting` is the latest lean spell among
-  // them, unless it has its wind-down.
-  var gaps = List<WindDown>(), start = now.micros(), waiting: Crossing? = none
+  // `free_from` is when the holds so far are all over, and `waiting` stands for the lean spells
+  // among them that have no time yet. It's the latest of those, and is past only if they all are.
+  var gaps = List<WindDown>(), free_from = -end_of_time, waiting: Waiting? = none
   for at, entry in in_order {
-    invariant now.micros() <= start and every done in in_order[..at] { done.value.until <= start }
+    invariant every done in in_order[..at] { done.value.until <= free_from }
     invariant every gap in gaps {
-      now.micros() <= gap.start and gap.start + length <= start and every other in in_order {
+      now.micros() <= gap.start and gap.start + length <= free_from and every other in in_order {
         other.value.until <= gap.start or gap.start + length <= other.value.from
       }
     }
 
     hold = entry.value
-    if start < hold.until {
-      if waiting is some(after) and length <= hold.from - start {
-        gaps.push(WindDown { start, after })
+    if waiting is some(spell) {
+      start = spell.start(free_from, now)
+      if start < hold.until and length <= i128(hold.from) - start {
+        if start >= now.micros() { gaps.push(WindDown { start, after: spell.crossing }) }
         waiting = none
       }
-
-      start = hold.until
     }
 
-    if entry.key is :crossing(crossing) and crossing.limit is :lower { waiting = crossing }
+    free_from = max(free_from, hold.until)
+    match entry.key {
+      :crossing(crossing) if crossing.limit is :lower => waiting = Waiting {
+        crossing,
+        is_past: false,
+      }
+      :past_spell(crossing) if waiting?.is_past != false => waiting = Waiting {
+        crossing,
+        is_past: true,
+      }
+      else => {}
+    }
   }
 
-  if waiting is some(after) { gaps.push(WindDown { start, after }) }
+  if waiting is some(spell) {
+    start = spell.start(free_from, now)
+    if start >= now.micros() { gaps.push(WindDown { start, after: spell.crossing }) }
+  }
+
   gaps
 }
 
