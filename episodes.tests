@@ -61,10 +61,21 @@ test "an episode that can't fit loses its first crossing, and the rest are tried
   })
 }
 
-test "a crossing doesn't join while its district's opposite gas is still leaving" {
+test "a crossing is a miss while another district's opposite gas is still leaving" {
   runs.keeping(() => {
     forecast = lean_and_rich([5, 6], [3, 4], 12)
-    expect answers(with_plant_actions(near_and_far()).plan(forecast, at(0h))) == [
+    (plan, misses) = with_plant_actions(near_and_far()).plan_what_fits(forecast, at(0h))
+    expect answers(plan)
+      == [("ramp", 2h + 14m, "far near"), ("start", 4h + 14m, "near"), ("open", 4h + 44m, "near")]
+    expect reasons(misses) == [("far", :too_late)] and misses[0].crossing.limit is :lower
+  })
+}
+
+test "a crossing doesn't join while its district's opposite gas is still leaving" {
+  runs.keeping(() => {
+    // The ramp-down is on a bypass, so the rich gas for "near" doesn't hold "far" back.
+    planner = with_plant_actions(near_and_far(), ramp_on: "bypass")
+    expect answers(planner.plan(lean_and_rich([5, 6], [3, 4], 12), at(0h))) == [
       ("ramp", 2h + 14m, "far near"),
       ("start", 3h + 44m, "far"),
       ("open", 4h + 14m, "far"),

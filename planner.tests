@@ -2,7 +2,7 @@ import clock { FakeClock }
 import runs
 import ./samples {
   Weather, at, lean_and_rich, plant_action, sample_action, sample_district, sample_forecast,
-  sample_plant,
+  sample_plant, near_and_far, with_plant_actions,
 }
 
 const lean_at_five: List<Weather> = [:normal, :normal, :normal, :normal, :normal, :lean, :lean]
@@ -277,7 +277,7 @@ test "a step may take effect at the instant that the earlier gas has left, and n
   })
 }
 
-test "only a district's own spells hold its steps back, even if they aren't answered" {
+test "a spell that has no actions holds back only its own district's steps" {
   (lower, is_held_back) = each((36_000, true), (30_000, false))
   runs.keeping(() => {
     east = District {
@@ -296,6 +296,46 @@ test "only a district's own spells hold its steps back, even if they aren't answ
     (plan, _) = planner.plan_what_fits(lean_and_rich([2], [3]), at(0h))
     expect times(plan).last() == ("west", 2h + 44m)
     expect times(plan).has(("east", 2h + 33m)) != is_held_back
+  })
+}
+
+// Gas takes 2 hours to reach "far". Either district may be given first.
+fn two_hours_apart(ramp_on: Str) -> Planner {
+  districts = near_and_far(20_376)
+  var planner = with_plant_actions(each(districts, districts.reversed()), ramp_on)
+  planner.add(Action.wind_down("close", "valve", 5m), _ => {})
+  planner.add(Action.wind_down("stop", "vaporizer", 10m), _ => {})
+  planner
+}
+
+fn ramps(plan: Plan) -> List<(Text, Duration)> {
+  plan.steps
+    .filter(step => step.action.name == "ramp")
+    .map(step => (step.crossing.district, step.fires_at - at(0h)))
+}
+
+test "a ramp-down that would undo another district's open valve is a miss" {
+  runs.keeping(() => {
+    (plan, misses) = two_hours_apart("valve").plan_what_fits(lean_and_rich([5], [7], 12), at(0h))
+    expect too_late_for_upper(misses) == ["far"]
+    expect ramps(plan) == [("near", 6h + 44m)]
+    expect times(plan) == [
+      ("start", 2h + 14m),
+      ("open", 2h + 44m),
+      ("start", 4h + 14m),
+      ("open", 4h + 44m),
+      ("close", 6h),
+      ("stop", 6h + 6m),
+      ("ramp", 6h + 44m),
+    ]
+  })
+}
+
+test "another district's gas holds nothing back if they share no equipment, or once it has left" {
+  (ramp_on, rich_hour) = each(("bypass", 7), ("valve", 8))
+  runs.keeping(() => {
+    plan = two_hours_apart(ramp_on).plan(lean_and_rich([5], [rich_hour], 12), at(0h))
+    expect ramps(plan) == [("far", 1h * rich_hour - 2h - 16m), ("near", 1h * rich_hour - 16m)]
   })
 }
 

@@ -79,10 +79,10 @@ pub fn near_and_far(far_m: u32 = 5_094) -> List<District> {
   [District { ..sample_district("near", 0), route: [] }, sample_district("far", far_m)]
 }
 
-pub fn with_plant_actions(districts: [District]) -> Planner {
+pub fn with_plant_actions(districts: [District], ramp_on: Str = "valve") -> Planner {
   var planner = Planner(sample_plant(), districts)
   planner.add(plant_action("start", :lower, "vaporizer", 45m, 10m), _ => {})
   planner.add(plant_action("open", :lower, "valve", 15m, 5m), _ => {})
-  planner.add(plant_action("ramp", :upper, "valve", 15m, 5m), _ => {})
+  planner.add(plant_action("ramp", :upper, ramp_on, 15m, 5m), _ => {})
   planner
 }

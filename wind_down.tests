@@ -47,7 +47,10 @@ test "episodes that are live together share one wind-down" {
   runs.keeping(() => {
     expect wind_down_times(both(each(10_188, 10_190)).plan(lean_and_rich([5], [], 12), at(0h)))
       == [6h, 6h + 6m]
-    expect wind_down_times(both().plan(lean_and_rich([5, 6], [3, 4], 12), at(0h))) == [7h, 7h + 6m]
+
+    planner = with_wind_down(with_plant_actions(near_and_far(), ramp_on: each("valve", "bypass")))
+    (plan, _) = planner.plan_what_fits(lean_and_rich([5, 6], [3, 4], 12), at(0h))
+    expect wind_down_times(plan) == [7h, 7h + 6m]
   })
 }
 
