@@ -143,11 +143,12 @@ test "a crossing is over before a later one of the opposite limit uses any of it
 
 // Propane isn't free, so a plan that fired everything a day ahead would be safe but useless.
 test "a step is early only because of another" (weather: [Weather; 8], orders: [Order]) {
-  hours = quiet_start + weather.list()
-  (steps, misses) = plan_for(hours, actions_for(orders), at(-10_000h))
+  (hours, actions, now) = (quiet_start + weather.list(), actions_for(orders), at(-10_000h))
+  (steps, misses) = plan_for(hours, actions, now)
   expect misses.all(
     miss => miss.reason is :no_action
-      or (miss.reason is :too_late and earlier_gas_leaves(miss.crossing, hours) is not none)
+      or (miss.reason is :too_late
+        and earlier_gas_leaves(miss.crossing, hours, actions, now) is not none)
   )
 
   for i, step in steps {
@@ -179,15 +180,50 @@ test "crossings fit until the instant that their first step is due" (
     .any(miss => miss.reason is :too_late and steps.any(step => step.crossing == miss.crossing))
 }
 
-// When the last gas of the district's previous spell beyond the other limit leaves the plant.
-fn earlier_gas_leaves(crossing: Crossing, hours: [Weather]) -> Moment? {
+// When the gas that reaches a place as this hour starts leaves the plant.
+fn leaves(place: Place, hours: [Weather], hour: Int) -> Moment {
+  flows = hours[..hour].map(weather => sample_hour(weather).send_out)
+  route = sample_district(place.name, place.length_m).route
+  at(1h * hour) - (pipe.travel_delay(route, flows) else (1h * hour))
+}
+
+// When the last gas that holds the crossing back leaves the plant. That's its district's previous
+// spell beyond the other limit, and any other district's that shares equipment and sets out first.
+fn earlier_gas_leaves(
+  crossing: Crossing,
+  hours: [Weather],
+  actions: [Action],
+  now: Moment,
+) -> Moment? {
   other: Weather = if crossing.limit is :lower { :peak } else { :lean }
-  end = 1 + try hours[..(crossing.at - at(0h)) / 1h].find_last_where(weather => weather == other)
-  place = Place.from_name(crossing.district) else panic("each district is a place")
-  flows = hours[..end].map(weather => sample_hour(weather).send_out)
-  delay =
-    pipe.travel_delay(sample_district(place.name, place.length_m).route, flows) else return at(0h)
-  at(1h * end) - delay
+  own_place = Place.from_name(crossing.district) else panic("each district is a place")
+  var times = List<Moment>()
+  if hours[..(crossing.at - at(0h)) / 1h].find_last_where(weather => weather == other)
+      is some(last) {
+    times.push(leaves(own_place, hours, last + 1))
+  }
+
+  own = actions.filter(
+    action => action.district == crossing.district and action.limit == crossing.limit
+  )
+  for place in Place.all {
+    theirs =
+      actions.filter(action => action.district == place.name and action.limit != crossing.limit)
+    if place == own_place or not own.any(a => theirs.any(b => a.equipment == b.equipment)) {
+      continue
+    }
+
+    var end = max(0, (now - at(0h)) / 1h)
+    for run in hours[end..].chunks_by(weather => weather) {
+      ahead_by = turn_of(crossing).0 - leaves(place, hours, end)
+      end += run.size
+      if run[0] == other and (ahead_by > 0s or (ahead_by == 0s and other is :lean)) {
+        times.push(leaves(place, hours, end))
+      }
+    }
+  }
+
+  times.max()
 }
 
 // Gives each of a crossing's actions the last time that suits all the steps of later crossings.
@@ -216,7 +252,7 @@ fn slow_steps(crossing: Crossing, actions: [Action], later: [Step]) -> List<Step
   own
 }
 
-test "a plan has just the crossings that fit after now and after their district's earlier gas" (
+test "a plan has just the crossings that fit after now and after the earlier opposite gas" (
   hours: [Weather; 10],
   orders: [Order],
   minutes_in: i16,
@@ -229,7 +265,7 @@ test "a plan has just the crossings that fit after now and after their district'
   var expected = List<Step>()
   for crossing in reverse crossings {
     own = slow_steps(crossing, actions, expected)
-    gone_at = earlier_gas_leaves(crossing, hours) else now
+    gone_at = earlier_gas_leaves(crossing, hours, actions, now) else now
     fits =
       own.all(step => step.fires_at >= now and step.fires_at + 1m + step.action.lead >= gone_at)
     expect fits != too_late.has(crossing)

@@ -58,6 +58,8 @@ spec fn Planner.answers_rightly(
     and (not forecast.fits_calendar() or timetable.keeps_limits_apart(steps))
     and (not forecast.fits_calendar()
       or every step in steps { @lets_earlier_gas_leave(forecast, step) })
+    and (not forecast.fits_calendar()
+      or every step in steps { @lets_others_gas_leave(forecast, first, step) })
 }
 
 // The crossing is where a spell of bad gas begins in the forecast, with its own district's delay.
@@ -99,6 +101,56 @@ spec fn Planner.lets_earlier_gas_leave(self, forecast: Forecast, step: Step) -> 
 spec fn Planner.is_clear_by(self, forecast: Forecast, crossing: Crossing, time: Int) -> Bool {
   @districts.get(crossing.district) is some(district) and every hour in 0..forecast.hours.size {
     if crossing.reverses(@plant, forecast, district, hour) {
+      leaves_plant(forecast, district, hour + 1) <= time
+    }
+  }
+}
+
+// By the time that the step takes effect, so has the gas of each other district that it could harm.
+spec fn Planner.lets_others_gas_leave(self, forecast: Forecast, first: Int, step: Step) -> Bool {
+  every crossing: Crossing {
+    if is_for(step, crossing) {
+      @is_clear_of_others_by(forecast, first, crossing, timetable.takes_effect(step))
+    }
+  }
+}
+
+spec fn Planner.is_clear_of_others_by(
+  self,
+  forecast: Forecast,
+  first: Int,
+  crossing: Crossing,
+  time: Int,
+) -> Bool {
+  every other: Crossing {
+    if @foresees(forecast, first, other) and @could_harm(forecast, crossing, other) {
+      @is_gone_by(forecast, other, time)
+    }
+  }
+}
+
+// The other crossing is another district's, of the other limit, with some of the same equipment.
+// Its gas begins to leave first, or else at the same time and is lean.
+spec fn Planner.could_harm(self, forecast: Forecast, crossing: Crossing, other: Crossing) -> Bool {
+  (own, others) = (crossing.begins_to_leave(forecast), other.begins_to_leave(forecast))
+  other.district != crossing.district
+    and other.limit != crossing.limit
+    and @share_equipment(crossing, other)
+    and (others < own or (others == own and other.limit == :lower))
+}
+
+spec fn Planner.share_equipment(self, a: Crossing, b: Crossing) -> Bool {
+  any action in @actions_due(a) { @needs(b, action.equipment) }
+}
+
+spec fn Planner.needs(self, crossing: Crossing, equipment: Text) -> Bool {
+  any action in @actions_due(crossing) { action.equipment == equipment }
+}
+
+// All the gas that the forecast has for the crossing's spell has left the plant by then.
+spec fn Planner.is_gone_by(self, forecast: Forecast, crossing: Crossing, time: Int) -> Bool {
+  @districts.get(crossing.district) is some(district) and every hour in 0..forecast.hours.size {
+    if crossing.lasts_through(@plant, forecast, district, hour) {
       leaves_plant(forecast, district, hour + 1) <= time
     }
   }

@@ -107,7 +107,19 @@ fn Scene.current_hour(self) -> Int { max(0, @half_hours_in / 2) }
 pub fn Scene.spells(self) -> List<SlowSpell> {
   var spells = List<SlowSpell>()
   for district in @districts() { spells.append(@spells_of(district, @current_hour())) }
-  spells.sorted_by(spell => spell.begins_leaving)
+  spells.sorted_by(spell => spell.begins_leaving).map(spell => {
+    others = spells.filter(other => other.holds_back(spell)).map(other => other.has_left)
+    own = [spell.opposite_has_left].filter_map(time => time)
+    SlowSpell { ..spell, opposite_has_left: (own + others).max() }
+  })
+}
+
+fn SlowSpell.holds_back(self, spell: SlowSpell) -> Bool {
+  @crossing.district != spell.crossing.district
+    and @crossing.limit != spell.crossing.limit
+    and @actions.any(action => spell.actions.any(other => other.equipment == action.equipment))
+    and (@begins_leaving < spell.begins_leaving
+      or (@begins_leaving == spell.begins_leaving and @crossing.limit is :lower))
 }
 
 pub fn Scene.past_spells(self) -> List<SlowSpell> {
