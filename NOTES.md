@@ -23,8 +23,8 @@
    commands do.
 9. Once a crossing has used a piece of equipment, no action for the opposite limit touches it until
    that crossing's steps are over. The plan's times and order alone keep this, and not the run.
-10. No action takes effect while earlier gas beyond the other limit is still to leave the plant, for
-    any district that it answers.
+10. No action takes effect while earlier gas beyond the other limit is still to leave the plant, in
+    any district that it answers, or whose actions share equipment with its crossing's.
 11. Nothing is wound down from the first step for a district's lean gas until the last of that gas
     has left the plant.
 12. A wind-down doesn't stop the vaporizer until the valve has had its whole time to close, whatever
@@ -59,8 +59,12 @@
 - A step takes effect at its planned time plus its grace and its lead. That may be exactly when the
   last gas of its district's previous spell beyond the other limit leaves the plant, and no sooner.
   That moment is the spell's end less the delay at that end, or the forecast's start if that delay
-  is unknown. Only the district's own spells count, answered or not. A crossing that could only fit
-  earlier is a miss as too late, and takes up no equipment.
+  is unknown. The spell counts whether it's answered or not. A crossing that could only fit earlier
+  is a miss as too late, and takes up no equipment.
+- Another district's spell beyond the other limit holds a crossing back in the same way, if it's from
+  the current hour on, the actions for the two have some equipment in common, and its gas begins to
+  leave the plant first. On a tie, the lean gas is first, though equipment still takes them in the
+  order of the districts. For this, a spell that includes the last hour ends with the forecast.
 - A district's own actions fire on their own, even if another district's have just done the same.
 - A step holds its equipment for its grace and its duration. With no grace, a real clock will find
   nearly every step late. With under a second's, a run can sleep through a step if the clock is set.
@@ -88,11 +92,11 @@
   - That episode is for its limit, and no district's crossing of the other limit has come since it
     began.
   - Its gas begins to leave no later than the episode's last gas leaves.
-  - Its district's earlier gas beyond the other limit has left by the time that the episode's gas
-    begins to. A spell that's wholly past keeps no crossing out.
-- An episode is planned and run as its first crossing would be, but takes effect only once all of
-  its districts' earlier opposite gas has left. If it can't fit, its first crossing is a miss as too
-  late, and the rest are tried as one episode, in the same place in the order.
+  - The opposite gas that holds it back, its own district's or another's, has left by the time that
+    the episode's gas begins to. A spell that's wholly past keeps no crossing out.
+- An episode is planned and run as its first crossing would be, but takes effect only once all the
+  gas that holds any of its crossings back has left. If it can't fit, its first crossing is a miss as
+  too late, and the rest are tried as one episode, in the same place in the order.
 
 ### Wind-downs
 - A wind-down has all the wind-down actions, in the order added. Each is planned for when the one

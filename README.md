@@ -83,7 +83,9 @@ is then usually a `Miss`, and its other steps are left to you.
 
 A clash over equipment moves steps earlier. A step takes effect at its planned time plus its grace
 and its lead, and that's never before the last gas of its district's previous spell beyond the other
-limit leaves the plant. Nothing else but `now` limits how early a clash moves a step.
+limit leaves the plant. It also waits for such a spell of another district, if their actions share
+equipment and that gas begins to leave first. A crossing that can't wait is a `Miss`. Nothing else
+but `now` limits how early a clash moves a step.
 
 ## Plant actions and wind-downs
 An action with `district: none` is a plant action. Those answer their limit for every district that
@@ -140,10 +142,14 @@ step stays in `plan.steps`, and no time or position changes, nor does `ends_with
 - No step takes effect while earlier gas beyond the other limit is still to leave the plant, for any
   district that it answers. Where that gas's delay is unknown, it's taken to leave as the forecast
   starts. (*)
+- Nor does it for any other district's spell beyond the other limit, from the current hour on, whose
+  actions share equipment with its crossing's and whose gas begins to leave first. On a tie, the
+  lean gas is first. (*)
 - A crossing that's missed has no steps. Any other has each action once, longest lead first. (*)
 - A crossing isn't missed as too late if its actions can each fire as late as their leads allow, in
-  their turn on the equipment. For plant actions, that's proved just for the first use of their
-  equipment in a plan. Later uses are only tested, and so is trying earlier times after a clash. (*)
+  their turn on the equipment, and no such gas of another district is still to leave as its own sets
+  out. For plant actions, that's proved just for the first use of their equipment in a plan. Later
+  uses are only tested, and so is trying earlier times after a clash. (*)
 - No wind-down is planned to be under way from the first step for a lean spell until its steps are
   over and its last gas has left the plant. A missed spell counts from when its gas begins to leave,
   and one that includes the last hour never ends. (*)

@@ -174,10 +174,9 @@ fn Planner.fit(self, episode: [Spell], edit times: Timetable) -> List<Miss> {
     timetable.keeps_limits_apart(times.steps)
   }
 
-  claim if (every spell in episode { not spell.crossing.is_hopeless(spell.clear_at) })
-      and every step in had { sets_out(step.crossing) >= sets_out(episode[0].crossing) } {
+  claim if every step in had { sets_out(step.crossing) >= sets_out(episode[0].crossing) } {
     every miss in result {
-      miss.reason != :too_late or @lacks_room(miss.crossing, times.not_before, times.grace, had)
+      @cannot_fit(miss, episode, times.not_before, times.grace, had)
     }
   }
 
@@ -187,11 +186,11 @@ fn Planner.fit(self, episode: [Spell], edit times: Timetable) -> List<Miss> {
   for at, spell in episode {
     invariant identical(times, old times)
     invariant misses.size == at and every i in 0..at { misses[i].crossing == episode[i].crossing }
-    invariant if (every member in episode { not member.crossing.is_hopeless(member.clear_at) })
-        and every step in times.steps { sets_out(step.crossing) >= sets_out(episode[0].crossing) } {
+    invariant if every step in times.steps {
+      sets_out(step.crossing) >= sets_out(episode[0].crossing)
+    } {
       every miss in misses {
-        miss.reason != :too_late
-          or @lacks_room(miss.crossing, times.not_before, times.grace, times.steps)
+        @cannot_fit(miss, episode, times.not_before, times.grace, times.steps)
       }
     }
 
@@ -201,6 +200,20 @@ fn Planner.fit(self, episode: [Spell], edit times: Timetable) -> List<Miss> {
   }
 
   misses
+}
+
+// If the miss is too late, it lacks room among these steps, or can't wait for opposite gas.
+spec fn Planner.cannot_fit(
+  self,
+  miss: Miss,
+  spells: [Spell],
+  now: Moment,
+  grace: Span,
+  steps: [Step],
+) -> Bool {
+  miss.reason != :too_late or @lacks_room(miss.crossing, now, grace, steps) or any spell in spells {
+    spell.crossing == miss.crossing and spell.crossing.is_hopeless(spell.clear_at)
+  }
 }
 
 spec fn has_crossing(spells: [Spell], crossing: Crossing) -> Bool {

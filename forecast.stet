@@ -217,7 +217,8 @@ pub fn Outlook.new(plant: Plant, forecast: Forecast) -> Outlook {
 pub data Spell {
   crossing: Crossing,
   // When the last gas of the district's previous spell beyond the other limit leaves the plant. An
-  // action that took effect before that would make that gas worse.
+  // action that took effect before that would make that gas worse. A planner puts it off further
+  // for other districts' gas.
   clear_at: Moment?,
   // When the first and the last of its own gas leave the plant, as far as the forecast goes. Where
   // a delay is unknown, that's the forecast's start.
@@ -226,8 +227,7 @@ pub data Spell {
   includes_last_hour: Bool,
 }
 
-// From the hour `first` on, all the gas that the spell reverses has left the plant by `clear_at`,
-// which is no later than the spell's own gas sets out.
+// From the hour `first` on, all the gas that the spell reverses has left the plant by `clear_at`.
 pub spec fn Spell.is_cleared(
   self,
   plant: Plant,
@@ -235,21 +235,26 @@ pub spec fn Spell.is_cleared(
   district: District,
   first: Int,
 ) -> Bool {
-  (every hour in first..forecast.hours.size {
+  every hour in first..forecast.hours.size {
     if @crossing.reverses(plant, forecast, district, hour) {
       @clear_at is some(time) and leaves_plant(forecast, district, hour + 1) <= time.micros()
     }
-  }) and not @crossing.is_hopeless(@clear_at)
+  }
 }
 
-// All of the spell's gas has left the plant by `gone_at`, and it says if it includes the last hour.
+// The last of the spell's gas leaves the plant at `gone_at`, and it says if it includes the last
+// hour.
 pub spec fn Spell.is_gone(self, plant: Plant, forecast: Forecast, district: District) -> Bool {
-  every hour in 0..forecast.hours.size {
+  (every hour in 0..forecast.hours.size {
     if @crossing.lasts_through(plant, forecast, district, hour) {
       leaves_plant(forecast, district, hour + 1) <= @gone_at.micros()
         and (@includes_last_hour or hour < forecast.hours.size - 1)
     }
-  }
+  })
+    and any hour in 0..forecast.hours.size {
+      @crossing.lasts_through(plant, forecast, district, hour)
+        and leaves_plant(forecast, district, hour + 1) == @gone_at.micros()
+    }
 }
 
 // Its actions would take effect too soon, even if they were as late as their leads allow.
@@ -291,7 +296,10 @@ pub fn Outlook.spells(self, district: District, first: Size) -> List<Spell> {
   }
 
   claim if @forecast.fits_calendar() {
-    every found in result { found.is_cleared(@plant, @forecast, district, first) }
+    every found in result {
+      found.is_cleared(@plant, @forecast, district, first)
+        and not found.crossing.is_hopeless(found.clear_at)
+    }
   }
 
   claim every found in result {
@@ -325,7 +333,10 @@ pub fn Outlook.spells(self, district: District, first: Size) -> List<Spell> {
     }
 
     invariant if @forecast.fits_calendar() {
-      every found in spells { found.is_cleared(@plant, @forecast, district, first) }
+      every found in spells {
+        found.is_cleared(@plant, @forecast, district, first)
+          and not found.crossing.is_hopeless(found.clear_at)
+      }
     }
 
     invariant if @forecast.fits_calendar() {
@@ -352,6 +363,7 @@ pub fn Outlook.spells(self, district: District, first: Size) -> List<Spell> {
 
     last = @last_hour_of_spell(district, hour)
     proof gas_leaves_in_order(@forecast, district, last + 1)
+    prove if @forecast.fits_calendar() { crossing.lasts_through(@plant, @forecast, district, last) }
     spells.push(Spell {
       crossing,
       clear_at,

@@ -238,11 +238,7 @@ fn Planner.answer(self, spells: [Spell], now: Moment, grace: Span) -> (List<Step
     has_crossing(spells, miss.crossing) and @has_true_reason(miss)
   }
 
-  claim if every spell in spells { not spell.crossing.is_hopeless(spell.clear_at) } {
-    every miss in missed {
-      miss.reason != :too_late or @lacks_room(miss.crossing, now, grace, steps)
-    }
-  }
+  claim every miss in missed { @cannot_fit(miss, spells, now, grace, steps) }
 
   claim if are_distinct(spells) { @is_all_or_none_in_order(steps, missed) }
   claim if are_distinct(spells) { timetable.keeps_limits_apart(steps) }
@@ -271,11 +267,7 @@ fn Planner.answer(self, spells: [Spell], now: Moment, grace: Span) -> (List<Step
       @has_true_reason(miss) and has_crossing(spells, miss.crossing)
     }
 
-    invariant if every spell in spells { not spell.crossing.is_hopeless(spell.clear_at) } {
-      every miss in misses {
-        miss.reason != :too_late or @lacks_room(miss.crossing, now, grace, times.steps)
-      }
-    }
+    invariant every miss in misses { @cannot_fit(miss, spells, now, grace, times.steps) }
 
     invariant if are_distinct(spells) {
       every miss in misses {
@@ -314,9 +306,13 @@ fn Planner.answer(self, spells: [Spell], now: Moment, grace: Span) -> (List<Step
   prove every spell in spells { @is_dealt_with(spell.crossing, times.steps, misses) }
   misses.reverse()
   misses.sort_by(miss => miss.crossing.at)
+  spec fitted = times.steps
   in_order = times.into_steps()
   prove every spell in spells { @is_dealt_with(spell.crossing, in_order, misses) }
   prove every step in in_order { @is_wanted(step, now, grace) }
+  prove every step in fitted { in_order.has(step) }
+  prove every miss in misses { @cannot_fit(miss, spells, now, grace, fitted) }
+  prove every miss in misses { @cannot_fit(miss, spells, now, grace, in_order) }
   prove every step in in_order { is_within(step, spells) }
   prove every miss in misses { has_crossing(spells, miss.crossing) }
   prove if are_distinct(spells) { timetable.keeps_limits_apart(in_order) }
@@ -343,6 +339,10 @@ fn Planner.spells(self, forecast: Forecast, first: Size) -> List<Spell> {
     every spell in result { @is_cleared(forecast, first, spell) }
   }
 
+  claim if forecast.fits_calendar() {
+    every spell in result { @waits_for_others(forecast, first, spell) }
+  }
+
   claim every spell in result {
     spell.begins_at.micros() == spell.crossing.begins_to_leave(forecast)
   }
@@ -360,7 +360,9 @@ fn Planner.spells(self, forecast: Forecast, first: Size) -> List<Spell> {
     invariant every spell in spells { not _rest.has(spell.crossing.district) }
     invariant if forecast.fits_calendar() { are_distinct(spells) }
     invariant if forecast.fits_calendar() {
-      every spell in spells { @is_cleared(forecast, first, spell) }
+      every spell in spells {
+        @is_cleared(forecast, first, spell) and not spell.crossing.is_hopeless(spell.clear_at)
+      }
     }
 
     invariant if forecast.fits_calendar() {
@@ -368,6 +370,23 @@ fn Planner.spells(self, forecast: Forecast, first: Size) -> List<Spell> {
     }
 
     spells.append(outlook.spells(district, first))
+  }
+
+  spec own = spells
+  prove every spell in own { @foresees(forecast, first, spell.crossing) }
+  prove every other: Crossing {
+    if @foresees(forecast, first, other) { has_crossing(own, other) }
+  }
+
+  prove every spell in own {
+    spell.begins_at.micros() == spell.crossing.begins_to_leave(forecast)
+  }
+
+  @hold_back(edit spells)
+  prove every i in 0..spells.size {
+    if forecast.fits_calendar() { @waits_for_others(forecast, first, spells[i]) }
+  } by {
+    held_spell_waits(self, forecast, first, own, own[i], spells[i])
   }
 
   // Equipment deals with gas in the order that it leaves the plant. Gas with no known delay gets no

@@ -339,6 +339,16 @@ test "another district's gas holds nothing back if they share no equipment, or o
   })
 }
 
+test "a district's own later spell doesn't hold it back, even if their gas sets out together" {
+  runs.keeping(() => {
+    // Nothing flows in the rich hour, so the lean gas is right behind it.
+    var forecast = lean_and_rich([6], [5], 12)
+    forecast.hours[5].send_out = 0
+    expect times(with_plant_actions(near_and_far()[1..]).plan(forecast, at(0h)))
+      == [("start", 3h + 44m), ("ramp", 4h + 8m), ("open", 4h + 14m)]
+  })
+}
+
 fn pipe_at(pressure_kpa: u16) -> Segment {
   Segment { length_m: 10_000, bore_mm: 500, pressure_kpa }
 }

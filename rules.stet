@@ -51,6 +51,7 @@ spec fn Planner.answers_rightly(
       miss.reason != :too_late
         or not forecast.fits_calendar()
         or @lacks_room(miss.crossing, now, grace, steps)
+        or @sets_out_too_soon(forecast, first, miss.crossing)
     })
     and @overlooks_nothing(forecast, first, steps, misses)
     and are_in_time_order(steps, misses)
@@ -129,6 +130,16 @@ spec fn Planner.is_clear_of_others_by(
   }
 }
 
+// The crossing's gas begins to leave while some that its actions could harm is still to leave.
+spec fn Planner.sets_out_too_soon(
+  self,
+  forecast: Forecast,
+  first: Int,
+  crossing: Crossing,
+) -> Bool {
+  not @is_clear_of_others_by(forecast, first, crossing, crossing.begins_to_leave(forecast))
+}
+
 // The other crossing is another district's, of the other limit, with some of the same equipment.
 // Its gas begins to leave first, or else at the same time and is lean.
 spec fn Planner.could_harm(self, forecast: Forecast, crossing: Crossing, other: Crossing) -> Bool {
@@ -159,6 +170,18 @@ spec fn Planner.is_gone_by(self, forecast: Forecast, crossing: Crossing, time: I
 spec fn Planner.is_cleared(self, forecast: Forecast, first: Int, spell: Spell) -> Bool {
   @districts.get(spell.crossing.district) is some(district)
     and spell.is_cleared(@plant, forecast, district, first)
+}
+
+// The spell is held back for all the gas that its actions could harm. Nothing else leaves it no
+// time.
+spec fn Planner.waits_for_others(self, forecast: Forecast, first: Int, spell: Spell) -> Bool {
+  (every other: Crossing {
+    if @foresees(forecast, first, other) and @could_harm(forecast, spell.crossing, other) {
+      spell.clear_at is some(time) and @is_gone_by(forecast, other, time.micros())
+    }
+  })
+    and (not spell.crossing.is_hopeless(spell.clear_at)
+      or @sets_out_too_soon(forecast, first, spell.crossing))
 }
 
 spec fn Planner.is_gone(self, forecast: Forecast, spell: Spell) -> Bool {
