@@ -369,6 +369,26 @@ test "an open pipe's pressure is accepted" {
   })
 }
 
+fn far_along(route: [Segment]) -> Planner {
+  with_plant_actions([District { ..sample_district("far", 0), route }])
+}
+
+const two_hours_of_pipe = Segment { length_m: 20_376, bore_mm: 500, pressure_kpa: 1_013 }
+
+test "a bore of 0 is refused, whatever the segment's length" {
+  no_bore = Segment { ..two_hours_of_pipe, bore_mm: 0 }
+  route: List<Segment> = each([no_bore], [two_hours_of_pipe, Segment { ..no_bore, length_m: 0 }])
+  runs.keeping(() => { expect far_along(route) fails _ })
+}
+
+test "a length of 0 is accepted, and adds no delay" {
+  route = List.filled(each(0, 1), Segment { ..two_hours_of_pipe, length_m: 0 })
+  runs.keeping(() => {
+    plan = far_along([two_hours_of_pipe].list() + route).plan(lean_and_rich([5, 6], [], 12), at(0h))
+    expect times(plan) == [("start", 2h + 14m), ("open", 2h + 44m)]
+  })
+}
+
 test "plant actions answer a district only for a limit that it has no actions for" {
   runs.keeping(() => {
     var planner = Planner(sample_plant(), [sample_district("near", 0)])
