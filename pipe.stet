@@ -38,6 +38,11 @@ spec fn liters_to_flush(segment: Segment) -> Int {
   ).ceil_div(33_215 * 101_325 * segment.share_per_mille)
 }
 
+// If the segment has any length, it isn't taken as no pipe.
+pub spec fn takes_time(segment: Segment) -> Bool {
+  segment.length_m == 0 or liters_to_flush(segment) > 0
+}
+
 // Returns how long the gas that leaves the end of a route has been in it, rounded up to a second.
 // `flows` is the send-out in each hour up to that moment, oldest first. Returns none if the gas
 // entered the route before the first of those hours.
@@ -136,6 +141,16 @@ pub proof fn gas_never_overtakes(route: [Segment], flows: [Flow]) {
 
   liters = route.sum(segment => liters_to_flush(segment))
   more_takes_longer(liters - flows[flows.size - 1] * 1_000, liters, flows[..flows.size - 1])
+}
+
+// A route of such segments has no delay only if it has no length.
+pub proof fn any_length_has_a_delay(route: [Segment], flows: [Flow]) {
+  require every segment in route { takes_time(segment) }
+  require any segment in route { segment.length_m > 0 }
+
+  claim plug_flow_delay(route, flows) != 0s
+
+  sending_time_is_just_enough(route.sum(segment => liters_to_flush(segment)), flows)
 }
 
 // A longer segment never gives a shorter delay, and never turns an unknown delay into a known one.

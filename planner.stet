@@ -12,6 +12,9 @@ pub type Planner {
 }
   claim every name, district in @districts { district.name == name }
   claim every _, district in @districts { has_absolute_pressures(district) }
+  claim every _, district in @districts {
+    every segment in district.route { pipe.takes_time(segment) }
+  }
   claim every key, actions in @actions {
     not actions.is_empty() and is_longest_lead_first(actions) and every action in actions {
       (action.district, action.limit) == key and @commands.has(key_of(action))
