@@ -48,7 +48,9 @@
   and its actions need no time. A forecast with no hours left is refused.
 - The delay follows each hour's flow back from the crossing, at 15 °C, for an ideal gas. If that
   reaches back before the forecast starts, the crossing is a miss, since the flow then is unknown.
-- A planner refuses a district whose route has a segment below 101 kPa, as `:low_pressure`.
+- A planner refuses a district whose route has a segment below 101 kPa, as `:low_pressure`, or else
+  one with a bore of 0, whatever its length, as `:zero_bore`. An empty route and a length of 0 are
+  accepted.
 - A crossing that has no action, of its district's or the plant's, is a miss.
 - A clash only ever moves an action earlier, and the crossing's earlier actions move with it.
   Equipment takes crossings in the order that their gas leaves the plant, even if another order

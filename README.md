@@ -72,10 +72,11 @@ actions and a wind-down.
 | `plan.is_struck(position)` | Says whether that step is struck, before or after a run. |
 
 Heating values are gross kJ per standard cubic meter (15 °C, 101.325 kPa), flows are standard cubic
-meters an hour, and pressures are absolute. `Planner(…)` refuses a segment below 101 kPa, which is
-likely a gauge figure, but a higher gauge figure can't be caught. The delay is for an ideal gas at
-15 °C, and cold or high-pressure gas travels more slowly than planned, so leads should carry a
-margin for it. The heating value factors haven't been checked against a published table.
+meters an hour, and pressures are absolute. `Planner(…)` refuses a segment with a bore of 0, or below
+101 kPa, which is likely a gauge figure, but a higher gauge figure can't be caught. The delay is for
+an ideal gas at 15 °C, and cold or high-pressure gas travels more slowly than planned, so leads
+should carry a margin for it. The heating value factors haven't been checked against a published
+table.
 
 A plan lives in memory and knows nothing of other plans. So run one at a time, and when you plan
 again, pass a `now` that's after any action still under way. A crossing whose first step has fired
@@ -125,7 +126,8 @@ step stays in `plan.steps`, and no time or position changes, nor does `ends_with
 - A travel delay is the first whole second in which the plant sends out enough gas to flush every
   segment of the route. It's never negative, and never shrinks when a segment is lengthened at the
   same flows.
-- A planner is refused just when two districts share a name, or a segment is below 101 kPa.
+- A planner is refused just when two districts share a name, or a segment is below 101 kPa or has a
+  bore of 0. A route that it accepts has a delay of 0 only if it has no length.
 
 **A plan,** from `plan` or `plan_what_fits`, for the districts and actions that you gave the planner
 - Every spell of bad gas from the current hour on has a step for each of its actions, or is a

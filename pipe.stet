@@ -8,7 +8,7 @@ pub const open_pressure_kpa = 101
 
 pub data Segment {
   length_m: u32,
-  // The inside diameter.
+  // The inside diameter. A planner refuses 0.
   bore_mm: u16,
   // The mean absolute pressure. A planner refuses one that's below an open pipe's.
   pressure_kpa: u16,

@@ -56,6 +56,7 @@ fn Planner.answering(self, crossing: Crossing) -> [Action] {
 pub type SetupError =
   | duplicate_district(Text)
   | low_pressure(Text)
+  | zero_bore(Text)
   | unknown_district(Text)
   | unknown_equipment(Text)
   | duplicate_action(Text)
@@ -68,6 +69,7 @@ SetupError is Shown {
       :duplicate_district(name) => "two districts are named {name}"
       :low_pressure(name) =>
         "the route to {name} has a pressure below {pipe.open_pressure_kpa} kPa absolute"
+      :zero_bore(name) => "the route to {name} has a bore of 0"
       :unknown_district(name) => "no district is named {name}"
       :unknown_equipment(name) => "the plant has no equipment named {name}"
       :duplicate_action(name) => "that district and limit already have an action named {name}"
@@ -80,6 +82,7 @@ SetupError is Shown {
 pub fn Planner.new(plant: Plant, districts: [District]) -> Planner fails SetupError {
   claim succeeds == every j in 0..districts.size {
     has_absolute_pressures(districts[j])
+      and (every segment in districts[j].route { segment.bore_mm > 0 })
       and every i in 0..j { districts[i].name != districts[j].name }
   }
 
@@ -97,6 +100,9 @@ pub fn Planner.new(plant: Plant, districts: [District]) -> Planner fails SetupEr
     if district.route.any(segment => segment.pressure_kpa < pipe.open_pressure_kpa) {
       fail :low_pressure(district.name)
     }
+
+    // That's likely a blank, and would count as no pipe at all.
+    if district.route.any(segment => segment.bore_mm == 0) { fail :zero_bore(district.name) }
 
     by_name[district.name] = district
   }

@@ -378,7 +378,8 @@ const two_hours_of_pipe = Segment { length_m: 20_376, bore_mm: 500, pressure_kpa
 test "a bore of 0 is refused, whatever the segment's length" {
   no_bore = Segment { ..two_hours_of_pipe, bore_mm: 0 }
   route: List<Segment> = each([no_bore], [two_hours_of_pipe, Segment { ..no_bore, length_m: 0 }])
-  runs.keeping(() => { expect far_along(route) fails _ })
+  runs.keeping(() => { expect far_along(route) fails :zero_bore("far") })
+  expect "{SetupError.zero_bore("far")}" == "the route to far has a bore of 0"
 }
 
 test "a length of 0 is accepted, and adds no delay" {
