@@ -1,5 +1,7 @@
 import runs
-import ./samples { at, lean_and_rich, near_and_far, plant_action, with_plant_actions }
+import ./samples {
+  sample_district, sample_plant, at, lean_and_rich, near_and_far, plant_action, with_plant_actions,
+}
 import ./scenes { Scene, SlowSpell }
 
 // Each step's name and time, and the districts that it answers.
@@ -58,6 +60,40 @@ test "an episode that can't fit loses its first crossing, and the rest are tried
     (later_plan, later_misses) = planner.plan_what_fits(forecast, at(6h))
     expect later_plan.steps == []
     expect reasons(later_misses) == [("far", :too_late), ("near", :too_late)]
+  })
+}
+
+// The plant only opens the valve, which "mid" has its own use for. It's half as far away as "far".
+fn with_boost(boost_lead: Span) -> Planner {
+  var planner = Planner(sample_plant(), near_and_far(10_188) + [sample_district("mid", 5_094)])
+  planner.add(plant_action("open", :lower, "valve", 15m, 5m), _ => {})
+  planner.add(
+    Action { ..plant_action("boost", :lower, "valve", boost_lead, 5m), district: "mid" },
+    _ => {},
+  )
+  planner.add(Action.wind_down("close", "valve", 5m), _ => {})
+  planner.add(Action.wind_down("stop", "vaporizer", 10m), _ => {})
+  planner
+}
+
+test "a crossing that's too late by itself takes no other with it" {
+  runs.keeping(() => {
+    (plan, misses) = with_boost(15m).plan_what_fits(lean_and_rich([5, 6], [], 12), at(4h + 10m))
+    expect reasons(misses) == [("far", :too_late)]
+    expect answers(plan) == [
+      ("boost", 4h + 14m, "mid"),
+      ("open", 4h + 44m, "near"),
+      ("close", 7h, ""),
+      ("stop", 7h + 6m, ""),
+    ]
+  })
+}
+
+test "if only a clash loses an episode's first crossing, the rest are tried in its place" {
+  runs.keeping(() => {
+    (plan, misses) = with_boost(45m).plan_what_fits(lean_and_rich([5, 6], [], 12), at(3h + 40m))
+    expect reasons(misses) == [("far", :too_late), ("near", :too_late)]
+    expect answers(plan)[0] == ("boost", 3h + 44m, "mid")
   })
 }
 
