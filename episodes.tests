@@ -132,10 +132,13 @@ test "a crossing with an unknown delay is a miss, and begins no episode" {
 
 fn is_shared(spell: SlowSpell) -> Bool { spell.actions.any(action => action.district is none) }
 
-fn slow_episodes(spells: [SlowSpell]) -> List<List<SlowSpell>> {
+fn slow_episodes(spells: [SlowSpell], now: Moment, grace: Span) -> List<List<SlowSpell>> {
+  can_share =
+    spells.filter(spell => is_shared(spell) and fits([spell], slow_steps([spell], grace, []), now))
   var episodes = List<List<SlowSpell>>()
   for i, spell in spells {
-    if is_shared(spell) and episodes.find_last_where(other => is_shared(other[0])) is some(latest) {
+    if can_share.has(spell)
+        and episodes.find_last_where(other => can_share.has(other[0])) is some(latest) {
       first = episodes[latest][0]
       since = spells[(spells.find(first) else panic("it's one of them"))..=i]
       if since.all(other => other.crossing.limit == first.crossing.limit)
@@ -177,19 +180,22 @@ fn slow_steps(episode: [SlowSpell], grace: Span, later: [Step]) -> List<Step> {
   own
 }
 
+fn fits(episode: [SlowSpell], steps: [Step], now: Moment) -> Bool {
+  steps.all(step => {
+    takes_effect = step.fires_at + step.grace + step.action.lead
+    step.fires_at >= now
+      and episode.all(member => takes_effect >= (member.opposite_has_left else now))
+  })
+}
+
 test "episodes and their misses agree with a slow model" (scene: Scene) {
   (now, grace, spells) = (scene.now(), scene.grace(), scene.spells())
   var steps = List<Step>(), too_late = Set<Crossing>()
-  for episode in reverse slow_episodes(spells.filter(spell => spell.crossing.delay is not none)) {
+  known = spells.filter(spell => spell.crossing.delay is not none)
+  for episode in reverse slow_episodes(known, now, grace) {
     for i, spell in episode {
       own = slow_steps(episode[i..], grace, steps)
-      if own.all(
-        step => step.fires_at >= now
-          and episode[i..].all(
-            member => step.fires_at + grace + step.action.lead
-              >= (member.opposite_has_left else now)
-          )
-      ) {
+      if fits(episode[i..], own, now) {
         steps.append(own)
         break
       }
@@ -209,5 +215,21 @@ test "episodes and their misses agree with a slow model" (scene: Scene) {
     }
 
     expect misses.size + Set.of(plan.steps.flat_map(step => step.crossings())).size == spells.size
+  })
+}
+
+// There's one lean spell, so no opposite gas can make a difference.
+test "districts that couldn't be answered even alone make no difference to the others" (
+  scene: Scene,
+) {
+  (forecast, grace) = (lean_and_rich([5, 6], [], 12), scene.grace())
+  now = at(2h + 20m * each(0..8))
+  runs.keeping(() => {
+    answerable = scene.districts().filter(district => {
+      not scene.planner_for([district]).plan_what_fits(forecast, now, grace).0.steps.is_empty()
+    })
+
+    expect scene.planner().plan_what_fits(forecast, now, grace).0.steps
+      == scene.planner_for(answerable).plan_what_fits(forecast, now, grace).0.steps
   })
 }

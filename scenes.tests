@@ -81,9 +81,15 @@ fn Scene.actions(self) -> List<Action> {
   actions
 }
 
-pub fn Scene.planner(self) -> Planner {
-  var planner = Planner(sample_plant(), @districts())
+pub fn Scene.planner(self) -> Planner { @planner_for(@districts()) }
+
+pub fn Scene.planner_for(self, districts: [District]) -> Planner {
+  var planner = Planner(sample_plant(), districts)
   for action in @actions() {
+    if action.district is some(name) and not districts.any(district => district.name == name) {
+      continue
+    }
+
     planner.add(action, _ => {})
   }
 
