@@ -89,8 +89,10 @@
 - A spell's gas leaves the plant from its crossing less the delay, until its end less the delay
   then. Where a delay is unknown, that's the forecast's start.
 - Crossings are taken in the order that their gas begins to leave, and then that of the districts.
-  Those with an unknown delay are passed over, and stay misses. One that plant actions answer begins
-  a new episode, unless all of these let it join the latest:
+  Those with an unknown delay are passed over, and stay misses. One that's too late even with no
+  other crossing's steps in its way neither begins nor joins an episode, though it still ends one of
+  the other limit. Any other that plant actions answer begins a new episode, unless all of these let
+  it join the latest:
   - That episode is for its limit, and no district's crossing of the other limit has come since it
     began.
   - Its gas begins to leave no later than the episode's last gas leaves.

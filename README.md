@@ -200,8 +200,9 @@ limits apart, and keep wind-downs clear of lean gas. A run doesn't check those a
 - A step is earlier than its lead calls for only when another step forces that, and equipment takes
   crossings in the order that their gas sets out. Plans agree with a slow model of those rules.
 - Which crossings share an episode, and what happens when it can't fit. Both agree with a slow model.
-  Its first crossing is then missed, and the rest are tried in that one's turn on the equipment. So
-  they can be missed as too late even if the equipment is free at their own time.
+  A crossing that's too late by itself is in no episode. If a clash loses an episode's first crossing,
+  the rest are tried in that one's turn on the equipment. So they can be missed as too late even if
+  the equipment is free at their own time.
 - Each lean spell, past ones included, gets the earliest wind-down that's allowed, which moves no
   other step and causes no miss, and `ends_with_plant_on` is right. Those agree with a slow model too.
 - A wind-down goes ahead whatever went wrong before it.

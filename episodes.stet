@@ -14,14 +14,22 @@ fn Episode.spells(self) -> [Spell] {
 }
 
 // The latest episode of plant actions, while other crossings may still join it.
-data Ongoing { position: Size, limit: Limit, began_at: Moment, gone_at: Moment }
+data Ongoing {
+  position: Size,
+  limit: Limit,
+  began_at: Moment,
+  gone_at: Moment,
+  // A time at which its first crossing's steps could begin to take effect, with no others in the
+  // way.
+  effective_at: Moment,
+}
 
 fn Ongoing.admits(self, spell: Spell) -> Bool {
   spell.begins_at <= @gone_at and (spell.clear_at else @began_at) <= @began_at
 }
 
 // Puts each spell in an episode, and lists those in the order of their first spells.
-fn Planner.episodes(self, spells: [Spell]) -> List<Episode> {
+fn Planner.episodes(self, spells: [Spell], now: Moment, grace: Span) -> List<Episode> {
   proved require are_in_order(spells)
 
   claim @are_episodes_of(result, spells)
@@ -51,9 +59,13 @@ fn Planner.episodes(self, spells: [Spell]) -> List<Episode> {
     crossing = spell.crossing
     if crossing.delay is not none and ongoing?.limit != crossing.limit { ongoing = none }
 
-    if crossing.delay is none or not @is_for_plant(crossing) {
+    // One that's too late by itself stays alone too, or others would be left with its turn.
+    effective_at = @plant_could_answer_at(spell, ongoing, now, grace) else {
       episodes.push(:alone(spells[at..at + 1]))
-    } else if edit ongoing is some(latest)
+      continue
+    }
+
+    if edit ongoing is some(latest)
         and latest.admits(spell)
         and edit episodes[latest.position] is :of_plant(members) {
       members.push(spell)
@@ -64,6 +76,7 @@ fn Planner.episodes(self, spells: [Spell]) -> List<Episode> {
         limit: crossing.limit,
         began_at: spell.begins_at,
         gone_at: spell.gone_at,
+        effective_at,
       }
 
       episodes.push(:of_plant([spell]))
@@ -132,6 +145,29 @@ spec fn are_disjoint(episodes: [Episode]) -> Bool {
 
 fn Planner.is_for_plant(self, crossing: Crossing) -> Bool {
   @actions.has((none, crossing.limit)) and not @actions.has((crossing.district, crossing.limit))
+}
+
+// A time at which the plant's actions could begin to take effect for the spell, if no other
+// crossing's steps were in their way. Returns none if they don't answer it, or couldn't even then.
+fn Planner.plant_could_answer_at(
+  self,
+  spell: Spell,
+  ongoing: Ongoing?,
+  now: Moment,
+  grace: Span,
+) -> Moment? {
+  if spell.crossing.delay is none or not @is_for_plant(spell.crossing) { return none }
+
+  // The ongoing episode is for the same limit, and set out no later. So its steps would do, unless
+  // they're too soon for this spell. That saves timing them for each crossing of a winter.
+  if ongoing?.effective_at is some(time) and (spell.clear_at else time) <= time { return time }
+
+  var times = Timetable(now, grace)
+  if times.add(spell.crossing, @answering(spell.crossing), spell.clear_at) is not none {
+    return none
+  }
+
+  times.steps.map(step => step.fires_at + grace + step.action.lead).min()
 }
 
 // Adds an episode's steps, and returns its misses. If it can't fit, its first crossing is a miss,

@@ -50,7 +50,7 @@ test "a crossing can join until the instant that an episode's last gas leaves" {
   })
 }
 
-test "an episode that can't fit loses its first crossing, and the rest are tried again" {
+test "a crossing that's too late is left out of an episode, which answers the rest" {
   runs.keeping(() => {
     (planner, forecast) = (with_plant_actions(near_and_far()), lean_and_rich([5, 6], [], 12))
     (plan, misses) = planner.plan_what_fits(forecast, at(4h))

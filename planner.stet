@@ -255,7 +255,7 @@ fn Planner.answer(self, spells: [Spell], now: Moment, grace: Span) -> (List<Step
     every step in steps { waits_until_clear(step, spells) }
   }
 
-  episodes = @episodes(spells)
+  episodes = @episodes(spells, now, grace)
   var times = Timetable(now, grace), misses = List<Miss>()
   for at, episode in reverse episodes {
     invariant times.not_before == now and times.grace == grace
