@@ -1,11 +1,11 @@
 # Notes
 
 ## Open questions
-1. **Should a valve open if its vaporizer's start was struck?** The ticket on strikes has a run go
-   on with the rest of the plan, but rules 6, 8 and 12 forbid that for the later steps of the same
-   crossing or wind-down. Here the rules win, and those steps are given up and reported. So striking
-   "close" loses its "stop", and striking "start" loses its "open", even if an earlier strike has
-   left the vaporizer warm.
+1. **Should a new plan keep a wind-down that only the last plan's steps had put off?** Say that the
+   hour from 05:00 is lean, the next is rich, and a 20-minute ramp-down puts "close" off until 06:05.
+   A plan made at 06:02 knows nothing of that ramp-down, finds that "close" was due at 06:00, and so
+   has none. It doesn't say that it ends with the plant on, either. That follows the rule for past
+   spells, but leaves the valve open.
 
 ## Rules that must always hold
 1. A blend's heating value lies between the lowest and the highest of the gases in it.
@@ -138,4 +138,5 @@
   the step takes up no equipment.
 - A step that isn't struck, but follows a struck one in its crossing or wind-down, is given up with
   the rest of them, as `:follows_struck`. That's reported as soon as the run comes to it, without
-  waiting for its time, unless that crossing or wind-down has already been given up.
+  waiting for its time, unless that crossing or wind-down has already been given up. So "open" never
+  follows a struck "start", even if the vaporizer was left warm.

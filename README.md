@@ -88,6 +88,11 @@ limit leaves the plant. It also waits for such a spell of another district, if t
 equipment and that gas begins to leave first. A crossing that can't wait is a `Miss`. Nothing else
 but `now` limits how early a clash moves a step.
 
+- **A step may really take effect up to its grace early.** A run fires it at the start of its grace
+  if it can, and the rule above counts from the end. So keep the grace short.
+- **A command that hangs holds up the whole run, and stopping a run can cancel one.** Give each
+  command a time limit of its own. One that fails when it's canceled loses the rest of its crossing.
+
 ## Plant actions and wind-downs
 An action with `district: none` is a plant action. Those answer their limit for every district that
 has no actions of its own for it. They fire once for each episode, which is a run of crossings whose
@@ -103,7 +108,10 @@ are `none`. NOTES.md has the exact rules for both kinds.
 - **Nothing starts the plant for a peak.** A peak only keeps a running plant from being wound down.
 - **A new plan has no wind-down for a spell that's been called off, nor for a past one whose
   wind-down was due to begin before `now`.** Those are left to you, and `ends_with_plant_on` doesn't
-  tell of them. Any other past spell keeps its wind-down, so leave its hours in the forecast.
+  tell of them. The new plan works out when it was due from the forecast, without the old plan's
+  steps, so leave the past hours in.
+- **One action of a district's own replaces all of the plant's for that limit.** If you give a
+  district its own "open", give it its own "start" too.
 
 ## Striking a step
 Strike a step before a plan is run, or between runs. A run never calls its command, doesn't wait for
@@ -116,6 +124,8 @@ step stays in `plan.steps`, and no time or position changes, nor does `ends_with
   its vaporizer's start is struck, and a vaporizer isn't stopped if its valve's close is. Strike
   those steps too, in any order. Otherwise a run gives them up, and fails with `:follows_struck` as
   soon as it comes to the first of them.
+- **To keep the vaporizer warm, strike only "stop".** Leave the next "start" alone, since "open" never
+  follows a struck "start".
 
 ## What's proved
 **Gas and pipe**

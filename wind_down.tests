@@ -213,6 +213,21 @@ test "a past spell's wind-down waits for a peak, even one that's past too" {
   })
 }
 
+test "a past spell's wind-down is timed without an earlier plan's steps" {
+  runs.keeping(() => {
+    var planner = only_near()
+    planner.add(
+      Action { ..plant_action("ramp", :upper, "valve", 15m, 20m), district: "near" },
+      _ => {},
+    )
+    forecast = lean_and_rich([5], [6], 12)
+    expect wind_down_times(planner.plan(forecast, at(0h))) == [6h + 5m, 6h + 11m]
+
+    (plan, misses) = planner.plan_what_fits(forecast, at(6h + 2m))
+    expect plan.steps == [] and not plan.ends_with_plant_on and misses.size == 1
+  })
+}
+
 test "a past spell leaves the plant on if a peak has followed it ever since" {
   runs.keeping(() => {
     planner = each(only_near(), with_plant_actions(near_and_far()[..1]))
