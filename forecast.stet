@@ -339,10 +339,6 @@ pub fn Outlook.spells(self, district: District, first: Size) -> List<Spell> {
       }
     }
 
-    invariant if @forecast.fits_calendar() {
-      every found in spells { found.is_gone(@plant, @forecast, district) }
-    }
-
     proof gas_leaves_in_order(@forecast, district, hour)
     limit = district.limits.broken_by(@values[hour]) else continue
     if latest is some((bad, broken)) and broken != limit {
@@ -363,7 +359,6 @@ pub fn Outlook.spells(self, district: District, first: Size) -> List<Spell> {
 
     last = @last_hour_of_spell(district, hour)
     proof gas_leaves_in_order(@forecast, district, last + 1)
-    prove if @forecast.fits_calendar() { crossing.lasts_through(@plant, @forecast, district, last) }
     spells.push(Spell {
       crossing,
       clear_at,

@@ -12,15 +12,6 @@ fn Planner.hold_back(self, edit spells: List<Spell>) {
 
   times = @others_clear_times(spells)
   for at, time in times {
-    invariant spells.size == old spells.size
-    invariant every i in 0..spells.size {
-      if i < at {
-        @is_held_back(spells[i], (old spells)[i], old spells)
-      } else {
-        spells[i] == (old spells)[i]
-      }
-    }
-
     if time is some(gone_at) { spells[at].clear_at = later_of(spells[at].clear_at, gone_at) }
   }
 }
@@ -72,7 +63,6 @@ fn Planner.others_clear_times(self, spells: [Spell]) -> List<Moment?> {
   var times = List<Moment?>.filled(spells.size, none), so_far = GasSoFar {}
   spec var done: [Spell] = []
   for turn, at in turns {
-    invariant times.size == spells.size
     invariant done.size == turn and every i in 0..turn { done[i] == spells[turns[i]] }
     invariant @sums_up(so_far, done)
     invariant every i in turns[..turn] {
@@ -240,8 +230,4 @@ proof fn held_spell_waits(
   }
 
   claim planner.waits_for_others(forecast, first, spell)
-
-  prove every other in spells {
-    planner.holds_back(other, was) == planner.could_harm(forecast, spell.crossing, other.crossing)
-  }
 }

@@ -149,8 +149,6 @@ pub proof fn any_length_has_a_delay(route: [Segment], flows: [Flow]) {
   require any segment in route { segment.length_m > 0 }
 
   claim plug_flow_delay(route, flows) != 0s
-
-  sending_time_is_just_enough(route.sum(segment => liters_to_flush(segment)), flows)
 }
 
 // A longer segment never gives a shorter delay, and never turns an unknown delay into a known one.

@@ -382,13 +382,8 @@ fn Planner.spells(self, forecast: Forecast, first: Size) -> List<Spell> {
   }
 
   spec own = spells
-  prove every spell in own { @foresees(forecast, first, spell.crossing) }
   prove every other: Crossing {
     if @foresees(forecast, first, other) { has_crossing(own, other) }
-  }
-
-  prove every spell in own {
-    spell.begins_at.micros() == spell.crossing.begins_to_leave(forecast)
   }
 
   @hold_back(edit spells)

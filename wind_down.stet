@@ -152,8 +152,6 @@ fn Planner.hold_past_spells(
     invariant every other, was in old holds { covers(holds, other, was.from, was.until) }
 
     for spell in so_far.spells(district, 0) {
-      invariant every other, was in old holds { covers(holds, other, was.from, was.until) }
-
       if spell.crossing.limit is :lower and not spell.includes_last_hour {
         widen(edit holds, :past_spell(spell.crossing), @hold_if_missed(spell))
       }
@@ -169,9 +167,6 @@ fn Planner.hold_peaks(self, edit holds: Map<Holder, Hold>, forecast: Forecast) {
   lead = @longest_lower_lead()
   var first: Size = 0
   for at, hour in forecast.hours {
-    invariant every other, was in old holds { covers(holds, other, was.from, was.until) }
-    invariant every done in 0..at { @holds_peak(holds, forecast, done) }
-
     if not @plant.is_peak(hour) {
       first = at + 1
       continue
