@@ -66,7 +66,7 @@ actions and a wind-down.
 | `planner.plan(forecast, now, grace = 1m)` | Times the actions for every crossing, and the wind-downs, or fails with the first `Miss`. |
 | `planner.plan_what_fits(…)` | Returns a plan for the crossings that can be answered, and a list of the rest. |
 | `step.crossings()`, `step.winds_down()` | List every crossing that a step answers, and say whether it's a wind-down's, which answers none. |
-| `plan.ends_with_plant_on` | Says that some lean spell is left with no time for a wind-down, as when it or a peak after it includes the forecast's last hour. That's no miss. |
+| `plan.ends_with_plant_on` | Says that some lean spell is left with no time for a wind-down, as when it, or a peak right after it, includes the forecast's last hour. That's no miss. |
 | `plan.run()` | Fires each step at its time. If one is late, finds its equipment busy, can't leave the step before it a whole head start, follows a struck step, or fails, it gives up that crossing and fails. Call it again to go on. |
 | `plan.strike(position)` | Keeps `plan.steps[position]` from firing, or fails with `:no_such_step` or `:already_done`. |
 | `plan.is_struck(position)` | Says whether that step is struck, before or after a run. |
@@ -154,9 +154,9 @@ step stays in `plan.steps`, and no time or position changes, nor does `ends_with
 - No step takes effect while earlier gas beyond the other limit is still to leave the plant, for any
   district that it answers. Where that gas's delay is unknown, it's taken to leave as the forecast
   starts. (*)
-- Nor does it for any other district's spell beyond the other limit, from the current hour on, whose
-  actions share equipment with its crossing's and whose gas begins to leave first. On a tie, the
-  lean gas is first. (*)
+- A step also waits for the last gas of any other district's spell beyond the other limit, from the
+  current hour on, whose actions share equipment with its crossing's and whose gas begins to leave
+  first. On a tie, the lean gas is first. (*)
 - A crossing that's missed has no steps. Any other has each action once, longest lead first. (*)
 - A crossing isn't missed as too late if its actions can each fire as late as their leads allow, in
   their turn on the equipment, and no such gas of another district is still to leave as its own sets
@@ -202,7 +202,7 @@ command returned and when its equipment is free, and that record is only tested.
 not proved, that actions never overlap in real time and that a head start is never cut short.
 
 A jump of the clock just after the checks isn't seen. Only the plan's times and order keep opposite
-limits apart, and keep wind-downs clear of lean gas. A run doesn't check those again.
+limits apart, and keep wind-downs clear of lean gas and peaks. A run doesn't check those again.
 
 ## What's only tested
 - An analysis's heating value, a blend's composition, and the formula for the gas that a segment

@@ -8,6 +8,7 @@ fn Planner.hold_back(self, edit spells: List<Spell>) {
   claim spells.size == old spells.size
   claim every i in 0..spells.size { @is_held_back(spells[i], (old spells)[i], old spells) }
 
+  // Often they're all lean, and then there's no need to sort them.
   if spells.all(spell => spell.crossing.limit == spells[0].crossing.limit) { return }
 
   times = @others_clear_times(spells)

@@ -62,7 +62,7 @@ fn Planner.with_wind_downs(
 }
 
 fn Planner.has_endless_peak_or_step(self, forecast: Forecast, steps: [Step]) -> Bool {
-  forecast.hours.last() is some(hour) and @plant.is_peak(hour)
+  (forecast.hours.last() is some(hour) and @plant.is_peak(hour))
     or steps.any(step => Moment.checked_from_micros(hold_of(step).until) is none)
 }
 
@@ -286,16 +286,10 @@ fn find_gaps(holds: Map<Holder, Hold>, length: i128, now: Moment) -> List<WindDo
     }
 
     free_from = max(free_from, hold.until)
-    match entry.key {
-      :crossing(crossing) if crossing.limit is :lower => waiting = Waiting {
-        crossing,
-        is_past: false,
-      }
-      :past_spell(crossing) if waiting?.is_past != false => waiting = Waiting {
-        crossing,
-        is_past: true,
-      }
-      else => {}
+    if entry.key is :crossing(crossing) and crossing.limit is :lower {
+      waiting = Waiting { crossing, is_past: false }
+    } else if entry.key is :past_spell(crossing) and waiting?.is_past != false {
+      waiting = Waiting { crossing, is_past: true }
     }
   }
 
