@@ -228,6 +228,18 @@ test "a past spell's wind-down is timed without an earlier plan's steps" {
   })
 }
 
+test "a spell that isn't past leaves the plant on once it's too late to fit before a last peak" {
+  runs.keeping(() => {
+    planner = with_wind_down(Planner(sample_plant(), near_and_far(10_188)[1..]))
+    forecast = with_peaks(lean_and_rich([8], [], 10), [9])
+    (in_time, _) = planner.plan_what_fits(forecast, at(8h + 43m))
+    expect wind_down_times(in_time) == [8h + 43m, 8h + 49m] and not in_time.ends_with_plant_on
+
+    (too_late, _) = planner.plan_what_fits(forecast, at(8h + 43m + 1us))
+    expect too_late.steps == [] and too_late.ends_with_plant_on
+  })
+}
+
 test "a past spell leaves the plant on if a peak has followed it ever since" {
   runs.keeping(() => {
     planner = each(only_near(), with_plant_actions(near_and_far()[..1]))
@@ -343,7 +355,12 @@ test "planning again never loses a wind-down that's still to come, or a plant th
     planner = with_wind_down(Planner(sample_plant(), scene.districts()), 10m * stop_takes)
     (first, _) = planner.plan_what_fits(forecast, at(0h), grace)
     (second, _) = planner.plan_what_fits(forecast, later, grace)
-    expect second.ends_with_plant_on == first.ends_with_plant_on
+
+    // A spell that isn't past is wound down again if its time has gone, and there may be no room.
+    if first.ends_with_plant_on or first.steps.all(step => step.fires_at >= later) {
+      expect second.ends_with_plant_on == first.ends_with_plant_on
+    }
+
     for pair in times(first).chunks(2) {
       if at(pair[0].1) >= later { expect pair.all(step => times(second).has(step)) }
     }
