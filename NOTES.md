@@ -1,12 +1,5 @@
 # Notes
 
-## Open questions
-1. **Should a new plan keep a wind-down that only the last plan's steps had put off?** Say that the
-   hour from 05:00 is lean, the next is rich, and a 20-minute ramp-down puts "close" off until 06:05.
-   A plan made at 06:02 knows nothing of that ramp-down, finds that "close" was due at 06:00, and so
-   has none. It doesn't say that it ends with the plant on, either. That follows the rule for past
-   spells, but leaves the valve open.
-
 ## Rules that must always hold
 1. A blend's heating value lies between the lowest and the highest of the gases in it.
 2. The travel delay along a route is never negative, and never shrinks when a segment is

@@ -108,8 +108,9 @@ are `none`. NOTES.md has the exact rules for both kinds.
 - **Nothing starts the plant for a peak.** A peak only keeps a running plant from being wound down.
 - **A new plan has no wind-down for a spell that's been called off, nor for a past one whose
   wind-down was due to begin before `now`.** Those are left to you, and `ends_with_plant_on` doesn't
-  tell of them. The new plan works out when it was due from the forecast, without the old plan's
-  steps, so leave the past hours in.
+  tell of them. The new plan works out when it was due from the forecast, so leave the past hours
+  in. It knows nothing of the old plan's steps, and **this can leave the valve open.** If a ramp-down
+  had put "close" off from 06:00 to 06:05, a plan that's made at 06:02 has no "close".
 - **One action of a district's own replaces all of the plant's for that limit.** If you give a
   district its own "open", give it its own "start" too.
 
