@@ -1,6 +1,7 @@
 import runs
 import ./samples {
-  sample_district, sample_plant, at, lean_and_rich, near_and_far, plant_action, with_plant_actions,
+  at, lean_and_rich, near_and_far, planner_with, plant_action, sample_district, wind_down_actions,
+  with_plant_actions,
 }
 import ./scenes { Scene, SlowSpell }
 
@@ -65,15 +66,15 @@ test "a crossing that's too late is left out of an episode, which answers the re
 
 // The plant only opens the valve, which "mid" has its own use for. It's half as far away as "far".
 fn with_boost(boost_lead: Span) -> Planner {
-  var planner = Planner(sample_plant(), near_and_far(10_188) + [sample_district("mid", 5_094)])
-  planner.add(plant_action("open", :lower, "valve", 15m, 5m), _ => {})
-  planner.add(
+  actions: List<Action> = [
+    plant_action("open", :lower, "valve", 15m, 5m),
     Action { ..plant_action("boost", :lower, "valve", boost_lead, 5m), district: "mid" },
-    _ => {},
+  ]
+
+  planner_with(
+    near_and_far(10_188) + [sample_district("mid", 5_094)],
+    actions + wind_down_actions(),
   )
-  planner.add(Action.wind_down("close", "valve", 5m), _ => {})
-  planner.add(Action.wind_down("stop", "vaporizer", 10m), _ => {})
-  planner
 }
 
 test "a crossing that's too late by itself takes no other with it" {

@@ -14,7 +14,7 @@ test "propane-air makes up only the send-out that the pipeline can't supply" {
   plant = sample_plant()
   normal = sample_hour(:normal)
   expect plant.blend(Hour { ..normal, send_out: each(0, 20_000, 24_000) }) == normal.supply
-  expect plant.blend(sample_hour(:peak)).heating_value == 43_290
+  expect plant.blend(sample_hour(:rich_peak)).heating_value == 43_290
   expect Plant { ..plant, pipeline_limit: 0 }.blend(normal).heating_value == 51_665
 }
 
@@ -25,23 +25,23 @@ test "a value that's exactly at a limit is inside it" {
 }
 
 test "a crossing has the delay of the gas that arrives then" {
-  expect crossings_in([:normal, :normal, :peak]) == [
+  expect crossings_in([:normal, :normal, :rich_peak]) == [
     Crossing { district: "north", limit: :upper, at: at(2h), heating_value: 43_290, delay: 3_534s },
   ]
 
-  expect crossings_in([:normal, :peak, :lean])[1].delay == 1_767s
+  expect crossings_in([:normal, :rich_peak, :lean])[1].delay == 1_767s
   expect crossings_in([:lean])[0].delay is none
 }
 
 test "a run of bad hours is one crossing" {
   expect times_in([]) == [] and times_in([:normal, :normal]) == []
   expect times_in([:normal, :lean, :lean, :normal, :lean]) == [(:lower, at(1h)), (:lower, at(4h))]
-  expect times_in([:normal, :lean, :peak, :peak]) == [(:lower, at(1h)), (:upper, at(2h))]
+  expect times_in([:normal, :lean, :rich_peak, :rich_peak]) == [(:lower, at(1h)), (:upper, at(2h))]
 }
 
 test "past hours are skipped, but not a run that's still going on" {
-  expect times_in([:peak, :lean, :lean, :normal], first: 2) == [(:lower, at(2h))]
-  expect times_in([:peak, :lean, :lean, :normal], first: 3) == []
+  expect times_in([:rich_peak, :lean, :lean, :normal], first: 2) == [(:lower, at(2h))]
+  expect times_in([:rich_peak, :lean, :lean, :normal], first: 3) == []
 }
 
 fn clear_times(hours: [Weather], length_m: u32 = 10_000) -> List<Duration?> {
@@ -52,12 +52,12 @@ fn clear_times(hours: [Weather], length_m: u32 = 10_000) -> List<Duration?> {
 
 test "a spell is clear once the last gas beyond the other limit has left, at that gas's delay" {
   expect clear_times([:normal, :lean, :normal, :lean]) == [none, none]
-  expect clear_times([:normal, :peak, :peak, :normal, :lean, :normal, :lean, :peak])
+  expect clear_times([:normal, :rich_peak, :rich_peak, :normal, :lean, :normal, :lean, :rich_peak])
     == [none, 3h - 1_767s, 3h - 1_767s, 7h - 3_534s]
 }
 
 test "a spell is clear at the forecast's start if the earlier gas's delay is unknown" {
-  expect clear_times([:lean, :normal, :peak], 20_000) == [none, 0s]
+  expect clear_times([:lean, :normal, :rich_peak], 20_000) == [none, 0s]
 }
 
 fn gone_times(hours: [Weather], length_m: u32 = 10_000) -> List<(Duration, Bool)> {
@@ -67,7 +67,7 @@ fn gone_times(hours: [Weather], length_m: u32 = 10_000) -> List<(Duration, Bool)
 }
 
 test "a spell's last gas leaves at its end, less the delay then" {
-  expect gone_times([:normal, :peak, :peak, :lean, :normal, :lean, :lean])
+  expect gone_times([:normal, :rich_peak, :rich_peak, :lean, :normal, :lean, :lean])
     == [(3h - 1_767s, false), (4h - 3_534s, false), (7h - 3_534s, true)]
 }
 

@@ -2,15 +2,15 @@
 
 import runs
 import ./pipe
-import ./samples { Weather, at, sample_district, sample_forecast, sample_hour, sample_plant }
+import ./samples {
+  Machine, Weather, at, planner_with, sample_district, sample_forecast, sample_hour,
+}
 
 table Place | length_m: u32 {
   near      | 0
   middle    | 4_000
   far       | 20_000
 }
-
-type Machine = vaporizer | valve | bypass
 
 data Order { place: Place, limit: Limit, machine: Machine, lead_minutes: u8, minutes: u8 }
 
@@ -31,12 +31,7 @@ fn actions_for(orders: [Order]) -> List<Action> {
 fn plan_for(hours: [Weather], actions: [Action], now: Moment) -> (List<Step>, List<Miss>) {
   runs.keeping(() => {
     districts = Place.all.map(place => sample_district(place.name, place.length_m))
-    var planner = Planner(sample_plant(), districts)
-    for action in actions {
-      planner.add(action, _ => {})
-    }
-
-    (plan, misses) = planner.plan_what_fits(sample_forecast(hours), now)
+    (plan, misses) = planner_with(districts, actions).plan_what_fits(sample_forecast(hours), now)
     (copy plan.steps, misses)
   })
 }
@@ -45,7 +40,7 @@ fn plan_for(hours: [Weather], actions: [Action], now: Moment) -> (List<Step>, Li
 fn slow_delay(place: Place, hours: [Weather], hour: Int) -> Duration {
   var cubic_meters = F64(place.length_m) * 0.196_35 * 1_013.0 / 101.325, minutes = 0
   while cubic_meters > 0.0 {
-    cubic_meters -= (if hours[hour - 1 - minutes / 60] is :peak { 40_000.0 } else { 20_000.0 })
+    cubic_meters -= (if hours[hour - 1 - minutes / 60] is :rich_peak { 40_000.0 } else { 20_000.0 })
       / 60.0
     minutes += 1
   }
@@ -195,7 +190,7 @@ fn earlier_gas_leaves(
   actions: [Action],
   now: Moment,
 ) -> Moment? {
-  other: Weather = if crossing.limit is :lower { :peak } else { :lean }
+  other: Weather = if crossing.limit is :lower { :rich_peak } else { :lean }
   own_place = Place.from_name(crossing.district) else panic("each district is a place")
   var times = List<Moment>()
   if hours[..(crossing.at - at(0h)) / 1h].find_last_where(weather => weather == other)

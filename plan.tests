@@ -3,7 +3,7 @@ import runs
 import sim
 import ./samples {
   Weather, at, lean_and_rich, near_and_far, plant_action, sample_action, sample_district,
-  sample_forecast, sample_plant,
+  sample_forecast, sample_plant, plant_actions, times, wind_down_actions,
 }
 
 port Equipment {
@@ -363,7 +363,7 @@ test "no step is lost to a change of the clock, during a wait, that leaves it a 
 
 test "whatever wakes late, an order is in its window and follows the one that it needs" {
   // The date could jump between the plan's reading of the clock and the command's, which no plan
-  // can see. The two tests above cover a jump at any other time.
+  // can see. The tests whose titles begin "setting the clock" cover a jump at any other time.
   simulate(except: [:clock_jump], () => runs.keeping(() => {
     var plan = two_spells(start_takes: 1m * Sim.below(40))
     while plan.done < plan.steps.size {
@@ -507,8 +507,9 @@ fn run_with_diary(conduct: [Conduct], grace_minutes: u8, strikes: [Strike]) -> L
 
     // A longer grace moves steps further, and they can't take effect during the spell before.
     lull = List.filled(2 + Int(grace_minutes) / 30, Weather.normal)
-    forecast =
-      sample_forecast(List.filled(48, Weather.normal) + [:lean] + lull + [:peak] + lull + [:lean])
+    forecast = sample_forecast(
+      List.filled(48, Weather.normal) + [:lean] + lull + [:rich_peak] + lull + [:lean]
+    )
     var plan = planner.plan(forecast, at(0h), 1m * Int(grace_minutes))
     expect plan.steps.size == 12
 
@@ -539,62 +540,6 @@ fn run_with_diary(conduct: [Conduct], grace_minutes: u8, strikes: [Strike]) -> L
   })
 }
 
-// When a piece of equipment took an order, on a clock that nobody can set, and for how long.
-data Job { equipment: Text, began: MonotonicTime, duration: Span }
-
-port Workshop {
-  begin(job: Job)
-  count_jobs() -> Size
-}
-
-shared type FakeWorkshop { jobs: List<Job> = [] }
-
-FakeWorkshop is Workshop {
-  fn begin(edit self, job: Job) { @jobs.push(job) }
-  fn count_jobs(self) -> Size { @jobs.size }
-}
-
-// How long an order takes to get through, and how far the clock is set just after it has.
-data Upset { seconds: u8, jump_minutes: i8 }
-
-test "equipment finishes one action before it gets the next, whatever the clock and commands do" (
-  upsets: [Upset; 6],
-  grace_seconds: u8,
-) with Workshop = FakeWorkshop {} {
-  runs.keeping(() => {
-    districts = ["east", "north", "west"].map(name => sample_district(name, 0))
-    var planner = Planner(sample_plant(), districts)
-    for district in districts {
-      for (equipment, lead) in [("vaporizer", 30m), ("valve", 15m)] {
-        planner.add(sample_action(equipment, district.name, equipment, lead), step => {
-          upset = upsets[Workshop.count_jobs()]
-          _ = tasks.sleep(1s * Int(upset.seconds))
-          Workshop.begin(Job {
-            equipment,
-            began: Clock.monotonic(),
-            duration: step.action.duration,
-          })
-
-          Clock.ms += 60_000 * Int(upset.jump_minutes)
-        })
-      }
-    }
-
-    forecast = sample_forecast([:normal, :normal, :lean])
-    var plan = planner.plan(forecast, at(0h), 1s * Int(grace_seconds))
-    while plan.done < plan.steps.size {
-      plan.run() catch _ {}
-    }
-  })
-
-  expect Workshop.jobs != []
-  for _, jobs in Workshop.jobs.group_by(job => job.equipment) {
-    for i in 1..jobs.size {
-      expect jobs[i - 1].began + jobs[i - 1].duration <= jobs[i].began
-    }
-  }
-}
-
 // When a step's command was called and when it returned, on a clock that nobody can set.
 data Call { step: Step, began: MonotonicTime, ended: MonotonicTime }
 
@@ -610,6 +555,48 @@ FakeSwitchboard is Switchboard {
   fn count_calls(self) -> Size { @calls_made.size }
 }
 
+// How long an order takes to get through, and how far the clock is set just after it has.
+data Upset { seconds: u8, jump_minutes: i8 }
+
+// A command that suffers the next of these upsets, and notes its call.
+fn call_with(upsets: [Upset], step: Step) {
+  (upset, began) = (upsets[Switchboard.count_calls()], Clock.monotonic())
+  _ = tasks.sleep(1s * Int(upset.seconds))
+  Clock.ms += 60_000 * Int(upset.jump_minutes)
+  Switchboard.note(Call { step, began, ended: Clock.monotonic() })
+}
+
+test "equipment finishes one action before it gets the next, whatever the clock and commands do" (
+  upsets: [Upset; 6],
+  grace_seconds: u8,
+) with Switchboard = FakeSwitchboard {} {
+  runs.keeping(() => {
+    districts = ["east", "north", "west"].map(name => sample_district(name, 0))
+    var planner = Planner(sample_plant(), districts)
+    for district in districts {
+      for (equipment, lead) in [("vaporizer", 30m), ("valve", 15m)] {
+        planner.add(
+          sample_action(equipment, district.name, equipment, lead),
+          step => call_with(upsets, step),
+        )
+      }
+    }
+
+    forecast = sample_forecast([:normal, :normal, :lean])
+    var plan = planner.plan(forecast, at(0h), 1s * Int(grace_seconds))
+    while plan.done < plan.steps.size {
+      plan.run() catch _ {}
+    }
+  })
+
+  expect Switchboard.calls_made != []
+  for _, calls in Switchboard.calls_made.group_by(call => call.step.action.equipment) {
+    for i in 1..calls.size {
+      expect calls[i - 1].ended + calls[i - 1].step.action.duration <= calls[i].began
+    }
+  }
+}
+
 test "a step has its whole head start on each later one, whatever the clock and commands do" (
   lead_minutes: [u8; 3],
   upsets: [Upset; 6],
@@ -623,12 +610,10 @@ test "a step has its whole head start on each later one, whatever the clock and 
     for district in districts {
       for i, equipment in sample_plant().equipment {
         lead = 1m * Int(lead_minutes[i])
-        planner.add(sample_action(equipment, district.name, equipment, lead), step => {
-          (upset, began) = (upsets[Switchboard.count_calls()], Clock.monotonic())
-          _ = tasks.sleep(1s * Int(upset.seconds))
-          Clock.ms += 60_000 * Int(upset.jump_minutes)
-          Switchboard.note(Call { step, began, ended: Clock.monotonic() })
-        })
+        planner.add(
+          sample_action(equipment, district.name, equipment, lead),
+          step => call_with(upsets, step),
+        )
       }
     }
 
@@ -658,16 +643,11 @@ test "a step has its whole head start on each later one, whatever the clock and 
   }
 }
 
-// "start" is at 3h 44m and "open" at 4h 14m, for both districts. "close" is at 7h, and "stop" at
-// 7h 6m. The command of the action that's named `jammed` fails.
-fn with_wind_down(close_takes: Duration = 0s, jammed: Str = "") -> Plan {
-  var planner = Planner(sample_plant(), near_and_far())
-  for action in [
-    plant_action("start", :lower, "vaporizer", 45m, 10m),
-    plant_action("open", :lower, "valve", 15m, 5m),
-    Action.wind_down("close", "valve", 5m),
-    Action.wind_down("stop", "vaporizer", 10m),
-  ] {
+// It has the plant's actions and the wind-down, whose commands send their orders. The one that's
+// named `jammed` fails instead, and that of "close" takes this long to return.
+fn wired_plant(districts: [District], jammed: Str = "", close_takes: Duration = 0s) -> Planner {
+  var planner = Planner(sample_plant(), districts)
+  for action in plant_actions() + wind_down_actions() {
     planner.add(action, _ => {
       if action.name == jammed { fail Fault { reason: "it's jammed" } }
       order(action.name)
@@ -675,13 +655,19 @@ fn with_wind_down(close_takes: Duration = 0s, jammed: Str = "") -> Plan {
     })
   }
 
-  planner.plan(lean_and_rich([5, 6], [], 12), at(0h))
+  planner
+}
+
+// "start" is at 3h 44m and "open" at 4h 14m, for both districts. "close" is at 7h, and "stop" at
+// 7h 6m.
+fn one_episode(close_takes: Duration = 0s, jammed: Str = "") -> Plan {
+  wired_plant(near_and_far(), jammed, close_takes).plan(lean_and_rich([5, 6], [], 12), at(0h))
 }
 
 test "a slow close holds the stop back, until the last instant of its grace" {
   (takes, stops_at) = each((0s, 7h + 6m), (2m, 7h + 7m))
   runs.keeping(() => {
-    var plan = with_wind_down(close_takes: takes)
+    var plan = one_episode(close_takes: takes)
     plan.run()
     expect Equipment.taken
       == [("start", 3h + 44m), ("open", 4h + 14m), ("close", 7h), ("stop", stops_at)]
@@ -690,7 +676,7 @@ test "a slow close holds the stop back, until the last instant of its grace" {
 
 test "a stop is given up as soon as it's due if the valve can't close within its grace" {
   runs.keeping(() => {
-    var plan = with_wind_down(close_takes: 2m + 1s)
+    var plan = one_episode(close_takes: 2m + 1s)
     expect plan.run() fails :no_head_start(_)
     expect Equipment.taken.last() == ("close", 7h) and Clock.now() == at(7h + 6m)
     expect "{Trouble.no_head_start(plan.steps[3])}"
@@ -700,7 +686,7 @@ test "a stop is given up as soon as it's due if the valve can't close within its
 
 test "a vaporizer keeps running if its valve didn't close" {
   runs.keeping(() => {
-    var plan = with_wind_down(jammed: "close")
+    var plan = one_episode(jammed: "close")
     expect plan.run() fails :failed(_, _)
     plan.run()
     expect Equipment.taken == [("start", 3h + 44m), ("open", 4h + 14m)] and plan.done == 4
@@ -710,7 +696,7 @@ test "a vaporizer keeps running if its valve didn't close" {
 test "the plant is wound down whatever went wrong before" {
   (jammed, fired) = each(("start", 0), ("open", 1))
   runs.keeping(() => {
-    var plan = with_wind_down(jammed: jammed)
+    var plan = one_episode(jammed: jammed)
     expect plan.run() fails :failed(_, _)
     plan.run()
     expect Equipment.taken[fired..] == [("close", 7h), ("stop", 7h + 6m)]
@@ -743,12 +729,10 @@ test "a wind-down's step has its whole duration, whatever the clock and commands
   runs.keeping(() => {
     var planner = Planner(sample_plant(), [sample_district("near", 0)])
     for i, equipment in sample_plant().equipment {
-      planner.add(Action.wind_down(equipment, equipment, 1m * Int(minutes[i])), step => {
-        began = Clock.monotonic()
-        _ = tasks.sleep(1s * Int(upsets[i].seconds))
-        Clock.ms += 60_000 * Int(upsets[i].jump_minutes)
-        Switchboard.note(Call { step, began, ended: Clock.monotonic() })
-      })
+      planner.add(
+        Action.wind_down(equipment, equipment, 1m * Int(minutes[i])),
+        step => call_with(upsets, step),
+      )
     }
 
     grace = 1m + 1m * Int(grace_minutes)
@@ -770,28 +754,8 @@ test "a wind-down's step has its whole duration, whatever the clock and commands
   }
 }
 
-// It has the plant's actions for both limits, and a wind-down. The command of the action that's
-// named `jammed` fails.
-fn whole_plant(districts: [District], jammed: Str = "") -> Planner {
-  var planner = Planner(sample_plant(), districts)
-  for action in [
-    plant_action("start", :lower, "vaporizer", 45m, 10m),
-    plant_action("open", :lower, "valve", 15m, 5m),
-    plant_action("ramp", :upper, "valve", 15m, 5m),
-    Action.wind_down("close", "valve", 5m),
-    Action.wind_down("stop", "vaporizer", 10m),
-  ] {
-    planner.add(action, _ => {
-      if action.name == jammed { fail Fault { reason: "it's jammed" } }
-      order(action.name)
-    })
-  }
-
-  planner
-}
-
 fn rich_then_lean() -> Plan {
-  whole_plant(near_and_far()).plan(lean_and_rich([5, 6], [2], 12), at(0h))
+  wired_plant(near_and_far()).plan(lean_and_rich([5, 6], [2], 12), at(0h))
 }
 
 const five_steps: List<(Text, Duration)> = [
@@ -802,10 +766,6 @@ const five_steps: List<(Text, Duration)> = [
   ("stop", 7h + 6m),
 ]
 
-fn Plan.times(self) -> List<(Text, Duration)> {
-  @steps.map(step => (step.action.name, step.fires_at - at(0h)))
-}
-
 fn Plan.struck_positions(self) -> List<Int> {
   List.filled_by(@steps.size, position => position).filter(position => @is_struck(position))
 }
@@ -814,13 +774,13 @@ test "a struck step stays in the plan and doesn't fire, even if it's struck twic
   strikes = each(1, 2)
   runs.keeping(() => {
     var plan = rich_then_lean()
-    expect plan.times() == five_steps and plan.steps[0].crossings().size == 2
+    expect times(plan) == five_steps and plan.steps[0].crossings().size == 2
     for _ in 0..strikes { plan.strike(0) }
     expect plan.struck_positions() == [0] and plan.done == 0
 
     plan.run()
     expect Equipment.taken == five_steps[1..]
-    expect plan.times() == five_steps and plan.done == 5 and plan.struck_positions() == [0]
+    expect times(plan) == five_steps and plan.done == 5 and plan.struck_positions() == [0]
   })
 }
 
@@ -853,7 +813,7 @@ test "a run doesn't wait for a struck stop, which doesn't end the plan with the 
 test "every step can be struck, in either order, and a new plan knows nothing of it" {
   positions = each([4, 3, 2, 1, 0], [0, 1, 2, 3, 4])
   runs.keeping(() => {
-    (planner, forecast) = (whole_plant(near_and_far()), lean_and_rich([5, 6], [2], 12))
+    (planner, forecast) = (wired_plant(near_and_far()), lean_and_rich([5, 6], [2], 12))
     var plan = planner.plan(forecast, at(0h))
     for position in positions { plan.strike(position) }
     plan.run()
@@ -868,8 +828,8 @@ test "every step can be struck, in either order, and a new plan knows nothing of
 
 test "a strike leaves the same action's other steps alone" {
   runs.keeping(() => {
-    var plan = whole_plant(near_and_far()[..1]).plan(lean_and_rich([5, 9], [], 12), at(0h))
-    planned = plan.times()
+    var plan = wired_plant(near_and_far()[..1]).plan(lean_and_rich([5, 9], [], 12), at(0h))
+    planned = times(plan)
     expect planned == [
       ("start", 4h + 14m),
       ("open", 4h + 44m),
@@ -889,7 +849,7 @@ test "a strike leaves the same action's other steps alone" {
 
 test "between runs, only a step that isn't done can be struck" {
   runs.keeping(() => {
-    planner = whole_plant(near_and_far()[..1], jammed: "open")
+    planner = wired_plant(near_and_far()[..1], jammed: "open")
     var plan = planner.plan(lean_and_rich([5, 6], [], 12), at(0h))
     expect plan.run() fails :failed(Step { action: Action { name: "open", .. }, .. }, _)
     expect Clock.now() == at(4h + 44m)
@@ -914,7 +874,7 @@ test "a position that the plan doesn't have is refused" {
     plan.run()
     expect Equipment.taken == five_steps
 
-    var empty = whole_plant(near_and_far()).plan(lean_and_rich([], [], 12), at(0h))
+    var empty = wired_plant(near_and_far()).plan(lean_and_rich([], [], 12), at(0h))
     expect empty.strike(0) fails :no_such_step
   })
 }

@@ -2,7 +2,7 @@ import clock { FakeClock }
 import runs
 import ./samples {
   Weather, at, lean_and_rich, plant_action, sample_action, sample_district, sample_forecast,
-  sample_plant, near_and_far, with_plant_actions,
+  sample_plant, near_and_far, times, whole_plant, with_plant_actions,
 }
 
 const lean_at_five: List<Weather> = [:normal, :normal, :normal, :normal, :normal, :lean, :lean]
@@ -16,10 +16,6 @@ fn two_districts() -> Planner {
   planner.add(sample_action("start far", "far", "vaporizer", 45m), _ => {})
   planner.add(sample_action("open near", "near", "valve", 15m), _ => {})
   planner
-}
-
-fn times(plan: Plan) -> List<(Text, Duration)> {
-  plan.steps.map(step => (step.action.name, step.fires_at - at(0h)))
 }
 
 test "a farther district's actions fire earlier, longest lead first" {
@@ -56,7 +52,7 @@ test "every step gets the grace that was asked for" {
 
 test "a spell that's over needs no steps, and isn't reported" {
   runs.keeping(() => {
-    (planner, forecast) = (two_districts(), sample_forecast([:peak, :lean, :normal]))
+    (planner, forecast) = (two_districts(), sample_forecast([:rich_peak, :lean, :normal]))
     expect planner.plan(forecast, at(2h)).steps == []
     expect planner.plan_what_fits(forecast, at(2h - 1us)).1.map(miss => miss.crossing.at)
       == [at(1h), at(1h)]
@@ -72,7 +68,7 @@ test "a plan fails with the earliest miss, even if a later one's gas sets out fi
     }
 
     planner = Planner(sample_plant(), [far, sample_district("near", 0)])
-    forecast = sample_forecast([:normal, :normal, :normal, :peak, :lean])
+    forecast = sample_forecast([:normal, :normal, :normal, :rich_peak, :lean])
     expect planner.plan(forecast, at(0h)) fails Miss {
       crossing: Crossing { district: "near", limit: :upper, .. },
       ..,
@@ -122,10 +118,11 @@ test "gas that's bad already is reported" {
 
 test "a crossing with no action is reported" {
   runs.keeping(() => {
-    expect two_districts().plan(sample_forecast([:normal, :normal, :peak]), at(0h)) fails Miss {
-      reason: :no_action,
-      ..,
-    }
+    expect two_districts()
+      .plan(sample_forecast([:normal, :normal, :rich_peak]), at(0h)) fails Miss {
+        reason: :no_action,
+        ..,
+      }
   })
 }
 
@@ -170,7 +167,7 @@ test "one name can serve both limits and several districts, each with its own co
       }
     }
 
-    var plan = planner.plan(sample_forecast([:normal, :lean, :normal, :peak]), at(0h))
+    var plan = planner.plan(sample_forecast([:normal, :lean, :normal, :rich_peak]), at(0h))
     var called = List<Text>()
     while plan.done < plan.steps.size {
       plan.run() catch :failed(_, fault) { called.push(fault.reason) }
@@ -302,10 +299,7 @@ test "a spell that has no actions holds back only its own district's steps" {
 // Gas takes 2 hours to reach "far". Either district may be given first.
 fn two_hours_apart(ramp_on: Str) -> Planner {
   districts = near_and_far(20_376)
-  var planner = with_plant_actions(each(districts, districts.reversed()), ramp_on)
-  planner.add(Action.wind_down("close", "valve", 5m), _ => {})
-  planner.add(Action.wind_down("stop", "vaporizer", 10m), _ => {})
-  planner
+  whole_plant(each(districts, districts.reversed()), ramp_on)
 }
 
 fn ramps(plan: Plan) -> List<(Text, Duration)> {

@@ -2,18 +2,22 @@
 
 import ./forecast { District, Forecast, Hour, Limit, Limits, Plant }
 import ./gas { Composition, Gas }
-import ./peakshave { Planner }
+import ./peakshave { Plan, Planner }
 import ./pipe { Segment }
 import ./timetable { Action, Span }
 
-// A normal hour's blend is 37,706 kJ, a lean one's 33,935, and a peak's 43,290.
-pub type Weather = normal | lean | peak
+// A normal hour's blend is 37,706 kJ, and a lean one's 33,935. A rich peak needs so much
+// propane-air that its blend is 43,290, which is above the upper limit.
+pub type Weather = normal | lean | rich_peak
+
+// The sample plant's equipment, for tests that generate their actions.
+pub type Machine = vaporizer | valve | bypass
 
 pub fn sample_plant() -> Plant {
   Plant {
     pipeline_limit: 24_000,
     propane_air: gas_of(Composition { propane: 0.55, air: 0.45 }),
-    equipment: ["vaporizer", "valve", "bypass"],
+    equipment: Machine.all.map(machine => Text(machine.name)),
   }
 }
 
@@ -22,7 +26,7 @@ pub fn sample_hour(weather: Weather) -> Hour {
   match weather {
     :normal => Hour { send_out: 20_000, supply: methane }
     :lean => Hour { send_out: 20_000, supply: gas_of(Composition { methane: 0.9, nitrogen: 0.1 }) }
-    :peak => Hour { send_out: 40_000, supply: methane }
+    :rich_peak => Hour { send_out: 40_000, supply: methane }
   }
 }
 
@@ -51,7 +55,8 @@ pub fn lean_and_rich(lean: [Int], rich: [Int], hour_count: Size = 24) -> Forecas
   Forecast { start: at(0h), hours }
 }
 
-// At 30,000 with methane, a fifth of the blend is propane-air, and it's inside the limits.
+// These peaks aren't rich. At 30,000 with methane, a fifth of the blend is propane-air, and it's
+// inside the limits.
 pub fn with_peaks(take forecast: Forecast, hours: [Int], send_out: u32 = 30_000) -> Forecast {
   for hour in hours { forecast.hours[hour].send_out = send_out }
   forecast
@@ -79,10 +84,41 @@ pub fn near_and_far(far_m: u32 = 5_094) -> List<District> {
   [District { ..sample_district("near", 0), route: [] }, sample_district("far", far_m)]
 }
 
-pub fn with_plant_actions(districts: [District], ramp_on: Str = "valve") -> Planner {
+pub fn plant_actions(ramp_on: Str = "valve") -> List<Action> {
+  [
+    plant_action("start", :lower, "vaporizer", 45m, 10m),
+    plant_action("open", :lower, "valve", 15m, 5m),
+    plant_action("ramp", :upper, ramp_on, 15m, 5m),
+  ]
+}
+
+pub fn wind_down_actions(close_takes: Span = 5m, stop_takes: Span = 10m) -> List<Action> {
+  [
+    Action.wind_down("close", "valve", close_takes),
+    Action.wind_down("stop", "vaporizer", stop_takes),
+  ]
+}
+
+// Its commands do nothing.
+pub fn planner_with(districts: [District], actions: [Action]) -> Planner {
   var planner = Planner(sample_plant(), districts)
-  planner.add(plant_action("start", :lower, "vaporizer", 45m, 10m), _ => {})
-  planner.add(plant_action("open", :lower, "valve", 15m, 5m), _ => {})
-  planner.add(plant_action("ramp", :upper, ramp_on, 15m, 5m), _ => {})
+  for action in actions {
+    planner.add(action, _ => {})
+  }
+
   planner
+}
+
+pub fn with_plant_actions(districts: [District], ramp_on: Str = "valve") -> Planner {
+  planner_with(districts, plant_actions(ramp_on))
+}
+
+// It has the plant's actions and the wind-down.
+pub fn whole_plant(districts: [District], ramp_on: Str = "valve") -> Planner {
+  planner_with(districts, plant_actions(ramp_on) + wind_down_actions())
+}
+
+// Each step's name, and how long after a sample forecast starts it's planned for.
+pub fn times(plan: Plan) -> List<(Text, Duration)> {
+  plan.steps.map(step => (step.action.name, step.fires_at - at(0h)))
 }

@@ -4,12 +4,11 @@ import ./forecast { Crossing, District, Forecast, Hour, Limit, Limits }
 import ./gas { Composition, Gas }
 import ./peakshave { Planner }
 import ./pipe
-import ./samples { at, sample_district, sample_plant }
+import ./samples { Machine, at, planner_with, sample_district, sample_plant }
 import ./timetable { Action, Span }
 
 // There are few values of everything, so that times often tie.
 type Few = Int where 0 <= it <= 4
-pub type Machine = vaporizer | valve | bypass
 
 table Supply | nitrogen: F64 | ethane: F64 {
   lean       | 0.06          | 0.0
@@ -84,16 +83,11 @@ fn Scene.actions(self) -> List<Action> {
 pub fn Scene.planner(self) -> Planner { @planner_for(@districts()) }
 
 pub fn Scene.planner_for(self, districts: [District]) -> Planner {
-  var planner = Planner(sample_plant(), districts)
-  for action in @actions() {
-    if action.district is some(name) and not districts.any(district => district.name == name) {
-      continue
-    }
+  actions = @actions().filter(action => {
+    action.district is none or districts.any(district => action.district == district.name)
+  })
 
-    planner.add(action, _ => {})
-  }
-
-  planner
+  planner_with(districts, actions)
 }
 
 pub data SlowSpell {

@@ -1,23 +1,14 @@
 import runs
 import ./samples {
-  at, lean_and_rich, near_and_far, plant_action, sample_plant, with_peaks, with_plant_actions,
+  Machine, at, lean_and_rich, near_and_far, plant_action, plant_actions, planner_with, times,
+  whole_plant, wind_down_actions, with_peaks, with_plant_actions,
 }
-import ./scenes { Machine, Scene, SlowSpell }
+import ./scenes { Scene, SlowSpell }
 
-fn with_wind_down(take planner: Planner, stop_takes: Span = 10m) -> Planner {
-  planner.add(Action.wind_down("close", "valve", 5m), _ => {})
-  planner.add(Action.wind_down("stop", "vaporizer", stop_takes), _ => {})
-  planner
-}
-
-fn both(far_m: u32 = 5_094) -> Planner { with_wind_down(with_plant_actions(near_and_far(far_m))) }
+fn both(far_m: u32 = 5_094) -> Planner { whole_plant(near_and_far(far_m)) }
 
 fn only_near(stop_takes: Span = 10m) -> Planner {
-  with_wind_down(with_plant_actions(near_and_far()[..1]), stop_takes)
-}
-
-fn times(plan: Plan) -> List<(Text, Duration)> {
-  plan.steps.map(step => (step.action.name, step.fires_at - at(0h)))
+  planner_with(near_and_far()[..1], plant_actions() + wind_down_actions(stop_takes: stop_takes))
 }
 
 fn wind_down_times(plan: Plan) -> List<Duration> {
@@ -48,7 +39,7 @@ test "episodes that are live together share one wind-down" {
     expect wind_down_times(both(each(10_188, 10_190)).plan(lean_and_rich([5], [], 12), at(0h)))
       == [6h, 6h + 6m]
 
-    planner = with_wind_down(with_plant_actions(near_and_far(), ramp_on: each("valve", "bypass")))
+    planner = whole_plant(near_and_far(), ramp_on: each("valve", "bypass"))
     (plan, _) = planner.plan_what_fits(lean_and_rich([5, 6], [3, 4], 12), at(0h))
     expect wind_down_times(plan) == [7h, 7h + 6m]
   })
@@ -65,7 +56,7 @@ test "a missed spell is wound down too" {
 
 test "a spell whose gas has gone is wound down now, unless its hours are past" {
   runs.keeping(() => {
-    planner = with_wind_down(with_plant_actions(near_and_far()[1..]))
+    planner = whole_plant(near_and_far()[1..])
     forecast = lean_and_rich([5, 6], [], 12)
     expect wind_down_times(planner.plan_what_fits(forecast, at(6h + 45m)).0) == [6h + 45m, 6h + 51m]
     expect planner.plan(forecast, at(7h)).steps == []
@@ -230,7 +221,7 @@ test "a past spell's wind-down is timed without an earlier plan's steps" {
 
 test "a spell that isn't past leaves the plant on once it's too late to fit before a last peak" {
   runs.keeping(() => {
-    planner = with_wind_down(Planner(sample_plant(), near_and_far(10_188)[1..]))
+    planner = planner_with(near_and_far(10_188)[1..], wind_down_actions())
     forecast = with_peaks(lean_and_rich([8], [], 10), [9])
     (in_time, _) = planner.plan_what_fits(forecast, at(8h + 43m))
     expect wind_down_times(in_time) == [8h + 43m, 8h + 49m] and not in_time.ends_with_plant_on
@@ -352,7 +343,7 @@ test "planning again never loses a wind-down that's still to come, or a plant th
 ) {
   (forecast, later, grace) = (scene.forecast(), at(30m * half_hours_later), scene.grace())
   runs.keeping(() => {
-    planner = with_wind_down(Planner(sample_plant(), scene.districts()), 10m * stop_takes)
+    planner = planner_with(scene.districts(), wind_down_actions(stop_takes: 10m * stop_takes))
     (first, _) = planner.plan_what_fits(forecast, at(0h), grace)
     (second, _) = planner.plan_what_fits(forecast, later, grace)
 
