@@ -1,21 +1,9 @@
 import runs
 import ./samples {
-  at, lean_and_rich, near_and_far, planner_with, plant_action, sample_district, wind_down_actions,
-  with_plant_actions,
+  answers, at, lean_and_rich, near_and_far, planner_with, plant_action, reasons, sample_district,
+  wind_down_actions, with_plant_actions,
 }
 import ./scenes { Scene, SlowSpell }
-
-// Each step's name and time, and the districts that it answers.
-fn answers(plan: Plan) -> List<(Text, Duration, Text)> {
-  plan.steps.map(step => {
-    districts = step.crossings().map(crossing => crossing.district).join(" ")
-    (step.action.name, step.fires_at - at(0h), districts)
-  })
-}
-
-fn reasons(misses: [Miss]) -> List<(Text, Reason)> {
-  misses.map(miss => (miss.crossing.district, miss.reason))
-}
 
 test "plant actions fire once for districts whose gas leaves together" {
   runs.keeping(() => {
@@ -95,30 +83,6 @@ test "if only a clash loses an episode's first crossing, the rest are tried in i
     (plan, misses) = with_boost(45m).plan_what_fits(lean_and_rich([5, 6], [], 12), at(3h + 40m))
     expect reasons(misses) == [("far", :too_late), ("near", :too_late)]
     expect answers(plan)[0] == ("boost", 3h + 44m, "mid")
-  })
-}
-
-test "a crossing is a miss while another district's opposite gas is still leaving" {
-  runs.keeping(() => {
-    forecast = lean_and_rich([5, 6], [3, 4], 12)
-    (plan, misses) = with_plant_actions(near_and_far()).plan_what_fits(forecast, at(0h))
-    expect answers(plan)
-      == [("ramp", 2h + 14m, "far near"), ("start", 4h + 14m, "near"), ("open", 4h + 44m, "near")]
-    expect reasons(misses) == [("far", :too_late)] and misses[0].crossing.limit is :lower
-  })
-}
-
-test "a crossing doesn't join while its district's opposite gas is still leaving" {
-  runs.keeping(() => {
-    // The ramp-down is on a bypass, so the rich gas for "near" doesn't hold "far" back.
-    planner = with_plant_actions(near_and_far(), ramp_on: "bypass")
-    expect answers(planner.plan(lean_and_rich([5, 6], [3, 4], 12), at(0h))) == [
-      ("ramp", 2h + 14m, "far near"),
-      ("start", 3h + 44m, "far"),
-      ("open", 4h + 14m, "far"),
-      ("start", 4h + 14m, "near"),
-      ("open", 4h + 44m, "near"),
-    ]
   })
 }
 

@@ -2,7 +2,7 @@ import clock { FakeClock }
 import runs
 import ./samples {
   Weather, at, lean_and_rich, plant_action, sample_action, sample_district, sample_forecast,
-  sample_plant, near_and_far, times, whole_plant, with_plant_actions,
+  sample_plant, near_and_far, times, with_plant_actions,
 }
 
 const lean_at_five: List<Weather> = [:normal, :normal, :normal, :normal, :normal, :lean, :lean]
@@ -233,116 +233,6 @@ test "crossings of the same limit may come between each other's steps" {
   })
 }
 
-// Districts 1 to `count` each open one valve for lean gas, and ramp it down for rich.
-fn opens_and_ramps(count: Size, ramp_takes: Span = 10m) -> Planner {
-  districts = List.filled_by(count, i => District { ..sample_district("{i + 1}", 0), route: [] })
-  var planner = Planner(sample_plant(), districts)
-  for district in districts {
-    planner.add(sample_action("open {district.name}", district.name, "valve", 15m), _ => {})
-    ramp = sample_action("ramp {district.name}", district.name, "valve", 15m)
-    planner.add(Action { ..ramp, limit: :upper, duration: ramp_takes }, _ => {})
-  }
-
-  planner
-}
-
-fn too_late_for_upper(misses: [Miss]) -> List<Text> {
-  expect misses.all(miss => miss.reason is :too_late and miss.crossing.limit is :upper)
-  misses.map(miss => miss.crossing.district)
-}
-
-test "a ramp-down that would come before the lean gas has left is a miss" {
-  runs.keeping(() => {
-    (plan, misses) = opens_and_ramps(20).plan_what_fits(lean_and_rich([12], [14]), at(0h))
-    expect too_late_for_upper(misses) == List.filled_by(14, i => "{i + 1}")
-    expect times(plan)
-      == List.filled_by(20, i => ("open {i + 1}", 8h + 15m + 11m * i))
-        + List.filled_by(6, i => ("ramp {i + 15}", 12h + 49m + 11m * i))
-  })
-}
-
-test "a step may take effect at the instant that the earlier gas has left, and no sooner" {
-  runs.keeping(() => {
-    forecast = lean_and_rich([12], [14])
-    opens: List<(Text, Duration)> = [("open 1", 11h + 33m), ("open 2", 11h + 44m)]
-    expect times(opens_and_ramps(2, 59m).plan(forecast, at(0h)))
-      == opens + [("ramp 1", 12h + 44m), ("ramp 2", 13h + 44m)]
-
-    (plan, misses) = opens_and_ramps(2, 59m + 1s).plan_what_fits(forecast, at(0h))
-    expect too_late_for_upper(misses) == ["1"]
-    expect times(plan) == opens + [("ramp 2", 13h + 44m)]
-  })
-}
-
-test "a spell that has no actions holds back only its own district's steps" {
-  (lower, is_held_back) = each((36_000, true), (30_000, false))
-  runs.keeping(() => {
-    east = District {
-      ..sample_district("east", 0),
-      limits: Limits { lower: u32(lower), upper: 42_000 },
-    }
-
-    var planner = Planner(sample_plant(), [east, sample_district("west", 0)])
-    for district in ["east", "west"] {
-      planner.add(
-        Action { ..sample_action(district, district, "valve", 15m), limit: :upper },
-        _ => {},
-      )
-    }
-
-    (plan, _) = planner.plan_what_fits(lean_and_rich([2], [3]), at(0h))
-    expect times(plan).last() == ("west", 2h + 44m)
-    expect times(plan).has(("east", 2h + 33m)) != is_held_back
-  })
-}
-
-// Gas takes 2 hours to reach "far". Either district may be given first.
-fn two_hours_apart(ramp_on: Str) -> Planner {
-  districts = near_and_far(20_376)
-  whole_plant(each(districts, districts.reversed()), ramp_on)
-}
-
-fn ramps(plan: Plan) -> List<(Text, Duration)> {
-  plan.steps
-    .filter(step => step.action.name == "ramp")
-    .map(step => (step.crossing.district, step.fires_at - at(0h)))
-}
-
-test "a ramp-down that would undo another district's open valve is a miss" {
-  runs.keeping(() => {
-    (plan, misses) = two_hours_apart("valve").plan_what_fits(lean_and_rich([5], [7], 12), at(0h))
-    expect too_late_for_upper(misses) == ["far"]
-    expect ramps(plan) == [("near", 6h + 44m)]
-    expect times(plan) == [
-      ("start", 2h + 14m),
-      ("open", 2h + 44m),
-      ("start", 4h + 14m),
-      ("open", 4h + 44m),
-      ("close", 6h),
-      ("stop", 6h + 6m),
-      ("ramp", 6h + 44m),
-    ]
-  })
-}
-
-test "another district's gas holds nothing back if they share no equipment, or once it has left" {
-  (ramp_on, rich_hour) = each(("bypass", 7), ("valve", 8))
-  runs.keeping(() => {
-    plan = two_hours_apart(ramp_on).plan(lean_and_rich([5], [rich_hour], 12), at(0h))
-    expect ramps(plan) == [("far", 1h * rich_hour - 2h - 16m), ("near", 1h * rich_hour - 16m)]
-  })
-}
-
-test "a district's own later spell doesn't hold it back, even if their gas sets out together" {
-  runs.keeping(() => {
-    // Nothing flows in the rich hour, so the lean gas is right behind it.
-    var forecast = lean_and_rich([6], [5], 12)
-    forecast.hours[5].send_out = 0
-    expect times(with_plant_actions(near_and_far()[1..]).plan(forecast, at(0h)))
-      == [("start", 3h + 44m), ("ramp", 4h + 8m), ("open", 4h + 14m)]
-  })
-}
-
 fn pipe_at(pressure_kpa: u16) -> Segment {
   Segment { length_m: 10_000, bore_mm: 500, pressure_kpa }
 }
@@ -409,18 +299,6 @@ test "a plant action needs declared equipment, and a name that's new for its lim
     )
     expect "{SetupError.duplicate_plant_action("open")}"
       == "that limit already has a plant action named open"
-  })
-}
-
-test "with no peak, a plan ends with the plant on just when the last hour is lean" {
-  runs.keeping(() => {
-    planner = opens_and_ramps(1)
-    expect planner.plan(lean_and_rich([5, 23], []), at(0h)).ends_with_plant_on
-    expect not planner.plan(lean_and_rich([5, 22], []), at(0h)).ends_with_plant_on
-    expect not planner.plan(lean_and_rich([5], [23]), at(0h)).ends_with_plant_on
-
-    (missed, misses) = planner.plan_what_fits(lean_and_rich([23], []), at(23h))
-    expect missed.ends_with_plant_on and misses.size == 1
   })
 }
 

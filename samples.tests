@@ -2,9 +2,9 @@
 
 import ./forecast { District, Forecast, Hour, Limit, Limits, Plant }
 import ./gas { Composition, Gas }
-import ./peakshave { Plan, Planner }
+import ./peakshave { Miss, Plan, Planner }
 import ./pipe { Segment }
-import ./timetable { Action, Span }
+import ./timetable { Action, Reason, Span }
 
 // A normal hour's blend is 37,706 kJ, and a lean one's 33,935. A rich peak needs so much
 // propane-air that its blend is 43,290, which is above the upper limit.
@@ -118,7 +118,32 @@ pub fn whole_plant(districts: [District], ramp_on: Str = "valve") -> Planner {
   planner_with(districts, plant_actions(ramp_on) + wind_down_actions())
 }
 
+// Districts 1 to `count` each open one valve for lean gas, and ramp it down for rich.
+pub fn opens_and_ramps(count: Size, ramp_takes: Span = 10m) -> Planner {
+  districts = List.filled_by(count, i => District { ..sample_district("{i + 1}", 0), route: [] })
+  var planner = Planner(sample_plant(), districts)
+  for district in districts {
+    planner.add(sample_action("open {district.name}", district.name, "valve", 15m), _ => {})
+    ramp = sample_action("ramp {district.name}", district.name, "valve", 15m)
+    planner.add(Action { ..ramp, limit: :upper, duration: ramp_takes }, _ => {})
+  }
+
+  planner
+}
+
 // Each step's name, and how long after a sample forecast starts it's planned for.
 pub fn times(plan: Plan) -> List<(Text, Duration)> {
   plan.steps.map(step => (step.action.name, step.fires_at - at(0h)))
+}
+
+// Each step's name and time, and the districts that it answers.
+pub fn answers(plan: Plan) -> List<(Text, Duration, Text)> {
+  plan.steps.map(step => {
+    districts = step.crossings().map(crossing => crossing.district).join(" ")
+    (step.action.name, step.fires_at - at(0h), districts)
+  })
+}
+
+pub fn reasons(misses: [Miss]) -> List<(Text, Reason)> {
+  misses.map(miss => (miss.crossing.district, miss.reason))
 }

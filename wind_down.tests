@@ -1,7 +1,7 @@
 import runs
 import ./samples {
-  Machine, at, lean_and_rich, near_and_far, plant_action, plant_actions, planner_with, times,
-  whole_plant, wind_down_actions, with_peaks, with_plant_actions,
+  Machine, at, lean_and_rich, near_and_far, opens_and_ramps, plant_action, plant_actions,
+  planner_with, times, whole_plant, wind_down_actions, with_peaks, with_plant_actions,
 }
 import ./scenes { Scene, SlowSpell }
 
@@ -92,6 +92,18 @@ test "a spell that includes the last hour isn't wound down" {
         ("start", 10h + 14m),
         ("open", 10h + 44m),
       ]
+  })
+}
+
+test "with no peak, a plan ends with the plant on just when the last hour is lean" {
+  runs.keeping(() => {
+    planner = opens_and_ramps(1)
+    expect planner.plan(lean_and_rich([5, 23], []), at(0h)).ends_with_plant_on
+    expect not planner.plan(lean_and_rich([5, 22], []), at(0h)).ends_with_plant_on
+    expect not planner.plan(lean_and_rich([5], [23]), at(0h)).ends_with_plant_on
+
+    (missed, misses) = planner.plan_what_fits(lean_and_rich([23], []), at(23h))
+    expect missed.ends_with_plant_on and misses.size == 1
   })
 }
 
