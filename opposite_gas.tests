@@ -85,6 +85,22 @@ test "a ramp-down that would undo another district's open valve is a miss" {
   })
 }
 
+test "of rich and lean gas that begin to leave together, the rich gas's crossing is the miss" {
+  runs.keeping(() => {
+    (plan, misses) = two_hours_apart("valve").plan_what_fits(lean_and_rich([7], [5], 12), at(0h))
+    expect too_late_for_upper(misses) == ["near"]
+    expect answers(plan) == [
+      ("ramp", 2h + 44m, "far"),
+      ("start", 4h + 14m, "far"),
+      ("open", 4h + 44m, "far"),
+      ("start", 6h + 14m, "near"),
+      ("open", 6h + 44m, "near"),
+      ("close", 8h, ""),
+      ("stop", 8h + 6m, ""),
+    ]
+  })
+}
+
 test "another district's gas holds nothing back if they share no equipment, or once it has left" {
   (ramp_on, rich_hour) = each(("bypass", 7), ("valve", 8))
   runs.keeping(() => {

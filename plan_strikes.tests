@@ -3,9 +3,11 @@
 import clock { FakeClock }
 import runs
 import tasks
-import ./fakes { Equipment, FakeEquipment, one_valve, wired_plant }
-import ./peakshave { Action, Plan, Step, StrikeError }
-import ./samples { at, lean_and_rich, near_and_far, times }
+import ./fakes { Equipment, FakeEquipment, one_valve, order, wired_plant }
+import ./peakshave { Action, Crossing, District, Plan, Planner, Step, StrikeError }
+import ./samples {
+  at, lean_and_rich, near_and_far, sample_action, sample_district, sample_plant, times,
+}
 
 with Equipment = FakeEquipment {}, Clock = FakeClock { ms: at(0h).ms() }
 
@@ -148,6 +150,33 @@ test "a struck step takes up no equipment" {
     plan.strike(0)
     plan.run()
     expect Equipment.taken == [("west", 104m)]
+  })
+}
+
+test "a struck step doesn't free equipment that an earlier step still has" {
+  (takes, is_in_time) = each((13m, true), (13m + 1s, false))
+  runs.keeping(() => {
+    districts = ["a", "b", "c"].map(name => District { ..sample_district(name, 0), route: [] })
+    var planner = Planner(sample_plant(), districts)
+    for district in districts {
+      planner.add(sample_action("open", district.name, "valve", 15m), step => {
+        order(step.crossing.district)
+        if step.crossing.district == "a" { _ = tasks.sleep(takes) }
+      })
+    }
+
+    var plan = planner.plan(lean_and_rich([2], [], 12), at(0h))
+    expect times(plan) == [("open", 1h + 22m), ("open", 1h + 33m), ("open", 1h + 44m)]
+    plan.strike(1)
+    if is_in_time {
+      plan.run()
+      expect Equipment.taken == [("a", 1h + 22m), ("c", 1h + 45m)]
+    } else {
+      expect plan.run() fails :busy(Step { crossing: Crossing { district: "c", .. }, .. })
+      expect Clock.now() == at(1h + 44m)
+      plan.run()
+      expect Equipment.taken == [("a", 1h + 22m)] and plan.done == 3
+    }
   })
 }
 

@@ -76,6 +76,19 @@ test "a plan fails with the earliest miss, even if a later one's gas sets out fi
   })
 }
 
+test "of misses in one hour, one with an unknown delay is listed as if it had no delay" {
+  runs.keeping(() => {
+    districts = [
+      sample_district("first", 0),
+      sample_district("unknown", 50_000),
+      sample_district("last", 0),
+      sample_district("known", 5_094),
+    ]
+    (_, misses) = Planner(sample_plant(), districts).plan_what_fits(lean_and_rich([1], []), at(0h))
+    expect misses.map(miss => miss.crossing.district) == ["known", "first", "unknown", "last"]
+  })
+}
+
 test "spells past the end of the calendar are still answered" {
   runs.keeping(() => {
     var planner = Planner(sample_plant(), [sample_district("near", 0)])
@@ -264,6 +277,11 @@ test "a bore of 0 is refused, whatever the segment's length" {
   route: List<Segment> = each([no_bore], [two_hours_of_pipe, Segment { ..no_bore, length_m: 0 }])
   runs.keeping(() => { expect far_along(route) fails :zero_bore("far") })
   expect "{SetupError.zero_bore("far")}" == "the route to far has a bore of 0"
+}
+
+test "a low pressure is refused before a bore of 0, wherever it is in the route" {
+  route = [Segment { ..two_hours_of_pipe, bore_mm: 0 }, pipe_at(100)]
+  runs.keeping(() => { expect far_along(route) fails :low_pressure("far") })
 }
 
 test "a length of 0 is accepted, and adds no delay" {

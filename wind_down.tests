@@ -1,7 +1,7 @@
 import runs
 import ./samples {
-  Machine, at, lean_and_rich, near_and_far, opens_and_ramps, plant_action, plant_actions,
-  planner_with, times, whole_plant, wind_down_actions, with_peaks, with_plant_actions,
+  Machine, at, lean_and_rich, near_and_far, opens_and_ramps, planner_with, plant_action,
+  plant_actions, reasons, times, whole_plant, wind_down_actions, with_peaks, with_plant_actions,
 }
 import ./scenes { Scene, SlowSpell }
 
@@ -9,6 +9,10 @@ fn both(far_m: u32 = 5_094) -> Planner { whole_plant(near_and_far(far_m)) }
 
 fn only_near(stop_takes: Span = 10m) -> Planner {
   planner_with(near_and_far()[..1], plant_actions() + wind_down_actions(stop_takes: stop_takes))
+}
+
+fn with_lead(actions: [Action], name: Str, lead: Span) -> List<Action> {
+  actions.map(action => if action.name == name { Action { ..action, lead } } else { action })
 }
 
 fn wind_down_times(plan: Plan) -> List<Duration> {
@@ -77,6 +81,23 @@ test "a wind-down between two spells may touch the second, but not overlap it" {
 
     expect wind_down_times(only_near(7m).plan(forecast, at(0h))) == [6h, 6h + 6m, 8h, 8h + 6m]
     expect wind_down_times(only_near(7m + 1s).plan(forecast, at(0h))) == [8h, 8h + 6m]
+  })
+}
+
+test "a stop that ties with the next start comes before it" {
+  runs.keeping(() => {
+    actions = plant_actions() + wind_down_actions(close_takes: 15m, stop_takes: 0s)
+    planner = planner_with(near_and_far()[..1], actions)
+    expect times(planner.plan(lean_and_rich([5, 7], [], 12), at(0h), grace: 0s)) == [
+      ("start", 4h + 15m),
+      ("open", 4h + 45m),
+      ("close", 6h),
+      ("stop", 6h + 15m),
+      ("start", 6h + 15m),
+      ("open", 6h + 45m),
+      ("close", 8h),
+      ("stop", 8h + 15m),
+    ]
   })
 }
 
@@ -166,6 +187,21 @@ test "a peak counts from the longest lead before it, which a wind-down may touch
   })
 }
 
+test "a peak counts from the longest lead of any district, even one that never crosses" {
+  (lead, closes_at) = each((45m, 6h), (46m, 8h))
+  runs.keeping(() => {
+    near = near_and_far()[0]
+    spare = District { ..near, name: "spare", limits: Limits { ..near.limits, lower: 30_000 } }
+    boost = Action { ..plant_action("boost", :lower, "bypass", lead, 5m), district: "spare" }
+
+    // A lead for the upper limit doesn't count.
+    actions = with_lead(plant_actions(), "ramp", 2h) + [boost] + wind_down_actions(stop_takes: 8m)
+    forecast = with_peaks(lean_and_rich([5], [], 12), [7])
+    expect times(planner_with([near, spare], actions).plan(forecast, at(0h)))
+      == [("start", 4h + 14m), ("open", 4h + 44m), ("close", closes_at), ("stop", closes_at + 6m)]
+  })
+}
+
 test "a peak that includes the last hour leaves the plant on, unless a wind-down fits before it" {
   runs.keeping(() => {
     forecast = lean_and_rich([5], [], 12)
@@ -204,6 +240,45 @@ test "planning again keeps a past spell's wind-down, until the instant that it's
 
     after = only_near().plan(forecast, at(7h + each(1us, 1m)))
     expect after.steps == [] and not after.ends_with_plant_on
+  })
+}
+
+test "a past spell's wind-down makes no difference to the next spell's steps" {
+  runs.keeping(() => {
+    forecast = lean_and_rich([2, 5], [], 12)
+    steps: List<(Text, Duration)> = [
+      ("close", 3h),
+      ("stop", 3h + 6m),
+      ("start", 4h + 14m),
+      ("open", 4h + 44m),
+      ("close", 6h),
+      ("stop", 6h + 6m),
+    ]
+
+    expect times(only_near().plan(forecast, at(3h))) == steps
+    expect times(only_near().plan(forecast, at(3h + 1m))) == steps[2..]
+  })
+}
+
+test "a missed spell is live from its longest lead before its gas begins to leave" {
+  runs.keeping(() => {
+    actions = with_lead(plant_actions(), "start", 60m) + wind_down_actions()
+    planner = planner_with(near_and_far()[..1], actions)
+    (plan, misses) = planner.plan_what_fits(lean_and_rich([2, 4], [], 12), at(3h))
+    expect reasons(misses) == [("near", :too_late)] and misses[0].crossing.at == at(4h)
+    expect times(plan) == [("close", 5h), ("stop", 5h + 6m)]
+  })
+}
+
+test "a spell that isn't past is wound down now, even if a past one's gas left after its own" {
+  runs.keeping(() => {
+    var districts = near_and_far(20_376)
+    districts[0].limits.lower = 33_000
+    var forecast = lean_and_rich([5], [], 12)
+    forecast.hours[3].supply = Gas(Composition { methane: 0.8, nitrogen: 0.2 })
+    (plan, misses) = whole_plant(districts).plan_what_fits(forecast, at(5h + 30m))
+    expect reasons(misses) == [("far", :too_late)] and misses[0].crossing.at == at(5h)
+    expect times(plan) == [("close", 5h + 30m), ("stop", 5h + 36m)]
   })
 }
 
