@@ -2,7 +2,7 @@
 
 pub module
 
-part planner, opposite_gas, episodes, wind_down, plan, rules
+part planner, opposite_gas, episodes, holds, wind_down, plan, rules
 
 import clock
 import tasks
