@@ -8,17 +8,56 @@ data Hold { from: Int, until: Int } where from <= until
 // What a hold is for. A peak is known by its first hour.
 type Holder = crossing(Crossing) | past_spell(Crossing) | peak(Size)
 
-// When a spell or a peak that includes the last hour is over, which is later than any Moment.
+// The `until` of a hold that never ends, which is one for a spell or a peak that includes the
+// forecast's last hour.
 const end_of_time = 1 << 62
+
+// The latest time that a Moment can have, at about the year 20,000.
+const last_moment = 1 << 59
+
+// The holds for a wind-down with these actions.
+fn Planner.holds(
+  self,
+  steps: [Step],
+  spells: [Spell],
+  actions: [Action],
+  forecast: Forecast,
+  this_hour: Size,
+) -> Map<Holder, Hold> {
+  claim actions.is_empty() or holds_gas(result, spells)
+  claim actions.is_empty() or every step in steps {
+    if @puts_off_wind_down(step, actions) { holds_step(result, step) }
+  }
+
+  claim actions.is_empty()
+    or every hour in 0..forecast.hours.size { @holds_peak(result, forecast, hour) }
+
+  // This only saves time, since a winter's holds are slow to make. With no actions, all that
+  // matters is whether there would be time for a wind-down. If every peak and step ends, only a
+  // spell that doesn't can leave none.
+  if actions.is_empty() and not @has_endless_peak_or_step(forecast, steps) {
+    return @crossing_holds([], spells.filter(spell => spell.includes_last_hour), actions)
+  }
+
+  var holds = @crossing_holds(steps, spells, actions)
+  @hold_past_spells(edit holds, forecast, this_hour)
+  @hold_peaks(edit holds, forecast)
+  holds
+}
 
 fn Planner.has_endless_peak_or_step(self, forecast: Forecast, steps: [Step]) -> Bool {
   (forecast.hours.last() is some(hour) and @plant.is_peak(hour))
-    or steps.any(step => Moment.checked_from_micros(hold_of(step).until) is none)
+    or steps.any(step => hold_of(step).until > last_moment)
 }
 
 // When each lean spell is live, and when each other crossing that uses any of the wind-down's
 // equipment has its steps.
-fn Planner.holds(self, steps: [Step], spells: [Spell], actions: [Action]) -> Map<Holder, Hold> {
+fn Planner.crossing_holds(
+  self,
+  steps: [Step],
+  spells: [Spell],
+  actions: [Action],
+) -> Map<Holder, Hold> {
   claim holds_gas(result, spells)
   claim every step in steps {
     if @puts_off_wind_down(step, actions) { holds_step(result, step) }
@@ -81,13 +120,16 @@ fn Planner.hold_past_spells(
 ) {
   claim every other, was in old holds { has_hold(holds, other, was.from, was.until) }
 
-  so_far =
-    Outlook(@plant, Forecast { ..forecast, hours: forecast.hours.first_items(this_hour + 1) })
+  // This is cut off after the current hour, so a spell that includes its last hour is still under
+  // way. Later hours can't change the others, and would only cost time.
+  until_now = Forecast { ..forecast, hours: forecast.hours.first_items(this_hour + 1) }
+  outlook = Outlook(@plant, until_now)
   for _, district in @districts {
     invariant every other, was in old holds { has_hold(holds, other, was.from, was.until) }
 
-    for spell in so_far.spells(district, 0) {
-      if spell.crossing.limit is :lower and not spell.includes_last_hour {
+    for spell in outlook.spells(district, 0) {
+      is_past = not spell.includes_last_hour
+      if is_past and spell.crossing.limit is :lower {
         widen(edit holds, :past_spell(spell.crossing), @hold_if_missed(spell))
       }
     }

@@ -222,7 +222,8 @@ pub fn Planner.plan_what_fits(
   (answering, misses) = @answer(spells, now, grace)
   prove @answers_rightly(forecast, now, grace, answering, misses)
   spec answered = answering
-  (steps, ends_with_plant_on) = @with_wind_downs(answering, spells, forecast, this_hour, now, grace)
+  Schedule { steps, ends_with_plant_on } =
+    @with_wind_downs(answering, spells, forecast, this_hour, now, grace)
   prove if forecast.fits_calendar() {
     every step in steps.filter(step => step.winds_down()) {
       @spares_lean_gas(forecast, step, answered, misses)

@@ -1,12 +1,24 @@
-// Fits a wind-down in after each lean spell, around the peaks and the steps that answer crossings.
+// Fits a wind-down in after each lean spell, among the steps that answer crossings.
+//
+// A hold is a time that no wind-down may overlap, and each lean spell has one (holds.stet). The
+// spell's wind-down begins at the first moment after that hold at which the whole of it fits.
+// Spells that get the same moment share one wind-down.
+// - It doesn't begin before `now`. For a spell that's past, one that was due before then was an
+//   earlier plan's to fire, so it's left out. Any other is put off.
+// - There's no time for it if it has to follow a hold that never ends, or if one of its steps would
+//   begin after the last Moment. The plan then ends with the plant on.
+//
+// With no wind-down actions, the same goes for a wind-down that takes no time and has no steps.
 
 part of peakshave
 
-// When a wind-down begins, in microseconds, and the crossing of a lean spell that it follows.
-data WindDown { start: Int, after: Crossing }
+// All of a plan's steps, and whether some lean spell is left with no time for a wind-down.
+data Schedule { steps: List<Step>, ends_with_plant_on: Bool }
 
-// Adds the wind-downs to the steps that answer these spells, which keep their times and order. Also
-// says whether some lean spell is left with no time for one.
+// When a wind-down begins, and the crossing of a lean spell that it follows.
+data WindDown { start: Moment, after: Crossing }
+
+// Adds the wind-downs to the steps that answer these spells, which keep their times and order.
 fn Planner.with_wind_downs(
   self,
   take steps: List<Step>,
@@ -15,14 +27,14 @@ fn Planner.with_wind_downs(
   this_hour: Size,
   now: Moment,
   grace: Span,
-) -> (List<Step>, Bool) {
+) -> Schedule {
   proved require timetable.is_safe(steps) and are_by_time(steps)
   proved require every step in steps { @is_wanted(step, now, grace) }
 
-  spec closing = result.0.filter(step => step.winds_down())
+  spec closing = result.steps.filter(step => step.winds_down())
 
-  claim result.0.filter(step => not step.winds_down()) == old steps
-  claim timetable.is_safe(result.0) and are_by_time(result.0)
+  claim result.steps.filter(step => not step.winds_down()) == old steps
+  claim timetable.is_safe(result.steps) and are_by_time(result.steps)
   claim are_whole(closing, @actions_for(none, none), now, grace)
   claim every step in closing { spares(step, old steps, spells) }
   claim if forecast.fits_calendar() {
@@ -30,26 +42,28 @@ fn Planner.with_wind_downs(
   }
 
   actions = @actions.get((none, none)) else []
+  holds = @holds(steps, spells, actions, forecast, this_hour)
+  found = find_wind_downs(holds, actions, now, grace)
+  closing_steps = wind_down_steps(found.wind_downs, actions, grace)
 
-  // A winter's holds are slow to make, and with no actions only one that never ends can matter.
-  if actions.is_empty() and not @has_endless_peak_or_step(forecast, steps) {
-    return (steps, spells.any(spell => spell.crossing.limit is :lower and spell.includes_last_hour))
+  // These are what `merge` and the claims need, and they follow from keeping clear of the holds.
+  prove every step in closing_steps { actions.has(step.action) and step.winds_down() }
+  prove every step in closing_steps {
+    every _, hold in holds {
+      hold.until <= step.fires_at.micros() or latest_end(step) <= hold.from
+    }
   }
 
-  var holds = @holds(steps, spells, actions)
-  @hold_past_spells(edit holds, forecast, this_hour)
-  @hold_peaks(edit holds, forecast)
-  (closing_steps, is_left_on) = wind_down_steps(holds, actions, now, grace)
-  if actions.is_empty() { return (steps, is_left_on) }
-
-  prove every step in closing_steps { actions.has(step.action) and step.winds_down() }
   prove every step in steps { not step.winds_down() }
   prove every step in closing_steps { spares(step, steps, spells) }
   prove every step in closing_steps {
     every other in steps { not timetable.may_overlap(step, other) }
   }
 
-  (merge(steps, closing_steps, actions.size, holds), is_left_on)
+  Schedule {
+    steps: merge(steps, closing_steps, actions.size, holds),
+    ends_with_plant_on: found.ends_with_plant_on,
+  }
 }
 
 // The step is clear of the time for which each lean spell is live, as far as its gas and steps say.
@@ -67,94 +81,114 @@ spec fn spares(closing: Step, steps: [Step], spells: [Spell]) -> Bool {
   }
 }
 
-// A lean spell that's yet to be given a time for its wind-down.
-data Waiting { crossing: Crossing, is_past: Bool }
+// The wind-downs that there's time for, in order, and whether there's no time for one more.
+data Found { wind_downs: List<WindDown>, ends_with_plant_on: Bool }
 
-// When its wind-down would begin, if nothing holds it after `free_from`. Only a past spell's can be
-// before `now`. That was an earlier plan's to fire, so it isn't put off.
-fn Waiting.start(self, free_from: Int, now: Moment) -> Int {
-  if @is_past { free_from } else { max(free_from, now.micros()) }
-}
-
-// Finds the first gap of this length after each lean spell's hold, leaving out those before `now`.
-// They're in order, and spells that get the same one share it.
-fn find_gaps(holds: Map<Holder, Hold>, length: i128, now: Moment) -> List<WindDown> {
-  proved require length >= 0
-
-  claim every gap in result {
-    gap.start >= now.micros()
-      and every _, hold in holds { hold.until <= gap.start or gap.start + length <= hold.from }
+// Goes through the holds in order, and puts a wind-down in each gap that lean spells are waiting
+// for.
+fn find_wind_downs(holds: Map<Holder, Hold>, actions: [Action], now: Moment, grace: Span) -> Found {
+  claim are_one_after_another(result.wind_downs, actions, grace)
+  claim every wind_down in result.wind_downs { wind_down.start >= now }
+  claim every wind_down in result.wind_downs {
+    start = wind_down.start.micros()
+    every _, hold in holds {
+      hold.until <= start or start + length_of(actions, grace) <= hold.from
+    }
   }
 
-  claim every j in 0..result.size {
-    every i in 0..j { result[i].start + length <= result[j].start }
-  }
-
+  length = time_for(actions, grace)
+  until_last_step = time_for(actions[..max(actions.size - 1, 0)], grace)
   var in_order = holds.entry_list()
   in_order.sort_by(entry => (entry.value.from, entry.value.until))
 
-  // `free_from` is when the holds so far are all over, and `waiting` stands for the lean spells
-  // among them that have no time yet. It's the latest of those, and is past only if they all are.
-  var gaps = List<WindDown>(), free_from = -end_of_time, waiting: Waiting? = none
+  // `free_from` is when the holds so far are all over.
+  var wind_downs = List<WindDown>(), free_from = -end_of_time, waiting = Waiting {}
   for at, entry in in_order {
     invariant every done in in_order[..at] { done.value.until <= free_from }
-    invariant every gap in gaps {
-      now.micros() <= gap.start and gap.start + length <= free_from and every other in in_order {
-        other.value.until <= gap.start or gap.start + length <= other.value.from
-      }
+    invariant are_one_after_another(wind_downs, actions, grace)
+    invariant every wind_down in wind_downs {
+      start = wind_down.start.micros()
+      (every other in in_order {
+        other.value.until <= start or start + length <= other.value.from
+      }) and (at == in_order.size or start + length <= max(free_from, in_order[at].value.from))
     }
 
-    hold = entry.value
-    if waiting is some(spell) {
-      start = spell.start(free_from, now)
-      if start < hold.until and length <= i128(hold.from) - start {
-        if start >= now.micros() { gaps.push(WindDown { start, after: spell.crossing }) }
-        waiting = none
-      }
+    free_from = max(free_from, entry.value.until)
+    waiting.add(entry.key)
+    after = waiting.latest else waiting.latest_past else continue
+    start = if waiting.latest is none { free_from } else { max(free_from, now.micros()) }
+    if in_order.get(at + 1) is some(next) and not next.value.leaves_room(start, length) { continue }
+
+    if start >= now.micros() {
+      has_no_time = start == end_of_time or start + until_last_step > last_moment
+      if has_no_time { return Found { wind_downs, ends_with_plant_on: true } }
+      wind_downs.push(WindDown { start: Moment.epoch() + 1us * start, after })
     }
 
-    free_from = max(free_from, hold.until)
-    if entry.key is :crossing(crossing) and crossing.limit is :lower {
-      waiting = Waiting { crossing, is_past: false }
-    } else if entry.key is :past_spell(crossing) and waiting?.is_past != false {
-      waiting = Waiting { crossing, is_past: true }
-    }
+    waiting = Waiting {}
   }
 
-  if waiting is some(spell) {
-    start = spell.start(free_from, now)
-    if start >= now.micros() { gaps.push(WindDown { start, after: spell.crossing }) }
-  }
-
-  gaps
+  Found { wind_downs, ends_with_plant_on: false }
 }
 
-// The steps of every wind-down, in order, and whether there was no time for one.
-fn wind_down_steps(
-  holds: Map<Holder, Hold>,
-  actions: [Action],
-  now: Moment,
-  grace: Span,
-) -> (List<Step>, Bool) {
-  claim are_whole(result.0, actions, now, grace) and are_one_at_a_time(result.0)
-  claim every step in result.0 {
-    every _, hold in holds {
-      hold.until <= step.fires_at.micros() or latest_end(step) <= hold.from
-    }
+// Of the lean spells that have no wind-down yet, the latest that isn't past and the latest that is.
+data Waiting { latest: Crossing? = none, latest_past: Crossing? = none }
+
+fn Waiting.add(edit self, holder: Holder) {
+  match holder {
+    :crossing(crossing) => if crossing.limit is :lower { @latest = crossing }
+    :past_spell(crossing) => @latest_past = crossing
+    :peak(_) => {}
+  }
+}
+
+// A wind-down that begins then comes before the hold. It may touch it.
+fn Hold.leaves_room(self, start: Int, length: i128) -> Bool {
+  start < @until and length <= i128(@from) - start
+}
+
+// How long these actions take one after another, in microseconds.
+fn time_for(actions: [Action], grace: Span) -> i128 {
+  claim result == length_of(actions, grace)
+
+  actions.sum(action => i128(grace.micros() + action.duration.micros()))
+}
+
+// The steps of every wind-down, in order.
+fn wind_down_steps(wind_downs: [WindDown], actions: [Action], grace: Span) -> List<Step> {
+  proved require are_one_after_another(wind_downs, actions, grace)
+
+  spec length = length_of(actions, grace)
+
+  claim are_whole(result, actions, wind_downs.first()?.start else Moment.epoch(), grace)
+  claim are_one_at_a_time(result)
+  claim every step in result {
+    any wind_down in wind_downs { is_inside(step, wind_down, length) }
   }
 
-  length = actions.sum(action => i128(grace.micros() + action.duration.micros()))
-  gaps = find_gaps(holds, length, now)
   var steps = List<Step>()
-  for at, wind_down in gaps {
+  for at, wind_down in wind_downs {
     invariant every step in steps {
-      any gap in gaps[..at] { is_inside(step, gap, length) }
+      any done in wind_downs[..at] { is_inside(step, done, length) }
     }
 
-    steps.append(wind_down.steps(actions, grace) else return (steps, true))
+    steps.append(wind_down.steps(actions, grace))
   }
 
-  (steps, false)
+  steps
+}
+
+// Each is over before the next begins, and all their steps begin by the last Moment.
+spec fn are_one_after_another(wind_downs: [WindDown], actions: [Action], grace: Span) -> Bool {
+  every j in 0..wind_downs.size {
+    wind_downs[j].fits_calendar(actions, grace) and every i in 0..j {
+      wind_downs[i].start.micros() + length_of(actions, grace) <= wind_downs[j].start.micros()
+    }
+  }
+}
+
+spec fn WindDown.fits_calendar(self, actions: [Action], grace: Span) -> Bool {
+  @start.micros() + length_of(actions[..max(actions.size - 1, 0)], grace) <= last_moment
 }
 
 spec fn length_of(actions: [Action], grace: Span) -> Int {
@@ -162,7 +196,7 @@ spec fn length_of(actions: [Action], grace: Span) -> Int {
 }
 
 spec fn is_inside(step: Step, wind_down: WindDown, length: Int) -> Bool {
-  wind_down.start <= step.fires_at.micros() and latest_end(step) <= wind_down.start + length
+  wind_down.start <= step.fires_at and latest_end(step) <= wind_down.start.micros() + length
 }
 
 spec fn are_one_at_a_time(steps: [Step]) -> Bool {
@@ -171,32 +205,32 @@ spec fn are_one_at_a_time(steps: [Step]) -> Bool {
   }
 }
 
-// Each step is planned for when the one before is over. Returns none if the wind-down or one of its
-// steps would begin after the last Moment, as it does after a hold that never ends.
-fn WindDown.steps(self, actions: [Action], grace: Span) -> List<Step>? {
-  spec planned = result else []
+// Each step is planned for when the one before is over.
+fn WindDown.steps(self, actions: [Action], grace: Span) -> List<Step> {
+  proved require @fits_calendar(actions, grace)
 
-  claim result is none or planned.size == actions.size
-  claim every i in 0..planned.size {
-    planned[i].action == actions[i]
-      and planned[i].crossing == @after
-      and planned[i].grace == grace
-      and (i == 0 or latest_end(planned[i - 1]) == planned[i].fires_at.micros())
+  claim result.size == actions.size
+  claim every i in 0..result.size {
+    result[i].action == actions[i]
+      and result[i].crossing == @after
+      and result[i].grace == grace
+      and (i == 0 or latest_end(result[i - 1]) == result[i].fires_at.micros())
   }
 
-  claim are_one_at_a_time(planned)
-  claim every step in planned { is_inside(step, self, length_of(actions, grace)) }
+  claim are_one_at_a_time(result)
+  claim every step in result { is_inside(step, self, length_of(actions, grace)) }
 
-  if Moment.checked_from_micros(@start) is none { return none }
-
-  var steps = List<Step>(), time = @start
+  var steps = List<Step>(), fires_at = @start
   for at, action in actions {
-    invariant steps.size == at and time == @start + length_of(actions[..at], grace)
-    invariant @start <= time and (at == 0 or latest_end(steps[at - 1]) == time)
+    invariant steps.size == at
+      and (at == actions.size
+        or fires_at.micros() == @start.micros() + length_of(actions[..at], grace))
+    invariant @start <= fires_at
+      and (at == 0
+        or latest_end(steps[at - 1]) == @start.micros() + length_of(actions[..at], grace))
 
-    fires_at = try Moment.checked_from_micros(time)
     steps.push(Step { action, crossing: @after, fires_at, grace })
-    time += grace.micros() + action.duration.micros()
+    fires_at = fires_at + grace + action.duration
   }
 
   steps
@@ -204,12 +238,12 @@ fn WindDown.steps(self, actions: [Action], grace: Span) -> List<Step>? {
 
 // Puts the steps of wind-downs, which have `per_wind_down` each, among those that answer crossings.
 fn merge(
-  steps: [Step],
+  take steps: List<Step>,
   closing: [Step],
   per_wind_down: Size,
   holds: Map<Holder, Hold>,
 ) -> List<Step> {
-  require per_wind_down > 0
+  require per_wind_down > 0 or closing.is_empty()
   proved require timetable.is_safe(steps) and are_by_time(steps) and are_one_at_a_time(closing)
   proved require (every step in steps { not step.winds_down() })
     and every step in closing { step.winds_down() }
@@ -217,9 +251,12 @@ fn merge(
     every other in steps { not timetable.may_overlap(step, other) }
   }
 
-  claim result.filter(step => not step.winds_down()) == steps
+  claim result.filter(step => not step.winds_down()) == old steps
   claim result.filter(step => step.winds_down()) == closing
   claim timetable.is_safe(result) and are_by_time(result)
+
+  // This saves copying them all.
+  if closing.is_empty() { return steps }
 
   var merged = List<Step>(), next = 0, next_closing = 0
   while next < steps.size or next_closing < closing.size {
