@@ -2,7 +2,7 @@
 
 pub module
 
-part planner, opposite_gas, episodes, holds, wind_down, plan, rules
+part setup, planner, misses, opposite_gas, episodes, holds, wind_down, plan, rules
 
 import clock
 import tasks

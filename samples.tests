@@ -118,6 +118,27 @@ pub fn whole_plant(districts: [District], ramp_on: Str = "valve") -> Planner {
   planner_with(districts, plant_actions(ramp_on) + wind_down_actions())
 }
 
+// Gas reaches "near" at once, and "far" after 7,067 s.
+pub fn two_districts() -> Planner {
+  var planner =
+    Planner(sample_plant(), [sample_district("near", 0), sample_district("far", 20_000)])
+
+  planner.add(sample_action("open far", "far", "valve", 15m), _ => {})
+  planner.add(sample_action("start far", "far", "vaporizer", 45m), _ => {})
+  planner.add(sample_action("open near", "near", "valve", 15m), _ => {})
+  planner
+}
+
+// The district has its own actions, and "stop" answers its upper limit.
+pub fn start_open_and_stop(route: [Segment] = []) -> Planner {
+  var planner = Planner(sample_plant(), [District { ..sample_district("near", 0), route }])
+  planner.add(sample_action("start", "near", "vaporizer", 45m), _ => {})
+  planner.add(Action { ..sample_action("open", "near", "valve", 15m), duration: 5m }, _ => {})
+  stop = Action { ..sample_action("stop", "near", "vaporizer", 90m), limit: :upper, duration: 5m }
+  planner.add(stop, _ => {})
+  planner
+}
+
 // Districts 1 to `count` each open one valve for lean gas, and ramp it down for rich.
 pub fn opens_and_ramps(count: Size, ramp_takes: Span = 10m) -> Planner {
   districts = List.filled_by(count, i => District { ..sample_district("{i + 1}", 0), route: [] })
