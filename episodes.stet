@@ -144,7 +144,7 @@ spec fn are_disjoint(episodes: [Episode]) -> Bool {
 }
 
 fn Planner.is_for_plant(self, crossing: Crossing) -> Bool {
-  @actions.has((none, crossing.limit)) and not @actions.has((crossing.district, crossing.limit))
+  @actions.has(:plant(crossing.limit)) and not @actions.has(:own(crossing.district, crossing.limit))
 }
 
 // A time at which the plant's actions could begin to take effect for the spell, if no other
@@ -163,7 +163,7 @@ fn Planner.plant_could_answer_at(
   if ongoing?.effective_at is some(time) and (spell.clear_at else time) <= time { return time }
 
   var times = Timetable(now, grace)
-  if times.add(spell.crossing, @answering(spell.crossing), spell.clear_at) is not none {
+  if times.add(spell.crossing, @actions_to_answer(spell.crossing), spell.clear_at) is not none {
     return none
   }
 
@@ -216,7 +216,7 @@ fn Planner.fit(self, episode: [Spell], edit times: Timetable) -> List<Miss> {
     }
   }
 
-  actions = @answering(episode[0].crossing)
+  actions = @actions_to_answer(episode[0].crossing)
   clear_at = clear_times(episode)
   var misses = List<Miss>()
   for at, spell in episode {

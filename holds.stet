@@ -98,7 +98,7 @@ fn Planner.crossing_holds(
 
 // This is all of a missed spell's hold. One that's answered has a step at least this early.
 fn Planner.hold_if_missed(self, spell: Spell) -> Hold {
-  lead = @answering(spell.crossing).first()?.lead else 0s
+  lead = @actions_to_answer(spell.crossing).first()?.lead else 0s
   from = spell.begins_at.micros() - lead.micros()
   until = if spell.includes_last_hour { end_of_time } else { spell.gone_at.micros() }
 
@@ -166,8 +166,8 @@ fn Planner.longest_lower_lead(self) -> Span {
   }
 
   var longest: Span = 0s
-  for (_, limit), actions in @actions {
-    if limit == :lower { longest = max(longest, actions[0].lead) }
+  for role, actions in @actions {
+    if role is :own(_, :lower) | :plant(:lower) { longest = max(longest, actions[0].lead) }
   }
 
   longest
@@ -185,7 +185,7 @@ spec fn Planner.holds_peak(self, holds: Map<Holder, Hold>, forecast: Forecast, h
 // The step is for lean gas, or its crossing uses some of the wind-down's equipment.
 fn Planner.puts_off_wind_down(self, step: Step, wind_down: [Action]) -> Bool {
   step.crossing.limit is :lower
-    or @answering(step.crossing)
+    or @actions_to_answer(step.crossing)
       .any(action => wind_down.any(other => other.equipment == action.equipment))
 }
 

@@ -71,7 +71,7 @@ fn Planner.others_clear_times(self, spells: [Spell]) -> List<Moment?> {
     }
 
     spell = spells[at]
-    actions = @answering(spell.crossing)
+    actions = @actions_to_answer(spell.crossing)
     time = so_far.clear_at(spell.crossing, actions)
     prove every other in spells {
       if @holds_back(other, spell) { done.has(other) }

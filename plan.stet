@@ -9,11 +9,6 @@ pub type Command = later fn(Step) fails Fault
 // What a command fails with if its equipment didn't take the order.
 pub data Fault { reason: Text }
 
-// An action's district, limit and name.
-type ActionKey = (Text?, Limit?, Text)
-
-fn key_of(action: Action) -> ActionKey { (action.district, action.limit, action.name) }
-
 // The steps that depend on one another: a crossing's, or a wind-down's. A run treats a wind-down as
 // a crossing of its own, apart from the one that it follows.
 data Sequence { crossing: Crossing, winds_down: Bool }

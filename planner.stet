@@ -46,11 +46,11 @@ pub fn Planner.plan_what_fits(
   if this_hour >= forecast.hours.size { fail StaleForecast {} }
 
   spells = @spells(forecast, this_hour)
-  (answering, misses) = @answer(spells, now, grace)
-  prove @answers_rightly(forecast, now, grace, answering, misses)
-  spec answered = answering
+  (crossing_steps, misses) = @answer(spells, now, grace)
+  prove @answers_rightly(forecast, now, grace, crossing_steps, misses)
+  spec answered = crossing_steps
   Schedule { steps, ends_with_plant_on } =
-    @with_wind_downs(answering, spells, forecast, this_hour, now, grace)
+    @with_wind_downs(crossing_steps, spells, forecast, this_hour, now, grace)
   prove if forecast.fits_calendar() {
     every step in steps.filter(step => step.winds_down()) {
       @spares_lean_gas(forecast, step, answered, misses)

@@ -20,13 +20,13 @@ spec fn Planner.is_right(
   steps: [Step],
   misses: [Miss],
 ) -> Bool {
-  answering = steps.filter(step => not step.winds_down())
+  crossing_steps = steps.filter(step => not step.winds_down())
   closing = steps.filter(step => step.winds_down())
   are_by_time(steps)
-    and @answers_rightly(forecast, now, grace, answering, misses)
-    and are_whole(closing, @actions_for(none, none), now, grace)
+    and @answers_rightly(forecast, now, grace, crossing_steps, misses)
+    and are_whole(closing, @actions_for(:wind_down), now, grace)
     and (not forecast.fits_calendar()
-      or every step in closing { @spares_lean_gas(forecast, step, answering, misses) })
+      or every step in closing { @spares_lean_gas(forecast, step, crossing_steps, misses) })
     and (not forecast.fits_calendar() or every step in closing { @spares_peaks(forecast, step) })
 }
 
@@ -72,11 +72,12 @@ spec fn Planner.foresees(self, forecast: Forecast, first: Int, crossing: Crossin
 }
 
 spec fn Planner.has_own_actions(self, crossing: Crossing) -> Bool {
-  not @actions_for(crossing.district, crossing.limit).is_empty()
+  not @actions_for(:own(crossing.district, crossing.limit)).is_empty()
 }
 
 spec fn Planner.actions_due(self, crossing: Crossing) -> [Action] {
-  @actions_for(if @has_own_actions(crossing) { crossing.district } else { none }, crossing.limit)
+  if @has_own_actions(crossing) { return @actions_for(:own(crossing.district, crossing.limit)) }
+  @actions_for(:plant(crossing.limit))
 }
 
 // The plant's actions for one limit answer them both.

@@ -5,9 +5,8 @@ part of peakshave
 pub type Planner {
   plant: Plant,
   districts: Map<Text, District>,
-  // The actions for each district, or for the plant, and each limit, longest lead first. The
-  // wind-down's have neither.
-  actions: Map<(Text?, Limit?), List<Action>> = Map(),
+  // Longest lead first.
+  actions: Map<Role, List<Action>> = Map(),
   commands: Map<ActionKey, Command> = Map(),
 }
   claim every name, district in @districts { district.name == name }
@@ -15,21 +14,44 @@ pub type Planner {
   claim every _, district in @districts {
     every segment in district.route { pipe.takes_time(segment) }
   }
-  claim every key, actions in @actions {
-    not actions.is_empty() and is_longest_lead_first(actions) and every action in actions {
-      (action.district, action.limit) == key and @commands.has(key_of(action))
-    }
+  claim every role, actions in @actions {
+    not actions.is_empty()
+      and is_longest_lead_first(actions)
+      and every action in actions { has_role(action, role) and @commands.has(key_of(action)) }
   }
 
-  // No name repeats for one district and limit, so each action has a command of its own.
+  // No name repeats in one role, so each action has a command of its own.
   claim every _, actions in @actions {
     every j in 0..actions.size {
       every i in 0..j { actions[i].name != actions[j].name }
     }
   }
   claim every key, _ in @commands {
-    @actions.get((key.0, key.1)) is some(actions) and any action in actions { action.name == key.2 }
+    @actions.get(key.role) is some(actions) and any action in actions { action.name == key.name }
   }
+
+// An action answers a limit for its own district or for the whole plant, or is the wind-down's.
+type Role = own(Text, Limit) | plant(Limit) | wind_down
+
+fn role_of(action: Action) -> Role {
+  claim has_role(action, result)
+
+  limit = action.limit else return :wind_down
+  if action.district is some(name) { :own(name, limit) } else { :plant(limit) }
+}
+
+spec fn has_role(action: Action, role: Role) -> Bool {
+  match role {
+    :own(district, limit) => action.district == district and action.limit == limit
+    :plant(limit) => action.district is none and action.limit == limit
+    :wind_down => action.district is none and action.limit is none
+  }
+}
+
+// What an action's command is stored under.
+data ActionKey { role: Role, name: Text }
+
+fn key_of(action: Action) -> ActionKey { ActionKey { role: role_of(action), name: action.name } }
 
 spec fn has_absolute_pressures(district: District) -> Bool {
   every segment in district.route { segment.pressure_kpa >= 101 }
@@ -41,16 +63,14 @@ spec fn is_longest_lead_first(actions: [Action]) -> Bool {
   }
 }
 
-spec fn Planner.actions_for(self, district: Text?, limit: Limit?) -> [Action] {
-  @actions.get((district, limit)) else []
-}
+spec fn Planner.actions_for(self, role: Role) -> [Action] { @actions.get(role) else [] }
 
 // The actions that answer a crossing: its district's own, or else the plant's.
-fn Planner.answering(self, crossing: Crossing) -> [Action] {
+fn Planner.actions_to_answer(self, crossing: Crossing) -> [Action] {
   claim result == @actions_due(crossing)
 
-  own = @actions.get((crossing.district, crossing.limit)) else []
-  if own.is_empty() { @actions.get((none, crossing.limit)) else [] } else { own }
+  own = @actions.get(:own(crossing.district, crossing.limit)) else []
+  if own.is_empty() { @actions.get(:plant(crossing.limit)) else [] } else { own }
 }
 
 pub type SetupError =
@@ -113,7 +133,7 @@ pub fn Planner.new(plant: Plant, districts: [District]) -> Planner fails SetupEr
 // Stores an action, and the command that carries it out. Actions with the same lead fire in the
 // order that they were added, and so do the wind-down's.
 pub fn Planner.add(edit self, action: Action, take command: Command) fails SetupError {
-  spec had = (old self).actions_for(action.district, action.limit)
+  spec had = (old self).actions_for(role_of(action))
 
   claim succeeds
     == ((if action.district is some(name) { @districts.has(name) })
@@ -123,16 +143,13 @@ pub fn Planner.add(edit self, action: Action, take command: Command) fails Setup
   // It goes after those with at least its lead, and nothing else changes.
   claim if succeeds {
     any at in 0..=had.size {
-      @actions_for(action.district, action.limit) == had[..at] + [action] + had[at..]
+      @actions_for(role_of(action)) == had[..at] + [action] + had[at..]
         and had[at..].all(other => other.lead < action.lead)
     }
   }
 
-  claim every district: Text? {
-    every limit: Limit? {
-      (succeeds and district == action.district and limit == action.limit)
-        or @actions_for(district, limit) == (old self).actions_for(district, limit)
-    }
+  claim every role: Role {
+    (succeeds and has_role(action, role)) or @actions_for(role) == (old self).actions_for(role)
   }
 
   claim identical(@plant, old @plant) and identical(@districts, old @districts)
@@ -143,12 +160,14 @@ pub fn Planner.add(edit self, action: Action, take command: Command) fails Setup
   if not @plant.equipment.has(action.equipment) { fail :unknown_equipment(action.equipment) }
 
   if @commands.has(key_of(action)) {
-    if action.limit is none { fail :duplicate_wind_down_action(action.name) }
-    if action.district is none { fail :duplicate_plant_action(action.name) }
-    fail :duplicate_action(action.name)
+    fail match role_of(action) {
+      :own(_, _) => :duplicate_action(action.name)
+      :plant(_) => :duplicate_plant_action(action.name)
+      :wind_down => :duplicate_wind_down_action(action.name)
+    }
   }
 
   @commands[key_of(action)] = command
-  edit actions = @actions.get_or_insert((action.district, action.limit), [])
+  edit actions = @actions.get_or_insert(role_of(action), [])
   actions.insert(actions.partition_point(other => other.lead >= action.lead), action)
 }

@@ -35,13 +35,13 @@ fn Planner.with_wind_downs(
 
   claim result.steps.filter(step => not step.winds_down()) == old steps
   claim timetable.is_safe(result.steps) and are_by_time(result.steps)
-  claim are_whole(closing, @actions_for(none, none), now, grace)
+  claim are_whole(closing, @actions_for(:wind_down), now, grace)
   claim every step in closing { spares(step, old steps, spells) }
   claim if forecast.fits_calendar() {
     every step in closing { @spares_peaks(forecast, step) }
   }
 
-  actions = @actions.get((none, none)) else []
+  actions = @actions.get(:wind_down) else []
   holds = @holds(steps, spells, actions, forecast, this_hour)
   found = find_wind_downs(holds, actions, now, grace)
   closing_steps = wind_down_steps(found.wind_downs, actions, grace)
