@@ -2,8 +2,8 @@
 
 part of peakshave
 
-// The spells that share one set of steps, in the order that their gas sets out. Only plant actions
-// answer more than one. Any other spell is borrowed, since a winter has very many.
+// The spells that share one set of steps, in the order that their gas begins to leave. Only plant
+// actions answer more than one. Any other spell is borrowed, since a winter has very many.
 type Episode = alone([Spell]) | of_plant(List<Spell>)
 
 fn Episode.spells(self) -> [Spell] {
@@ -93,7 +93,9 @@ spec fn are_in_order(spells: [Spell]) -> Bool {
     }
   })
     and every j in 0..spells.size {
-      every i in 0..j { sets_out(spells[i].crossing) <= sets_out(spells[j].crossing) }
+      every i in 0..j {
+        place_in_line(spells[i].crossing) <= place_in_line(spells[j].crossing)
+      }
     }
 }
 
@@ -114,19 +116,19 @@ spec fn Planner.is_episode(self, spells: [Spell]) -> Bool {
   not spells.is_empty() and every j in 0..spells.size {
     every i in 0..j {
       @can_share(spells[i].crossing, spells[j].crossing)
-        and timetable.sets_out_no_sooner(spells[j].crossing, spells[i].crossing)
-        and not spells[i].crossing.is_hopeless(spells[j].clear_at)
+        and timetable.leaves_no_sooner(spells[j].crossing, spells[i].crossing)
+        and not spells[i].crossing.leaves_before(spells[j].clear_at)
     }
   }
 }
 
-// No gas of a later episode sets out before an earlier one's first.
+// No gas of a later episode begins to leave before an earlier one's first.
 spec fn are_in_turn(episodes: [Episode]) -> Bool {
   every j in 0..episodes.size {
     every i in 0..j {
       every later in episodes[j].spells() {
         episodes[i].spells().first() is some(first)
-          and sets_out(first.crossing) <= sets_out(later.crossing)
+          and place_in_line(first.crossing) <= place_in_line(later.crossing)
       }
     }
   }
@@ -158,8 +160,8 @@ fn Planner.plant_could_answer_at(
 ) -> Moment? {
   if spell.crossing.delay is none or not @is_for_plant(spell.crossing) { return none }
 
-  // The ongoing episode is for the same limit, and set out no later. So its steps would do, unless
-  // they're too soon for this spell. That saves timing them for each crossing of a winter.
+  // The ongoing episode is for the same limit, and began to leave no later. So its steps would do,
+  // unless they're too soon for this spell. That saves timing them for each crossing of a winter.
   if ongoing?.effective_at is some(time) and (spell.clear_at else time) <= time { return time }
 
   var times = Timetable(now, grace)
@@ -210,7 +212,9 @@ fn Planner.fit(self, episode: [Spell], edit times: Timetable) -> List<Miss> {
     timetable.keeps_limits_apart(times.steps)
   }
 
-  claim if every step in had { sets_out(step.crossing) >= sets_out(episode[0].crossing) } {
+  claim if every step in had {
+    place_in_line(step.crossing) >= place_in_line(episode[0].crossing)
+  } {
     every miss in result {
       @cannot_fit(miss, episode, times.not_before, times.grace, had)
     }
@@ -223,7 +227,7 @@ fn Planner.fit(self, episode: [Spell], edit times: Timetable) -> List<Miss> {
     invariant identical(times, old times)
     invariant misses.size == at and every i in 0..at { misses[i].crossing == episode[i].crossing }
     invariant if every step in times.steps {
-      sets_out(step.crossing) >= sets_out(episode[0].crossing)
+      place_in_line(step.crossing) >= place_in_line(episode[0].crossing)
     } {
       every miss in misses {
         @cannot_fit(miss, episode, times.not_before, times.grace, times.steps)
@@ -248,7 +252,7 @@ spec fn Planner.cannot_fit(
   steps: [Step],
 ) -> Bool {
   miss.reason != :too_late or @lacks_room(miss.crossing, now, grace, steps) or any spell in spells {
-    spell.crossing == miss.crossing and spell.crossing.is_hopeless(spell.clear_at)
+    spell.crossing == miss.crossing and spell.crossing.leaves_before(spell.clear_at)
   }
 }
 

@@ -75,7 +75,8 @@ pub data Crossing {
   at: Moment,
   // The blend's heating value in the first of those hours.
   heating_value: HeatingValue,
-  // How long that gas takes to reach the district, or none if it sets out before the forecast does.
+  // How long that gas takes to reach the district, or none if it begins to leave before the
+  // forecast does.
   delay: Duration?,
 }
 
@@ -228,7 +229,7 @@ pub data Spell {
 }
 
 // From the hour `first` on, all the gas that the spell reverses has left the plant by `clear_at`.
-pub spec fn Spell.is_cleared(
+pub spec fn Spell.allows_for_opposite_gas(
   self,
   plant: Plant,
   forecast: Forecast,
@@ -244,7 +245,7 @@ pub spec fn Spell.is_cleared(
 
 // The last of the spell's gas leaves the plant at `gone_at`, and it says if it includes the last
 // hour.
-pub spec fn Spell.is_gone(self, plant: Plant, forecast: Forecast, district: District) -> Bool {
+pub spec fn Spell.has_true_end(self, plant: Plant, forecast: Forecast, district: District) -> Bool {
   (every hour in 0..forecast.hours.size {
     if @crossing.lasts_through(plant, forecast, district, hour) {
       leaves_plant(forecast, district, hour + 1) <= @gone_at.micros()
@@ -257,10 +258,13 @@ pub spec fn Spell.is_gone(self, plant: Plant, forecast: Forecast, district: Dist
     }
 }
 
-// Its actions would take effect too soon, even if they were as late as their leads allow.
-pub spec fn Crossing.is_hopeless(self, clear_at: Moment?) -> Bool {
-  clear_at is some(time) and @delay is some(delay) and @at.micros() - delay.micros() < time.micros()
+// Its gas is known to begin to leave the plant before that time.
+internal spec fn Crossing.leaves_before(self, time: Moment?) -> Bool {
+  time is some(later) and @delay is some(delay) and @at.micros() - delay.micros() < later.micros()
 }
+
+// The old name of `leaves_before`. Nothing here uses it, but a caller's claims can.
+pub spec fn Crossing.is_hopeless(self, clear_at: Moment?) -> Bool { @leaves_before(clear_at) }
 
 // Lists a district's spells from the hour `first` on. If the gas is already beyond a limit in
 // that hour, it counts as crossing then, so that it isn't overlooked.
@@ -297,8 +301,8 @@ pub fn Outlook.spells(self, district: District, first: Size) -> List<Spell> {
 
   claim if @forecast.fits_calendar() {
     every found in result {
-      found.is_cleared(@plant, @forecast, district, first)
-        and not found.crossing.is_hopeless(found.clear_at)
+      found.allows_for_opposite_gas(@plant, @forecast, district, first)
+        and not found.crossing.leaves_before(found.clear_at)
     }
   }
 
@@ -307,7 +311,7 @@ pub fn Outlook.spells(self, district: District, first: Size) -> List<Spell> {
   }
 
   claim if @forecast.fits_calendar() {
-    every found in result { found.is_gone(@plant, @forecast, district) }
+    every found in result { found.has_true_end(@plant, @forecast, district) }
   }
 
   // `latest` is the last bad hour so far, and the limit that it's beyond.
@@ -334,8 +338,8 @@ pub fn Outlook.spells(self, district: District, first: Size) -> List<Spell> {
 
     invariant if @forecast.fits_calendar() {
       every found in spells {
-        found.is_cleared(@plant, @forecast, district, first)
-          and not found.crossing.is_hopeless(found.clear_at)
+        found.allows_for_opposite_gas(@plant, @forecast, district, first)
+          and not found.crossing.leaves_before(found.clear_at)
       }
     }
 

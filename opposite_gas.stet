@@ -219,14 +219,14 @@ proof fn held_spell_waits(
 ) {
   require spells.has(was),
     planner.is_held_back(spell, was, spells),
-    not was.crossing.is_hopeless(was.clear_at)
+    not was.crossing.leaves_before(was.clear_at)
   require every other in spells { planner.foresees(forecast, first, other.crossing) }
   require every other: Crossing {
     if planner.foresees(forecast, first, other) { has_crossing(spells, other) }
   }
 
   require every other in spells {
-    planner.is_gone(forecast, other)
+    planner.has_true_end(forecast, other)
       and other.begins_at.micros() == other.crossing.begins_to_leave(forecast)
   }
 

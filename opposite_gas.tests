@@ -109,7 +109,7 @@ test "another district's gas holds nothing back if they share no equipment, or o
   })
 }
 
-test "a district's own later spell doesn't hold it back, even if their gas sets out together" {
+test "a district's own later spell doesn't hold it back, even if their gas begins to leave together" {
   runs.keeping(() => {
     // Nothing flows in the rich hour, so the lean gas is right behind it.
     var forecast = lean_and_rich([6], [5], 12)

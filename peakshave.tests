@@ -94,11 +94,11 @@ test "every spell of bad gas is answered in full or reported" (
   expect misses.map(miss => miss.crossing.at).is_sorted()
 }
 
-fn sets_out(step: Step) -> Moment {
+fn begins_to_leave(step: Step) -> Moment {
   step.crossing.at - (step.crossing.delay else panic("a step's delay is known"))
 }
 
-// Equipment takes crossings in the order that their gas sets out, and then in that of the
+// Equipment takes crossings in the order that their gas begins to leave, and then in that of the
 // districts.
 fn turn_of(crossing: Crossing) -> (Moment, Int) {
   place = Place.from_name(crossing.district) else panic("each district is a place")
@@ -107,7 +107,7 @@ fn turn_of(crossing: Crossing) -> (Moment, Int) {
 
 fn end_of(step: Step) -> Moment { step.fires_at + step.grace + step.action.duration }
 
-test "equipment does one thing at a time, in the order that the gas sets out" (
+test "equipment does one thing at a time, in the order that the gas begins to leave" (
   weather: [Weather; 8],
   orders: [Order],
 ) {
@@ -115,7 +115,7 @@ test "equipment does one thing at a time, in the order that the gas sets out" (
   for _, turns in steps.group_by(step => step.action.equipment) {
     for i in 1..turns.size {
       expect turns[i - 1].fires_at + 1m + turns[i - 1].action.duration <= turns[i].fires_at
-      expect sets_out(turns[i - 1]) <= sets_out(turns[i])
+      expect begins_to_leave(turns[i - 1]) <= begins_to_leave(turns[i])
     }
   }
 }
@@ -148,7 +148,7 @@ test "a step is early only because of another" (weather: [Weather; 8], orders: [
 
   for i, step in steps {
     ready_at = step.fires_at + step.action.lead
-    expect ready_at + 1m == sets_out(step) or steps[i + 1..].any(next => {
+    expect ready_at + 1m == begins_to_leave(step) or steps[i + 1..].any(next => {
       shares_equipment = next.action.equipment == step.action.equipment
         or (next.crossing.limit != step.crossing.limit
           and turn_of(next.crossing) > turn_of(step.crossing)
@@ -183,7 +183,8 @@ fn leaves(place: Place, hours: [Weather], hour: Int) -> Moment {
 }
 
 // When the last gas that holds the crossing back leaves the plant. That's its district's previous
-// spell beyond the other limit, and any other district's that shares equipment and sets out first.
+// spell beyond the other limit, and any other district's that shares equipment and begins to leave
+// first.
 fn earlier_gas_leaves(
   crossing: Crossing,
   hours: [Weather],

@@ -25,7 +25,7 @@ test "a route that holds nothing has no delay" {
   expect travel_delay([Segment { ..trunk, length_m: 0 }], [0]) == 0s
 }
 
-test "the delay is unknown if the gas set out before the first hour" {
+test "the delay is unknown if the gas left the plant before the first hour" {
   expect travel_delay([trunk], [19_000]) is none
   expect travel_delay([trunk], [0, 0]) is none
   expect travel_delay([trunk], []) is none

@@ -124,7 +124,7 @@ fn Planner.answer(self, spells: [Spell], now: Moment, grace: Span) -> (List<Step
     }
 
     prove every step in times.steps {
-      sets_out(step.crossing) >= sets_out(episode.spells()[0].crossing)
+      place_in_line(step.crossing) >= place_in_line(episode.spells()[0].crossing)
     }
 
     prove if are_distinct(spells) {
@@ -161,7 +161,8 @@ fn Planner.answer(self, spells: [Spell], now: Moment, grace: Span) -> (List<Step
   (in_order, misses)
 }
 
-// Lists every district's spells from the hour `first` on, in the order that their gas sets out.
+// Lists every district's spells from the hour `first` on, in the order that their gas begins to
+// leave.
 fn Planner.spells(self, forecast: Forecast, first: Size) -> List<Spell> {
   claim every spell in result { @foresees(forecast, first, spell.crossing) }
   claim every _, district in @districts {
@@ -173,7 +174,7 @@ fn Planner.spells(self, forecast: Forecast, first: Size) -> List<Spell> {
   }
 
   claim if forecast.fits_calendar() {
-    every spell in result { @is_cleared(forecast, first, spell) }
+    every spell in result { @allows_for_opposite_gas(forecast, first, spell) }
   }
 
   claim if forecast.fits_calendar() {
@@ -185,7 +186,7 @@ fn Planner.spells(self, forecast: Forecast, first: Size) -> List<Spell> {
   }
 
   claim if forecast.fits_calendar() {
-    every spell in result { @is_gone(forecast, spell) }
+    every spell in result { @has_true_end(forecast, spell) }
   }
 
   claim if forecast.fits_calendar() { are_distinct(result) }
@@ -198,12 +199,13 @@ fn Planner.spells(self, forecast: Forecast, first: Size) -> List<Spell> {
     invariant if forecast.fits_calendar() { are_distinct(spells) }
     invariant if forecast.fits_calendar() {
       every spell in spells {
-        @is_cleared(forecast, first, spell) and not spell.crossing.is_hopeless(spell.clear_at)
+        @allows_for_opposite_gas(forecast, first, spell)
+          and not spell.crossing.leaves_before(spell.clear_at)
       }
     }
 
     invariant if forecast.fits_calendar() {
-      every spell in spells { @is_gone(forecast, spell) }
+      every spell in spells { @has_true_end(forecast, spell) }
     }
 
     spells.append(outlook.spells(district, first))
@@ -221,8 +223,13 @@ fn Planner.spells(self, forecast: Forecast, first: Size) -> List<Spell> {
     held_spell_waits(self, forecast, first, own, own[i], spells[i])
   }
 
-  // Equipment deals with gas in the order that it leaves the plant. Gas with no known delay gets no
-  // steps, so its place doesn't matter.
-  spells.sort_by(spell => spell.crossing.at - (spell.crossing.delay else 0s))
+  spells.sort_by(spell => time_in_line(spell))
   spells
+}
+
+// Equipment takes spells in the order that their gas begins to leave the plant. One with an unknown
+// delay gets no steps, but its place still orders the misses in its hour. It's placed at its
+// crossing, and not at `begins_at`, which would list it ahead of them all.
+fn time_in_line(spell: Spell) -> Moment {
+  if spell.crossing.delay is none { spell.crossing.at } else { spell.begins_at }
 }

@@ -48,9 +48,10 @@ test "a spell that's over needs no steps, and isn't reported" {
   })
 }
 
-test "a plan fails with the earliest miss, even if a later one's gas sets out first" {
+test "a plan fails with the earliest miss, even if a later one's gas begins to leave first" {
   runs.keeping(() => {
-    // Only "near" minds the peak at 3h. The lean gas that reaches "far" at 4h sets out before that.
+    // Only "near" minds the peak at 3h. The lean gas that reaches "far" at 4h begins to leave
+    // before that.
     far = District {
       ..sample_district("far", 30_000),
       limits: Limits { lower: 36_000, upper: 50_000 },
@@ -128,7 +129,7 @@ test "a crossing with no action is reported" {
   })
 }
 
-test "a forecast has to reach back to when the gas sets out" {
+test "a forecast has to reach back to when the gas begins to leave" {
   runs.keeping(() => {
     expect two_districts().plan(sample_forecast([:normal, :lean]), at(-24h)) fails Miss {
       reason: :forecast_starts_too_late,

@@ -51,7 +51,7 @@ spec fn Planner.answers_rightly(
       miss.reason != :too_late
         or not forecast.fits_calendar()
         or @lacks_room(miss.crossing, now, grace, steps)
-        or @sets_out_too_soon(forecast, first, miss.crossing)
+        or @leaves_too_soon(forecast, first, miss.crossing)
     })
     and @overlooks_nothing(forecast, first, steps, misses)
     and are_in_time_order(steps, misses)
@@ -96,11 +96,16 @@ spec fn Planner.is_wanted(self, step: Step, now: Moment, grace: Span) -> Bool {
 // has left the plant.
 spec fn Planner.lets_earlier_gas_leave(self, forecast: Forecast, step: Step) -> Bool {
   time = timetable.takes_effect(step)
-  @is_clear_by(forecast, step.crossing, time)
-    and every crossing in step.joined { @is_clear_by(forecast, crossing, time) }
+  @own_opposite_gas_leaves_by(forecast, step.crossing, time)
+    and every crossing in step.joined { @own_opposite_gas_leaves_by(forecast, crossing, time) }
 }
 
-spec fn Planner.is_clear_by(self, forecast: Forecast, crossing: Crossing, time: Int) -> Bool {
+spec fn Planner.own_opposite_gas_leaves_by(
+  self,
+  forecast: Forecast,
+  crossing: Crossing,
+  time: Int,
+) -> Bool {
   @districts.get(crossing.district) is some(district) and every hour in 0..forecast.hours.size {
     if crossing.reverses(@plant, forecast, district, hour) {
       leaves_plant(forecast, district, hour + 1) <= time
@@ -112,12 +117,12 @@ spec fn Planner.is_clear_by(self, forecast: Forecast, crossing: Crossing, time: 
 spec fn Planner.lets_others_gas_leave(self, forecast: Forecast, first: Int, step: Step) -> Bool {
   every crossing: Crossing {
     if is_for(step, crossing) {
-      @is_clear_of_others_by(forecast, first, crossing, timetable.takes_effect(step))
+      @others_opposite_gas_leaves_by(forecast, first, crossing, timetable.takes_effect(step))
     }
   }
 }
 
-spec fn Planner.is_clear_of_others_by(
+spec fn Planner.others_opposite_gas_leaves_by(
   self,
   forecast: Forecast,
   first: Int,
@@ -126,19 +131,14 @@ spec fn Planner.is_clear_of_others_by(
 ) -> Bool {
   every other: Crossing {
     if @foresees(forecast, first, other) and @could_harm(forecast, crossing, other) {
-      @is_gone_by(forecast, other, time)
+      @forecast_gas_leaves_by(forecast, other, time)
     }
   }
 }
 
 // The crossing's gas begins to leave while some that its actions could harm is still to leave.
-spec fn Planner.sets_out_too_soon(
-  self,
-  forecast: Forecast,
-  first: Int,
-  crossing: Crossing,
-) -> Bool {
-  not @is_clear_of_others_by(forecast, first, crossing, crossing.begins_to_leave(forecast))
+spec fn Planner.leaves_too_soon(self, forecast: Forecast, first: Int, crossing: Crossing) -> Bool {
+  not @others_opposite_gas_leaves_by(forecast, first, crossing, crossing.begins_to_leave(forecast))
 }
 
 // The other crossing is another district's, of the other limit, with some of the same equipment.
@@ -160,7 +160,12 @@ spec fn Planner.needs(self, crossing: Crossing, equipment: Text) -> Bool {
 }
 
 // All the gas that the forecast has for the crossing's spell has left the plant by then.
-spec fn Planner.is_gone_by(self, forecast: Forecast, crossing: Crossing, time: Int) -> Bool {
+spec fn Planner.forecast_gas_leaves_by(
+  self,
+  forecast: Forecast,
+  crossing: Crossing,
+  time: Int,
+) -> Bool {
   @districts.get(crossing.district) is some(district) and every hour in 0..forecast.hours.size {
     if crossing.lasts_through(@plant, forecast, district, hour) {
       leaves_plant(forecast, district, hour + 1) <= time
@@ -168,9 +173,14 @@ spec fn Planner.is_gone_by(self, forecast: Forecast, crossing: Crossing, time: I
   }
 }
 
-spec fn Planner.is_cleared(self, forecast: Forecast, first: Int, spell: Spell) -> Bool {
+spec fn Planner.allows_for_opposite_gas(
+  self,
+  forecast: Forecast,
+  first: Int,
+  spell: Spell,
+) -> Bool {
   @districts.get(spell.crossing.district) is some(district)
-    and spell.is_cleared(@plant, forecast, district, first)
+    and spell.allows_for_opposite_gas(@plant, forecast, district, first)
 }
 
 // The spell is held back for all the gas that its actions could harm. Nothing else leaves it no
@@ -178,16 +188,16 @@ spec fn Planner.is_cleared(self, forecast: Forecast, first: Int, spell: Spell) -
 spec fn Planner.waits_for_others(self, forecast: Forecast, first: Int, spell: Spell) -> Bool {
   (every other: Crossing {
     if @foresees(forecast, first, other) and @could_harm(forecast, spell.crossing, other) {
-      spell.clear_at is some(time) and @is_gone_by(forecast, other, time.micros())
+      spell.clear_at is some(time) and @forecast_gas_leaves_by(forecast, other, time.micros())
     }
   })
-    and (not spell.crossing.is_hopeless(spell.clear_at)
-      or @sets_out_too_soon(forecast, first, spell.crossing))
+    and (not spell.crossing.leaves_before(spell.clear_at)
+      or @leaves_too_soon(forecast, first, spell.crossing))
 }
 
-spec fn Planner.is_gone(self, forecast: Forecast, spell: Spell) -> Bool {
+spec fn Planner.has_true_end(self, forecast: Forecast, spell: Spell) -> Bool {
   @districts.get(spell.crossing.district) is some(district)
-    and spell.is_gone(@plant, forecast, district)
+    and spell.has_true_end(@plant, forecast, district)
 }
 
 spec fn Planner.has_true_reason(self, miss: Miss) -> Bool {
@@ -200,8 +210,8 @@ spec fn Planner.has_true_reason(self, miss: Miss) -> Bool {
 }
 
 // The crossing's actions can't each fire as late as their leads allow. They would be in the past,
-// clash with each other, or clash with a step for gas that sets out no sooner. An episode keeps its
-// first crossing's place, so for plant actions that may be any step.
+// clash with each other, or clash with a step for gas that begins to leave no sooner. An episode
+// keeps its first crossing's place, so for plant actions that may be any step.
 spec fn Planner.lacks_room(
   self,
   crossing: Crossing,
@@ -211,12 +221,13 @@ spec fn Planner.lacks_room(
 ) -> Bool {
   actions = @actions_due(crossing)
   not timetable.fits_alone(crossing, actions, now, grace) or any step in steps {
-    (sets_out(step.crossing) >= sets_out(crossing) or not @has_own_actions(crossing))
+    (place_in_line(step.crossing) >= place_in_line(crossing) or not @has_own_actions(crossing))
       and timetable.is_in_the_way(step, crossing, actions)
   }
 }
 
-spec fn sets_out(crossing: Crossing) -> Moment { crossing.at - (crossing.delay else 0s) }
+// Equipment takes crossings in this order. With a known delay, it's when the gas begins to leave.
+spec fn place_in_line(crossing: Crossing) -> Moment { crossing.at - (crossing.delay else 0s) }
 
 spec fn Planner.overlooks_nothing(
   self,
@@ -321,18 +332,18 @@ spec fn Planner.spares_lean_gas(
     step.crossing.limit != :lower
       or latest_end(closing) <= step.fires_at.micros()
       or (latest_end(step) <= time
-        and @has_left(forecast, step.crossing, time)
-        and every crossing in step.joined { @has_left(forecast, crossing, time) })
+        and @spell_ends_by(forecast, step.crossing, time)
+        and every crossing in step.joined { @spell_ends_by(forecast, crossing, time) })
   })
     and every miss in misses {
       miss.crossing.limit != :lower
         or latest_end(closing) <= miss.crossing.begins_to_leave(forecast)
-        or @has_left(forecast, miss.crossing, time)
+        or @spell_ends_by(forecast, miss.crossing, time)
     }
 }
 
 // The crossing's spell ends before the forecast does, and its last gas has left the plant by then.
-spec fn Planner.has_left(self, forecast: Forecast, crossing: Crossing, time: Int) -> Bool {
+spec fn Planner.spell_ends_by(self, forecast: Forecast, crossing: Crossing, time: Int) -> Bool {
   @districts.get(crossing.district) is some(district) and every hour in 0..forecast.hours.size {
     if crossing.lasts_through(@plant, forecast, district, hour) {
       hour < forecast.hours.size - 1 and leaves_plant(forecast, district, hour + 1) <= time

@@ -35,7 +35,7 @@ pub data Step {
   grace: Span,
 }
 
-// Every crossing that the step answers, in the order that their gas sets out.
+// Every crossing that the step answers, in the order that their gas begins to leave.
 pub fn Step.crossings(self) -> List<Crossing> {
   claim every crossing: Crossing {
     result.has(crossing) == (not @winds_down() and is_for(self, crossing))
@@ -65,7 +65,7 @@ spec fn is_ahead_of(time: Int, crossing: Crossing) -> Bool {
   crossing.delay is some(delay) and time + delay.micros() <= crossing.at.micros()
 }
 
-pub spec fn sets_out_no_sooner(crossing: Crossing, than: Crossing) -> Bool {
+pub spec fn leaves_no_sooner(crossing: Crossing, than: Crossing) -> Bool {
   than.delay is some(delay) and is_ahead_of(than.at.micros() - delay.micros(), crossing)
 }
 
@@ -194,7 +194,8 @@ pub fn Timetable.new(not_before: Moment, grace: Span) -> Timetable {
 
 // Adds a step for each of a crossing's actions, or else for none, and says why. The actions are
 // given in the order that they fire, which is longest lead first. None may take effect before
-// `clear_at`. The steps also answer the spells that have `joined` it, whose gas sets out no sooner.
+// `clear_at`. The steps also answer the spells that have `joined` it, whose gas begins to leave no
+// sooner.
 pub fn Timetable.add(
   edit self,
   crossing: Crossing,
@@ -202,7 +203,7 @@ pub fn Timetable.add(
   clear_at: Moment? = none,
   joined: [Spell] = [],
 ) -> Reason? {
-  proved require every spell in joined { sets_out_no_sooner(spell.crossing, crossing) }
+  proved require every spell in joined { leaves_no_sooner(spell.crossing, crossing) }
 
   claim if result is not none { identical(self, old self) }
   claim every step in @steps[old @steps.size..] {
@@ -228,7 +229,7 @@ pub fn Timetable.add(
 
   spec has_room = fits_alone(crossing, actions, old @not_before, old @grace)
     and not any step in old @steps { is_in_the_way(step, crossing, actions) }
-    and not crossing.is_hopeless(clear_at)
+    and not crossing.leaves_before(clear_at)
   claim if has_room { result != :too_late }
 
   if actions.is_empty() { return :no_action }
