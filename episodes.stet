@@ -59,11 +59,17 @@ fn Planner.episodes(self, spells: [Spell], now: Moment, grace: Span) -> List<Epi
     crossing = spell.crossing
     if crossing.delay is not none and ongoing?.limit != crossing.limit { ongoing = none }
 
-    // One that's too late by itself stays alone too, or others would be left with its turn.
-    effective_at = @plant_could_answer_at(spell, ongoing, now, grace) else {
+    if crossing.delay is none or not @is_for_plant(crossing) {
       episodes.push(:alone(spells[at..at + 1]))
       continue
     }
+
+    // One that's too late by itself stays alone too, or others would be left with its turn.
+    effective_at = known_effective_at(ongoing, spell)
+      else @effective_alone_at(spell, now, grace) else {
+        episodes.push(:alone(spells[at..at + 1]))
+        continue
+      }
 
     if edit ongoing is some(latest)
         and latest.admits(spell)
@@ -149,27 +155,23 @@ fn Planner.is_for_plant(self, crossing: Crossing) -> Bool {
   @actions.has(:plant(crossing.limit)) and not @actions.has(:own(crossing.district, crossing.limit))
 }
 
-// A time at which the plant's actions could begin to take effect for the spell, if no other
-// crossing's steps were in their way. Returns none if they don't answer it, or couldn't even then.
-fn Planner.plant_could_answer_at(
-  self,
-  spell: Spell,
-  ongoing: Ongoing?,
-  now: Moment,
-  grace: Span,
-) -> Moment? {
-  if spell.crossing.delay is none or not @is_for_plant(spell.crossing) { return none }
-
-  // The ongoing episode is for the same limit, and began to leave no later. So its steps would do,
-  // unless they're too soon for this spell. That saves timing them for each crossing of a winter.
-  if ongoing?.effective_at is some(time) and (spell.clear_at else time) <= time { return time }
-
+// When the spell's actions would begin to take effect, if no other crossing's steps were in their
+// way. Returns none if it's too late by itself.
+fn Planner.effective_alone_at(self, spell: Spell, now: Moment, grace: Span) -> Moment? {
   var times = Timetable(now, grace)
   if times.add(spell.crossing, @actions_to_answer(spell.crossing), spell.clear_at) is not none {
     return none
   }
 
   times.steps.map(step => step.fires_at + grace + step.action.lead).min()
+}
+
+// A shortcut, which saves timing the plant's actions for each crossing of a winter. The ongoing
+// episode is for the same limit, and began to leave no later. So its steps would do for this spell,
+// unless they take effect too soon for it.
+fn known_effective_at(ongoing: Ongoing?, spell: Spell) -> Moment? {
+  time = try ongoing?.effective_at
+  if (spell.clear_at else time) <= time { time } else { none }
 }
 
 // Adds an episode's steps, and returns its misses. If it can't fit, its first crossing is a miss,
