@@ -2,14 +2,14 @@
 
 part of peakshave
 
-// The spells that share one set of steps, in the order that their gas begins to leave. Only plant
-// actions answer more than one. Any other spell is borrowed, since a winter has very many.
-type Episode = alone([Spell]) | of_plant(List<Spell>)
+// The requests that share one set of steps, in the order that their gas begins to leave. Only plant
+// actions answer more than one. Any other is borrowed, since a winter has very many.
+type Episode = alone([Request]) | of_plant(List<Request>)
 
-fn Episode.spells(self) -> [Spell] {
+fn Episode.requests(self) -> [Request] {
   match self {
-    :alone(spells) => spells
-    :of_plant(spells) => spells
+    :alone(requests) => requests
+    :of_plant(requests) => requests
   }
 }
 
@@ -24,106 +24,112 @@ data Ongoing {
   effective_at: Moment,
 }
 
-fn Ongoing.admits(self, spell: Spell) -> Bool {
-  spell.begins_at <= @gone_at and (spell.clear_at else @began_at) <= @began_at
+fn Ongoing.admits(self, request: Request) -> Bool {
+  request.spell.begins_at <= @gone_at and (request.clear_at else @began_at) <= @began_at
 }
 
-// Puts each spell in an episode, and lists those in the order of their first spells.
-fn Planner.episodes(self, spells: [Spell], now: Moment, grace: Span) -> List<Episode> {
-  proved require are_in_order(spells)
+// Puts each request in an episode, and lists those in the order of their first requests.
+fn Planner.episodes(self, requests: [Request], now: Moment, grace: Span) -> List<Episode> {
+  proved require are_in_order(requests)
 
-  claim @are_episodes_of(result, spells)
+  claim @are_episodes_of(result, requests)
 
   var episodes = List<Episode>(), ongoing: Ongoing? = none
-  for at, spell in spells {
-    invariant every episode in episodes { @is_episode(episode.spells()) }
+  for at, request in requests {
+    invariant every episode in episodes { @is_episode(episode.requests()) }
     invariant every episode in episodes {
-      every member in episode.spells() { spells[..at].has(member) }
+      every member in episode.requests() { requests[..at].has(member) }
     }
 
-    invariant every done in spells[..at] {
-      any episode in episodes { episode.spells().has(done) }
+    invariant every done in requests[..at] {
+      any episode in episodes { episode.requests().has(done) }
     }
 
     invariant are_in_turn(episodes)
-    invariant if are_distinct(spells) { are_disjoint(episodes) }
+    invariant if are_distinct(requests) { are_disjoint(episodes) }
     invariant if ongoing is some(latest) {
-      latest.position < episodes.size and every member in episodes[latest.position].spells() {
-        member.crossing.limit == latest.limit
-          and member.crossing.delay is not none
-          and not @has_own_actions(member.crossing)
-          and latest.began_at <= member.begins_at
+      latest.position < episodes.size and every member in episodes[latest.position].requests() {
+        member.spell.crossing.limit == latest.limit
+          and member.spell.crossing.delay is not none
+          and not @has_own_actions(member.spell.crossing)
+          and latest.began_at <= member.spell.begins_at
       }
     }
 
-    crossing = spell.crossing
+    crossing = request.spell.crossing
     if crossing.delay is not none and ongoing?.limit != crossing.limit { ongoing = none }
 
     if crossing.delay is none or not @is_for_plant(crossing) {
-      episodes.push(:alone(spells[at..at + 1]))
+      episodes.push(:alone(requests[at..at + 1]))
       continue
     }
 
     // One that's too late by itself stays alone too, or others would be left with its turn.
-    effective_at = known_effective_at(ongoing, spell)
-      else @effective_alone_at(spell, now, grace) else {
-        episodes.push(:alone(spells[at..at + 1]))
+    effective_at = known_effective_at(ongoing, request)
+      else @effective_alone_at(request, now, grace) else {
+        episodes.push(:alone(requests[at..at + 1]))
         continue
       }
 
     if edit ongoing is some(latest)
-        and latest.admits(spell)
+        and latest.admits(request)
         and edit episodes[latest.position] is :of_plant(members) {
-      members.push(spell)
-      latest.gone_at = max(latest.gone_at, spell.gone_at)
+      members.push(request)
+      latest.gone_at = max(latest.gone_at, request.spell.gone_at)
     } else {
       ongoing = Ongoing {
         position: episodes.size,
         limit: crossing.limit,
-        began_at: spell.begins_at,
-        gone_at: spell.gone_at,
+        began_at: request.spell.begins_at,
+        gone_at: request.spell.gone_at,
         effective_at,
       }
 
-      episodes.push(:of_plant([spell]))
+      episodes.push(:of_plant([request]))
     }
   }
 
   episodes
 }
 
-spec fn are_in_order(spells: [Spell]) -> Bool {
-  (every spell in spells {
-    if spell.crossing.delay is some(delay) {
-      spell.begins_at.micros() == spell.crossing.at.micros() - delay.micros()
+spec fn are_in_order(requests: [Request]) -> Bool {
+  (every request in requests {
+    if request.spell.crossing.delay is some(delay) {
+      request.spell.begins_at.micros() == request.spell.crossing.at.micros() - delay.micros()
     }
   })
-    and every j in 0..spells.size {
+    and every j in 0..requests.size {
       every i in 0..j {
-        place_in_line(spells[i].crossing) <= place_in_line(spells[j].crossing)
+        place_in_line(requests[i].spell.crossing) <= place_in_line(requests[j].spell.crossing)
       }
     }
 }
 
-spec fn Planner.are_episodes_of(self, episodes: [Episode], spells: [Spell]) -> Bool {
-  (every episode in episodes { @is_episode(episode.spells()) })
-    and (every episode in episodes {
-      every member in episode.spells() { spells.has(member) }
-    })
-    and (every spell in spells {
-      any episode in episodes { episode.spells().has(spell) }
-    })
-    and are_in_turn(episodes)
-    and (not are_distinct(spells) or are_disjoint(episodes))
+spec fn are_distinct(requests: [Request]) -> Bool {
+  every j in 0..requests.size {
+    every i in 0..j { requests[i].spell.crossing != requests[j].spell.crossing }
+  }
 }
 
-// Steps for any one of these spells would do for those after it.
-spec fn Planner.is_episode(self, spells: [Spell]) -> Bool {
-  not spells.is_empty() and every j in 0..spells.size {
+spec fn Planner.are_episodes_of(self, episodes: [Episode], requests: [Request]) -> Bool {
+  (every episode in episodes { @is_episode(episode.requests()) })
+    and (every episode in episodes {
+      every member in episode.requests() { requests.has(member) }
+    })
+    and (every request in requests {
+      any episode in episodes { episode.requests().has(request) }
+    })
+    and are_in_turn(episodes)
+    and (not are_distinct(requests) or are_disjoint(episodes))
+}
+
+// Steps for any one of these requests would do for those after it.
+spec fn Planner.is_episode(self, requests: [Request]) -> Bool {
+  not requests.is_empty() and every j in 0..requests.size {
     every i in 0..j {
-      @can_share(spells[i].crossing, spells[j].crossing)
-        and timetable.leaves_no_sooner(spells[j].crossing, spells[i].crossing)
-        and not spells[i].crossing.leaves_before(spells[j].clear_at)
+      @can_share(requests[i].spell.crossing, requests[j].spell.crossing)
+        and timetable.leaves_no_sooner(requests[j].spell.crossing, requests[i].spell.crossing)
+        and not requests[i].spell.crossing.leaves_before(requests[j].clear_at)
     }
   }
 }
@@ -132,9 +138,9 @@ spec fn Planner.is_episode(self, spells: [Spell]) -> Bool {
 spec fn are_in_turn(episodes: [Episode]) -> Bool {
   every j in 0..episodes.size {
     every i in 0..j {
-      every later in episodes[j].spells() {
-        episodes[i].spells().first() is some(first)
-          and place_in_line(first.crossing) <= place_in_line(later.crossing)
+      every later in episodes[j].requests() {
+        episodes[i].requests().first() is some(first)
+          and place_in_line(first.spell.crossing) <= place_in_line(later.spell.crossing)
       }
     }
   }
@@ -143,9 +149,9 @@ spec fn are_in_turn(episodes: [Episode]) -> Bool {
 // No crossing is in two episodes, or twice in one.
 spec fn are_disjoint(episodes: [Episode]) -> Bool {
   every j in 0..episodes.size {
-    are_distinct(episodes[j].spells()) and every i in 0..j {
-      every a in episodes[i].spells() {
-        every b in episodes[j].spells() { a.crossing != b.crossing }
+    are_distinct(episodes[j].requests()) and every i in 0..j {
+      every a in episodes[i].requests() {
+        every b in episodes[j].requests() { a.spell.crossing != b.spell.crossing }
       }
     }
   }
@@ -157,9 +163,10 @@ fn Planner.is_for_plant(self, crossing: Crossing) -> Bool {
 
 // When the spell's actions would begin to take effect, if no other crossing's steps were in their
 // way. Returns none if it's too late by itself.
-fn Planner.effective_alone_at(self, spell: Spell, now: Moment, grace: Span) -> Moment? {
+fn Planner.effective_alone_at(self, request: Request, now: Moment, grace: Span) -> Moment? {
   var times = Timetable(now, grace)
-  if times.add(spell.crossing, @actions_to_answer(spell.crossing), spell.clear_at) is not none {
+  if times.add(request.spell.crossing, @actions_to_answer(request.spell.crossing), request.clear_at)
+      is not none {
     return none
   }
 
@@ -169,14 +176,14 @@ fn Planner.effective_alone_at(self, spell: Spell, now: Moment, grace: Span) -> M
 // A shortcut, which saves timing the plant's actions for each crossing of a winter. The ongoing
 // episode is for the same limit, and began to leave no later. So its steps would do for this spell,
 // unless they take effect too soon for it.
-fn known_effective_at(ongoing: Ongoing?, spell: Spell) -> Moment? {
+fn known_effective_at(ongoing: Ongoing?, request: Request) -> Moment? {
   time = try ongoing?.effective_at
-  if (spell.clear_at else time) <= time { time } else { none }
+  if (request.clear_at else time) <= time { time } else { none }
 }
 
 // Adds an episode's steps, and returns its misses. If it can't fit, its first crossing is a miss,
 // and the rest are tried as one episode.
-fn Planner.fit(self, episode: [Spell], edit times: Timetable) -> List<Miss> {
+fn Planner.fit(self, episode: [Request], edit times: Timetable) -> List<Miss> {
   proved require @is_episode(episode)
 
   spec had = old times.steps
@@ -187,8 +194,8 @@ fn Planner.fit(self, episode: [Spell], edit times: Timetable) -> List<Miss> {
     has_crossing(episode, miss.crossing) and @has_true_reason(miss)
   }
 
-  claim every spell in episode {
-    @is_dealt_with(spell.crossing, times.steps[had.size..], result)
+  claim every request in episode {
+    @is_dealt_with(request.spell.crossing, times.steps[had.size..], result)
   }
 
   claim every step in times.steps[had.size..] {
@@ -215,30 +222,31 @@ fn Planner.fit(self, episode: [Spell], edit times: Timetable) -> List<Miss> {
   }
 
   claim if every step in had {
-    place_in_line(step.crossing) >= place_in_line(episode[0].crossing)
+    place_in_line(step.crossing) >= place_in_line(episode[0].spell.crossing)
   } {
     every miss in result {
       @cannot_fit(miss, episode, times.not_before, times.grace, had)
     }
   }
 
-  actions = @actions_to_answer(episode[0].crossing)
+  actions = @actions_to_answer(episode[0].spell.crossing)
   clear_at = clear_times(episode)
   var misses = List<Miss>()
-  for at, spell in episode {
+  for at, request in episode {
     invariant identical(times, old times)
-    invariant misses.size == at and every i in 0..at { misses[i].crossing == episode[i].crossing }
+    invariant misses.size == at
+      and every i in 0..at { misses[i].crossing == episode[i].spell.crossing }
     invariant if every step in times.steps {
-      place_in_line(step.crossing) >= place_in_line(episode[0].crossing)
+      place_in_line(step.crossing) >= place_in_line(episode[0].spell.crossing)
     } {
       every miss in misses {
         @cannot_fit(miss, episode, times.not_before, times.grace, times.steps)
       }
     }
 
-    prove actions == @actions_due(spell.crossing)
-    reason = times.add(spell.crossing, actions, clear_at[at], episode[at + 1..]) else break
-    misses.push(Miss { crossing: spell.crossing, reason })
+    prove actions == @actions_due(request.spell.crossing)
+    reason = times.add(request.spell.crossing, actions, clear_at[at], episode[at + 1..]) else break
+    misses.push(Miss { crossing: request.spell.crossing, reason })
   }
 
   misses
@@ -248,39 +256,42 @@ fn Planner.fit(self, episode: [Spell], edit times: Timetable) -> List<Miss> {
 spec fn Planner.cannot_fit(
   self,
   miss: Miss,
-  spells: [Spell],
+  requests: [Request],
   now: Moment,
   grace: Span,
   steps: [Step],
 ) -> Bool {
-  miss.reason != :too_late or @lacks_room(miss.crossing, now, grace, steps) or any spell in spells {
-    spell.crossing == miss.crossing and spell.crossing.leaves_before(spell.clear_at)
-  }
+  miss.reason != :too_late
+    or @lacks_room(miss.crossing, now, grace, steps)
+    or any request in requests {
+      request.spell.crossing == miss.crossing
+        and request.spell.crossing.leaves_before(request.clear_at)
+    }
 }
 
-spec fn has_crossing(spells: [Spell], crossing: Crossing) -> Bool {
-  any spell in spells { spell.crossing == crossing }
+spec fn has_crossing(requests: [Request], crossing: Crossing) -> Bool {
+  any request in requests { request.spell.crossing == crossing }
 }
 
-spec fn is_within(step: Step, spells: [Spell]) -> Bool {
-  has_crossing(spells, step.crossing)
-    and every crossing in step.joined { has_crossing(spells, crossing) }
+spec fn is_within(step: Step, requests: [Request]) -> Bool {
+  has_crossing(requests, step.crossing)
+    and every crossing in step.joined { has_crossing(requests, crossing) }
 }
 
-spec fn waits_until_clear(step: Step, spells: [Spell]) -> Bool {
-  every spell in spells {
-    if is_for(step, spell.crossing) and spell.clear_at is some(time) {
+spec fn waits_until_clear(step: Step, requests: [Request]) -> Bool {
+  every request in requests {
+    if is_for(step, request.spell.crossing) and request.clear_at is some(time) {
       time.micros() <= timetable.takes_effect(step)
     }
   }
 }
 
-// For each spell, when the earlier opposite gas has left for both it and those after it.
-fn clear_times(episode: [Spell]) -> List<Moment?> {
+// For each request, the latest `clear_at` of it and those after it.
+fn clear_times(episode: [Request]) -> List<Moment?> {
   claim result.size == episode.size
   claim every i in 0..result.size { is_latest_clear_time(result[i], episode, i) }
 
-  var times = episode.map(spell => spell.clear_at)
+  var times = episode.map(request => request.clear_at)
   for at in reverse 1..times.size {
     invariant every i in 0..times.size {
       if i < at - 1 {
@@ -290,13 +301,13 @@ fn clear_times(episode: [Spell]) -> List<Moment?> {
       }
     }
 
-    if times[at] is some(later) { times[at - 1] = max(times[at - 1] else later, later) }
+    times[at - 1] = later_of(times[at - 1], times[at])
   }
 
   times
 }
 
-spec fn is_latest_clear_time(latest: Moment?, episode: [Spell], from: Int) -> Bool {
+spec fn is_latest_clear_time(latest: Moment?, episode: [Request], from: Int) -> Bool {
   (any j in 0..episode.size { j >= from and episode[j].clear_at == latest })
     and every j in 0..episode.size {
       if j >= from and episode[j].clear_at is some(time) { latest is some(last) and time <= last }

@@ -214,21 +214,20 @@ pub fn Outlook.new(plant: Plant, forecast: Forecast) -> Outlook {
   Outlook { plant: proof_only(plant), forecast, flows, values }
 }
 
-// A crossing, how early its actions may take effect, and when its gas leaves the plant.
+// A run of hours in which a district's gas is beyond one limit, and when that gas leaves the plant.
+// Where a delay is unknown, gas is taken to leave as the forecast starts.
 pub data Spell {
   crossing: Crossing,
-  // When the last gas of the district's previous spell beyond the other limit leaves the plant. An
-  // action that took effect before that would make that gas worse. A planner puts it off further
-  // for other districts' gas.
-  clear_at: Moment?,
-  // When the first and the last of its own gas leave the plant, as far as the forecast goes. Where
-  // a delay is unknown, that's the forecast's start.
+  // When its gas begins to leave, and when the last that the forecast has for it is gone.
   begins_at: Moment,
   gone_at: Moment,
   includes_last_hour: Bool,
+  // The `gone_at` of this district's previous spell beyond the other limit.
+  opposite_gone_at: Moment?,
 }
 
-// From the hour `first` on, all the gas that the spell reverses has left the plant by `clear_at`.
+// From the hour `first` on, all the gas that the spell reverses has left the plant by
+// `opposite_gone_at`.
 pub spec fn Spell.allows_for_opposite_gas(
   self,
   plant: Plant,
@@ -238,7 +237,8 @@ pub spec fn Spell.allows_for_opposite_gas(
 ) -> Bool {
   every hour in first..forecast.hours.size {
     if @crossing.reverses(plant, forecast, district, hour) {
-      @clear_at is some(time) and leaves_plant(forecast, district, hour + 1) <= time.micros()
+      @opposite_gone_at is some(time)
+        and leaves_plant(forecast, district, hour + 1) <= time.micros()
     }
   }
 }
@@ -302,7 +302,7 @@ pub fn Outlook.spells(self, district: District, first: Size) -> List<Spell> {
   claim if @forecast.fits_calendar() {
     every found in result {
       found.allows_for_opposite_gas(@plant, @forecast, district, first)
-        and not found.crossing.leaves_before(found.clear_at)
+        and not found.crossing.leaves_before(found.opposite_gone_at)
     }
   }
 
@@ -315,7 +315,7 @@ pub fn Outlook.spells(self, district: District, first: Size) -> List<Spell> {
   }
 
   // `latest` is the last bad hour so far, and the limit that it's beyond.
-  var spells = List<Spell>(), latest: (Size, Limit)? = none, clear_at: Moment? = none
+  var spells = List<Spell>(), latest: (Size, Limit)? = none, opposite_gone_at: Moment? = none
   for hour in first..@values.size {
     invariant if latest is some((bad, broken)) {
       first <= bad < hour and limit_broken(@plant, @forecast, district, bad) == broken
@@ -327,19 +327,19 @@ pub fn Outlook.spells(self, district: District, first: Size) -> List<Spell> {
           and past <= bad
           and (limit == broken
             or not @forecast.fits_calendar()
-            or (clear_at is some(time)
+            or (opposite_gone_at is some(time)
               and leaves_plant(@forecast, district, past + 1) <= time.micros()))
       }
     }
 
-    invariant if @forecast.fits_calendar() and clear_at is some(time) {
+    invariant if @forecast.fits_calendar() and opposite_gone_at is some(time) {
       time.micros() <= leaves_plant(@forecast, district, hour)
     }
 
     invariant if @forecast.fits_calendar() {
       every found in spells {
         found.allows_for_opposite_gas(@plant, @forecast, district, first)
-          and not found.crossing.leaves_before(found.clear_at)
+          and not found.crossing.leaves_before(found.opposite_gone_at)
       }
     }
 
@@ -347,7 +347,7 @@ pub fn Outlook.spells(self, district: District, first: Size) -> List<Spell> {
     limit = district.limits.broken_by(@values[hour]) else continue
     if latest is some((bad, broken)) and broken != limit {
       proof gas_leaves_in_order(@forecast, district, bad + 1)
-      clear_at = @last_gas_leaves(district, bad)
+      opposite_gone_at = @last_gas_leaves(district, bad)
     }
 
     latest = (hour, limit)
@@ -365,10 +365,10 @@ pub fn Outlook.spells(self, district: District, first: Size) -> List<Spell> {
     proof gas_leaves_in_order(@forecast, district, last + 1)
     spells.push(Spell {
       crossing,
-      clear_at,
       begins_at: crossing.delay.map(delay => crossing.at - delay) else @forecast.start,
       gone_at: @last_gas_leaves(district, last),
       includes_last_hour: last == @values.size - 1,
+      opposite_gone_at,
     })
   }
 

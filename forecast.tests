@@ -44,20 +44,28 @@ test "past hours are skipped, but not a run that's still going on" {
   expect times_in([:rich_peak, :lean, :lean, :normal], first: 3) == []
 }
 
-fn clear_times(hours: [Weather], length_m: u32 = 10_000) -> List<Duration?> {
+fn opposite_times(hours: [Weather], length_m: u32 = 10_000) -> List<Duration?> {
   spells =
     Outlook(sample_plant(), sample_forecast(hours)).spells(sample_district("north", length_m), 0)
-  spells.map(spell => spell.clear_at.map(time => time - at(0h)))
+  spells.map(spell => spell.opposite_gone_at.map(time => time - at(0h)))
 }
 
 test "a spell is clear once the last gas beyond the other limit has left, at that gas's delay" {
-  expect clear_times([:normal, :lean, :normal, :lean]) == [none, none]
-  expect clear_times([:normal, :rich_peak, :rich_peak, :normal, :lean, :normal, :lean, :rich_peak])
-    == [none, 3h - 1_767s, 3h - 1_767s, 7h - 3_534s]
+  expect opposite_times([:normal, :lean, :normal, :lean]) == [none, none]
+  expect opposite_times([
+    :normal,
+    :rich_peak,
+    :rich_peak,
+    :normal,
+    :lean,
+    :normal,
+    :lean,
+    :rich_peak,
+  ]) == [none, 3h - 1_767s, 3h - 1_767s, 7h - 3_534s]
 }
 
 test "a spell is clear at the forecast's start if the earlier gas's delay is unknown" {
-  expect clear_times([:lean, :normal, :rich_peak], 20_000) == [none, 0s]
+  expect opposite_times([:lean, :normal, :rich_peak], 20_000) == [none, 0s]
 }
 
 fn gone_times(hours: [Weather], length_m: u32 = 10_000) -> List<(Duration, Bool)> {

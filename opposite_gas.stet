@@ -1,33 +1,34 @@
-// Holds a crossing back for other districts' gas beyond the other limit, which its actions would
-// make worse if they used the same equipment.
+// Works out how long each crossing has to wait for opposite gas. That's earlier gas beyond the
+// other limit, which its actions would make worse: its own district's, and another's if their
+// actions share equipment.
 
 part of peakshave
 
-// Puts off each spell's `clear_at` until the gas of every spell that holds it back has left.
-fn Planner.hold_back(self, edit spells: List<Spell>) {
-  claim spells.size == old spells.size
-  claim every i in 0..spells.size { @is_held_back(spells[i], (old spells)[i], old spells) }
+// Makes a request for each spell, which is clear once all the gas that it waits for is gone.
+fn Planner.requests(self, spells: [Spell]) -> List<Request> {
+  claim @are_requests_for(result, spells)
 
-  // Often they're all lean, and then there's no need to sort them.
-  if spells.all(spell => spell.crossing.limit == spells[0].crossing.limit) { return }
-
-  times = @others_clear_times(spells)
-  for at, time in times {
-    if time is some(gone_at) { spells[at].clear_at = later_of(spells[at].clear_at, gone_at) }
-  }
+  others = @others_gone_times(spells)
+  List.filled_by(spells.size, at => Request {
+    spell: spells[at],
+    clear_at: later_of(spells[at].opposite_gone_at, others[at]),
+  })
 }
 
-// The spell is as it was, but is clear no sooner than those that hold it back are gone.
-spec fn Planner.is_held_back(self, spell: Spell, was: Spell, spells: [Spell]) -> Bool {
-  spell == Spell { ..was, clear_at: spell.clear_at }
-    and (if was.clear_at is some(own) { spell.clear_at is some(time) and own <= time })
-    and @outlasts(spell.clear_at, was, spells)
-    and (spell.clear_at == was.clear_at or @is_when_one_is_gone(spell.clear_at, was, spells))
+// Each is clear just when the last of its own district's opposite gas and the others' is gone.
+spec fn Planner.are_requests_for(self, requests: [Request], spells: [Spell]) -> Bool {
+  requests.size == spells.size and every i in 0..spells.size {
+    (spell, clear_at) = (spells[i], requests[i].clear_at)
+    requests[i].spell == spell
+      and (if spell.opposite_gone_at is some(own) { clear_at is some(time) and own <= time })
+      and @outlasts(clear_at, spell, spells)
+      and (clear_at == spell.opposite_gone_at or @is_when_one_is_gone(clear_at, spell, spells))
+  }
 }
 
 spec fn Planner.outlasts(self, clear_at: Moment?, spell: Spell, spells: [Spell]) -> Bool {
   every other in spells {
-    if @holds_back(other, spell) { clear_at is some(time) and other.gone_at <= time }
+    if @waits_for(spell, other) { clear_at is some(time) and other.gone_at <= time }
   }
 }
 
@@ -37,11 +38,10 @@ spec fn Planner.is_when_one_is_gone(
   spell: Spell,
   spells: [Spell],
 ) -> Bool {
-  clear_at is none
-    or any other in spells { @holds_back(other, spell) and clear_at == other.gone_at }
+  clear_at is none or any other in spells { @waits_for(spell, other) and clear_at == other.gone_at }
 }
 
-spec fn Planner.holds_back(self, other: Spell, spell: Spell) -> Bool {
+spec fn Planner.waits_for(self, spell: Spell, other: Spell) -> Bool {
   other.crossing.district != spell.crossing.district
     and other.crossing.limit != spell.crossing.limit
     and @share_equipment(spell.crossing, other.crossing)
@@ -53,15 +53,20 @@ fn turn_to_leave(spell: Spell) -> (Moment, Bool) {
   (spell.begins_at, spell.crossing.limit is :upper)
 }
 
-// For each spell, when the gas of all those that hold it back has left the plant.
-fn Planner.others_clear_times(self, spells: [Spell]) -> List<Moment?> {
+// For each spell, when the other districts' gas that it waits for is all gone.
+fn Planner.others_gone_times(self, spells: [Spell]) -> List<Moment?> {
   claim result.size == spells.size
   claim every i in 0..spells.size {
     @outlasts(result[i], spells[i], spells) and @is_when_one_is_gone(result[i], spells[i], spells)
   }
 
+  var times = List<Moment?>.filled(spells.size, none)
+
+  // Often they're all lean, and then there's no need to sort them.
+  if spells.all(spell => spell.crossing.limit == spells[0].crossing.limit) { return times }
+
   turns = turns_to_leave(spells)
-  var times = List<Moment?>.filled(spells.size, none), so_far = GasSoFar {}
+  var so_far = GasSoFar {}
   spec var done: [Spell] = []
   for turn, at in turns {
     invariant done.size == turn and every i in 0..turn { done[i] == spells[turns[i]] }
@@ -72,9 +77,9 @@ fn Planner.others_clear_times(self, spells: [Spell]) -> List<Moment?> {
 
     spell = spells[at]
     actions = @actions_to_answer(spell.crossing)
-    time = so_far.clear_at(spell.crossing, actions)
+    time = so_far.opposite_gone_at(spell.crossing, actions)
     prove every other in spells {
-      if @holds_back(other, spell) { done.has(other) }
+      if @waits_for(spell, other) { done.has(other) }
     }
 
     prove every other in done {
@@ -121,7 +126,7 @@ fn GasSoFar.gone_at(self, equipment: Str, limit: Limit, apart_from: Str) -> Mome
 }
 
 // When the other districts' opposite gas has left, for all the equipment that these actions use.
-fn GasSoFar.clear_at(self, crossing: Crossing, actions: [Action]) -> Moment? {
+fn GasSoFar.opposite_gone_at(self, crossing: Crossing, actions: [Action]) -> Moment? {
   spec limit = crossing.limit.opposite()
 
   claim every action in actions {
@@ -160,7 +165,14 @@ fn GasSoFar.add(edit self, spell: Spell, actions: [Action]) {
   }
 }
 
-fn later_of(time: Moment?, other: Moment) -> Moment { max(time else other, other) }
+fn later_of(a: Moment?, b: Moment?) -> Moment? {
+  claim result == a or result == b
+  claim every time: Moment {
+    if a == time or b == time { result is some(later) and time <= later }
+  }
+
+  if a is some(first) and b is some(second) { max(first, second) } else { a else b }
+}
 
 spec fn GasSoFar.follows(self, before: GasSoFar, spell: Spell, actions: [Action]) -> Bool {
   every equipment: Text {
@@ -206,29 +218,4 @@ spec fn Planner.counts_for(
   spell.crossing.limit == limit
     and spell.crossing.district != apart_from
     and @needs(spell.crossing, equipment)
-}
-
-// Holding a spell back for these holds it back for all the gas in the forecast that it could harm.
-proof fn held_spell_waits(
-  planner: Planner,
-  forecast: Forecast,
-  first: Int,
-  spells: [Spell],
-  was: Spell,
-  spell: Spell,
-) {
-  require spells.has(was),
-    planner.is_held_back(spell, was, spells),
-    not was.crossing.leaves_before(was.clear_at)
-  require every other in spells { planner.foresees(forecast, first, other.crossing) }
-  require every other: Crossing {
-    if planner.foresees(forecast, first, other) { has_crossing(spells, other) }
-  }
-
-  require every other in spells {
-    planner.has_true_end(forecast, other)
-      and other.begins_at.micros() == other.crossing.begins_to_leave(forecast)
-  }
-
-  claim planner.waits_for_others(forecast, first, spell)
 }

@@ -3,13 +3,14 @@
 pub module
 
 part setup, planner, misses, opposite_gas, episodes, holds, wind_down, plan, rules
+part proofs/planner
 
 import clock
 import tasks
 import ./forecast { Outlook, Spell, begins_spell, leaves_plant }
 import ./gas
 import ./pipe
-import ./timetable { Timetable, is_for, latest_end }
+import ./timetable { Request, Timetable, is_for, latest_end }
 
 pub type BadComposition = gas.BadComposition
 pub type Composition = gas.Composition

@@ -46,7 +46,9 @@ pub fn Planner.plan_what_fits(
   if this_hour >= forecast.hours.size { fail StaleForecast {} }
 
   spells = @spells(forecast, this_hour)
-  (crossing_steps, misses) = @answer(spells, now, grace)
+  requests = @requests(spells)
+  proof requests_are_right(self, forecast, this_hour, spells, requests)
+  (crossing_steps, misses) = @answer(requests, now, grace)
   prove @answers_rightly(forecast, now, grace, crossing_steps, misses)
   spec answered = crossing_steps
   Schedule { steps, ends_with_plant_on } =
@@ -61,101 +63,106 @@ pub fn Planner.plan_what_fits(
   (Plan { steps, ends_with_plant_on, commands: @commands }, misses)
 }
 
-// Returns the steps that answer these spells, and the misses, both in order of time.
-fn Planner.answer(self, spells: [Spell], now: Moment, grace: Span) -> (List<Step>, List<Miss>) {
-  proved require are_in_order(spells)
+// Returns the steps that answer these requests, and the misses, both in order of time.
+fn Planner.answer(self, requests: [Request], now: Moment, grace: Span) -> (List<Step>, List<Miss>) {
+  proved require are_in_order(requests)
 
   spec steps = result.0
   spec missed = result.1
 
   claim timetable.is_safe(steps) and are_in_time_order(steps, missed)
-  claim every spell in spells { @is_dealt_with(spell.crossing, steps, missed) }
-  claim every step in steps { @is_wanted(step, now, grace) and is_within(step, spells) }
+  claim every request in requests { @is_dealt_with(request.spell.crossing, steps, missed) }
+  claim every step in steps { @is_wanted(step, now, grace) and is_within(step, requests) }
   claim every miss in missed {
-    has_crossing(spells, miss.crossing) and @has_true_reason(miss)
+    has_crossing(requests, miss.crossing) and @has_true_reason(miss)
   }
 
-  claim every miss in missed { @cannot_fit(miss, spells, now, grace, steps) }
+  claim every miss in missed { @cannot_fit(miss, requests, now, grace, steps) }
 
-  claim if are_distinct(spells) { @is_all_or_none_in_order(steps, missed) }
-  claim if are_distinct(spells) { timetable.keeps_limits_apart(steps) }
-  claim if are_distinct(spells) {
-    every step in steps { waits_until_clear(step, spells) }
+  claim if are_distinct(requests) { @is_all_or_none_in_order(steps, missed) }
+  claim if are_distinct(requests) { timetable.keeps_limits_apart(steps) }
+  claim if are_distinct(requests) {
+    every step in steps { waits_until_clear(step, requests) }
   }
 
-  episodes = @episodes(spells, now, grace)
+  episodes = @episodes(requests, now, grace)
   var times = Timetable(now, grace), misses = List<Miss>()
   for at, episode in reverse episodes {
     invariant times.not_before == now and times.grace == grace
     invariant every done in episodes[at..] {
-      every spell in done.spells() { @is_dealt_with(spell.crossing, times.steps, misses) }
+      every request in done.requests() {
+        @is_dealt_with(request.spell.crossing, times.steps, misses)
+      }
     }
 
     invariant every step in times.steps {
-      any done in episodes[at..] { is_within(step, done.spells()) }
+      any done in episodes[at..] { is_within(step, done.requests()) }
     }
 
     invariant every miss in misses {
-      any done in episodes[at..] { has_crossing(done.spells(), miss.crossing) }
+      any done in episodes[at..] { has_crossing(done.requests(), miss.crossing) }
     }
 
-    invariant every step in times.steps { @is_wanted(step, now, grace) and is_within(step, spells) }
+    invariant every step in times.steps {
+      @is_wanted(step, now, grace) and is_within(step, requests)
+    }
+
     invariant every miss in misses {
-      @has_true_reason(miss) and has_crossing(spells, miss.crossing)
+      @has_true_reason(miss) and has_crossing(requests, miss.crossing)
     }
 
-    invariant every miss in misses { @cannot_fit(miss, spells, now, grace, times.steps) }
+    invariant every miss in misses { @cannot_fit(miss, requests, now, grace, times.steps) }
 
-    invariant if are_distinct(spells) {
+    invariant if are_distinct(requests) {
       every miss in misses {
         every step in times.steps { not is_for(step, miss.crossing) }
       }
     }
 
-    invariant if are_distinct(spells) {
+    invariant if are_distinct(requests) {
       every j in 0..times.steps.size {
         every i in 0..j { @may_precede(times.steps[j], times.steps[i]) }
       }
     }
 
-    invariant if are_distinct(spells) { timetable.keeps_limits_apart(times.steps) }
-    invariant if are_distinct(spells) {
-      every step in times.steps { waits_until_clear(step, spells) }
+    invariant if are_distinct(requests) { timetable.keeps_limits_apart(times.steps) }
+    invariant if are_distinct(requests) {
+      every step in times.steps { waits_until_clear(step, requests) }
     }
 
     prove every step in times.steps {
-      place_in_line(step.crossing) >= place_in_line(episode.spells()[0].crossing)
+      place_in_line(step.crossing) >= place_in_line(episode.requests()[0].spell.crossing)
     }
 
-    prove if are_distinct(spells) {
+    prove if are_distinct(requests) {
       every step in times.steps {
-        every spell in episode.spells() { not is_for(step, spell.crossing) }
+        every request in episode.requests() { not is_for(step, request.spell.crossing) }
       }
     }
 
-    prove if are_distinct(spells) {
-      every miss in misses { not has_crossing(episode.spells(), miss.crossing) }
+    prove if are_distinct(requests) {
+      every miss in misses { not has_crossing(episode.requests(), miss.crossing) }
     }
 
-    misses.append(@fit(episode.spells(), edit times).reversed())
+    misses.append(@fit(episode.requests(), edit times).reversed())
   }
 
-  prove every spell in spells { @is_dealt_with(spell.crossing, times.steps, misses) }
+  prove every request in requests { @is_dealt_with(request.spell.crossing, times.steps, misses) }
   misses.reverse()
   misses.sort_by(miss => miss.crossing.at)
   spec fitted = times.steps
   in_order = times.into_steps()
-  prove every spell in spells { @is_dealt_with(spell.crossing, in_order, misses) }
+  prove every request in requests { @is_dealt_with(request.spell.crossing, in_order, misses) }
   prove every step in in_order { @is_wanted(step, now, grace) }
   prove every step in fitted { in_order.has(step) }
-  prove every miss in misses { @cannot_fit(miss, spells, now, grace, fitted) }
-  prove every miss in misses { @cannot_fit(miss, spells, now, grace, in_order) }
-  prove every step in in_order { is_within(step, spells) }
-  prove every miss in misses { has_crossing(spells, miss.crossing) }
-  prove if are_distinct(spells) { timetable.keeps_limits_apart(in_order) }
-  prove if are_distinct(spells) { @is_all_or_none_in_order(in_order, misses) }
-  prove if are_distinct(spells) {
-    every step in in_order { waits_until_clear(step, spells) }
+  prove every miss in misses { @cannot_fit(miss, requests, now, grace, fitted) }
+  prove every miss in misses { @cannot_fit(miss, requests, now, grace, in_order) }
+  prove every step in in_order { is_within(step, requests) }
+  prove every miss in misses { has_crossing(requests, miss.crossing) }
+  prove if are_distinct(requests) { timetable.keeps_limits_apart(in_order) }
+  prove if are_distinct(requests) { @is_all_or_none_in_order(in_order, misses) }
+  prove if are_distinct(requests) {
+    every step in in_order { waits_until_clear(step, requests) }
   }
 
   (in_order, misses)
@@ -164,66 +171,24 @@ fn Planner.answer(self, spells: [Spell], now: Moment, grace: Span) -> (List<Step
 // Lists every district's spells from the hour `first` on, in the order that their gas begins to
 // leave.
 fn Planner.spells(self, forecast: Forecast, first: Size) -> List<Spell> {
-  claim every spell in result { @foresees(forecast, first, spell.crossing) }
-  claim every _, district in @districts {
-    every hour in 0..forecast.hours.size {
-      if begins_spell(@plant, forecast, district, first, hour) {
-        any spell in result { spell.crossing.describes(@plant, forecast, district, hour) }
-      }
+  claim @are_spells_of(forecast, first, result)
+  claim every j in 0..result.size {
+    every i in 0..j {
+      place_in_line(result[i].crossing) <= place_in_line(result[j].crossing)
     }
   }
-
-  claim if forecast.fits_calendar() {
-    every spell in result { @allows_for_opposite_gas(forecast, first, spell) }
-  }
-
-  claim if forecast.fits_calendar() {
-    every spell in result { @waits_for_others(forecast, first, spell) }
-  }
-
-  claim every spell in result {
-    spell.begins_at.micros() == spell.crossing.begins_to_leave(forecast)
-  }
-
-  claim if forecast.fits_calendar() {
-    every spell in result { @has_true_end(forecast, spell) }
-  }
-
-  claim if forecast.fits_calendar() { are_distinct(result) }
-  claim are_in_order(result)
 
   outlook = Outlook(@plant, forecast)
   var spells = List<Spell>()
   for _, district in @districts {
     invariant every spell in spells { not _rest.has(spell.crossing.district) }
-    invariant if forecast.fits_calendar() { are_distinct(spells) }
-    invariant if forecast.fits_calendar() {
-      every spell in spells {
-        @allows_for_opposite_gas(forecast, first, spell)
-          and not spell.crossing.leaves_before(spell.clear_at)
-      }
-    }
-
-    invariant if forecast.fits_calendar() {
-      every spell in spells { @has_true_end(forecast, spell) }
-    }
+    invariant if forecast.fits_calendar() { have_distinct_crossings(spells) }
+    invariant every spell in spells { @is_timed_rightly(forecast, first, spell) }
 
     spells.append(outlook.spells(district, first))
   }
 
-  spec own = spells
-  prove every other: Crossing {
-    if @foresees(forecast, first, other) { has_crossing(own, other) }
-  }
-
-  @hold_back(edit spells)
-  prove every i in 0..spells.size {
-    if forecast.fits_calendar() { @waits_for_others(forecast, first, spells[i]) }
-  } by {
-    held_spell_waits(self, forecast, first, own, own[i], spells[i])
-  }
-
-  spells.sort_by(spell => time_in_line(spell))
+  spells.sort_by(time_in_line)
   spells
 }
 

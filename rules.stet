@@ -173,33 +173,6 @@ spec fn Planner.forecast_gas_leaves_by(
   }
 }
 
-spec fn Planner.allows_for_opposite_gas(
-  self,
-  forecast: Forecast,
-  first: Int,
-  spell: Spell,
-) -> Bool {
-  @districts.get(spell.crossing.district) is some(district)
-    and spell.allows_for_opposite_gas(@plant, forecast, district, first)
-}
-
-// The spell is held back for all the gas that its actions could harm. Nothing else leaves it no
-// time.
-spec fn Planner.waits_for_others(self, forecast: Forecast, first: Int, spell: Spell) -> Bool {
-  (every other: Crossing {
-    if @foresees(forecast, first, other) and @could_harm(forecast, spell.crossing, other) {
-      spell.clear_at is some(time) and @forecast_gas_leaves_by(forecast, other, time.micros())
-    }
-  })
-    and (not spell.crossing.leaves_before(spell.clear_at)
-      or @leaves_too_soon(forecast, first, spell.crossing))
-}
-
-spec fn Planner.has_true_end(self, forecast: Forecast, spell: Spell) -> Bool {
-  @districts.get(spell.crossing.district) is some(district)
-    and spell.has_true_end(@plant, forecast, district)
-}
-
 spec fn Planner.has_true_reason(self, miss: Miss) -> Bool {
   actions = @actions_due(miss.crossing)
   match miss.reason {
@@ -291,12 +264,6 @@ spec fn Planner.may_precede(self, first: Step, second: Step) -> Bool {
 
 spec fn are_for_different_crossings(a: Step, b: Step) -> Bool {
   every crossing: Crossing { not (is_for(a, crossing) and is_for(b, crossing)) }
-}
-
-spec fn are_distinct(spells: [Spell]) -> Bool {
-  every j in 0..spells.size {
-    every i in 0..j { spells[i].crossing != spells[j].crossing }
-  }
 }
 
 // Each of these wind-down steps has the first action, or else follows a step of the same wind-down

@@ -108,18 +108,18 @@ pub fn Scene.spells(self) -> List<SlowSpell> {
   var spells = List<SlowSpell>()
   for district in @districts() { spells.append(@spells_of(district, @current_hour())) }
   spells.sorted_by(spell => spell.begins_leaving).map(spell => {
-    others = spells.filter(other => other.holds_back(spell)).map(other => other.has_left)
+    others = spells.filter(other => spell.waits_for(other)).map(other => other.has_left)
     own = [spell.opposite_has_left].filter_map(time => time)
     SlowSpell { ..spell, opposite_has_left: (own + others).max() }
   })
 }
 
-fn SlowSpell.holds_back(self, spell: SlowSpell) -> Bool {
-  @crossing.district != spell.crossing.district
-    and @crossing.limit != spell.crossing.limit
-    and @actions.any(action => spell.actions.any(other => other.equipment == action.equipment))
-    and (@begins_leaving < spell.begins_leaving
-      or (@begins_leaving == spell.begins_leaving and @crossing.limit is :lower))
+fn SlowSpell.waits_for(self, other: SlowSpell) -> Bool {
+  other.crossing.district != @crossing.district
+    and other.crossing.limit != @crossing.limit
+    and other.actions.any(theirs => @actions.any(own => own.equipment == theirs.equipment))
+    and (other.begins_leaving < @begins_leaving
+      or (other.begins_leaving == @begins_leaving and other.crossing.limit is :lower))
 }
 
 pub fn Scene.past_spells(self) -> List<SlowSpell> {

@@ -153,6 +153,10 @@ pub spec fn is_in_the_way(step: Step, crossing: Crossing, actions: [Action]) -> 
   }
 }
 
+// A spell that's to be answered. None of its actions may take effect before `clear_at`, when all
+// the opposite gas that they would make worse is gone.
+pub data Request { spell: read Spell, clear_at: Moment? }
+
 // Why a crossing has no steps.
 pub type Reason = no_action | too_late | forecast_starts_too_late
 
@@ -201,13 +205,13 @@ pub fn Timetable.add(
   crossing: Crossing,
   actions: [Action],
   clear_at: Moment? = none,
-  joined: [Spell] = [],
+  joined: [Request] = [],
 ) -> Reason? {
-  proved require every spell in joined { leaves_no_sooner(spell.crossing, crossing) }
+  proved require every request in joined { leaves_no_sooner(request.spell.crossing, crossing) }
 
   claim if result is not none { identical(self, old self) }
   claim every step in @steps[old @steps.size..] {
-    step.joined == joined.map(spell => spell.crossing)
+    step.joined == joined.map(request => request.spell.crossing)
   }
 
   claim if result is none {
@@ -291,9 +295,9 @@ pub fn Timetable.add(
 
   // This is left until now, since a long episode may be tried many times.
   spec unshared = added
-  for edit step in added { step.joined = joined.map(spell => spell.crossing) }
+  for edit step in added { step.joined = joined.map(request => request.spell.crossing) }
   prove added.size == unshared.size and every i in 0..added.size {
-    added[i] == Step { ..unshared[i], joined: joined.map(spell => spell.crossing) }
+    added[i] == Step { ..unshared[i], joined: joined.map(request => request.spell.crossing) }
   }
 
   @steps.append(added)
