@@ -9,12 +9,26 @@ pub type Command = later fn(Step) fails Fault
 // What a command fails with if its equipment didn't take the order.
 pub data Fault { reason: Text }
 
-// The steps that depend on one another: a crossing's, or a wind-down's. A run treats a wind-down as
-// a crossing of its own, apart from the one that it follows.
+// The steps that depend on one another: a crossing's, or a wind-down's. A wind-down is a sequence
+// of its own, apart from that of the crossing that it follows.
 data Sequence { crossing: Crossing, winds_down: Bool }
 
 fn sequence_of(step: Step) -> Sequence {
   Sequence { crossing: step.crossing, winds_down: step.winds_down() }
+}
+
+// What has become of a sequence so far.
+type Progress =
+  | not_begun
+  // Its latest step was carried out, and the next has to leave that one a head start.
+  | under_way(Sent)
+  // A run has passed over a struck step, so the next that isn't struck will be reported.
+  | cut_short
+  // A step went wrong and was reported, so the rest are given up.
+  | abandoned
+
+fn Progress.last_sent(self) -> Sent? {
+  if self is :under_way(sent) { sent } else { none }
 }
 
 // A step that has been carried out: its lead and duration, and when its command returned.
@@ -36,15 +50,11 @@ pub unique type Plan {
   commands: Map<ActionKey, Command>,
   // The position of each step that has been struck.
   struck: Set<Int> = Set(),
-  // Each sequence that had a step go wrong.
-  abandoned: Set<Sequence> = Set(),
-  // Each sequence in which a run has passed over a struck step.
-  cut_short: Set<Sequence> = Set(),
+  // That of each sequence that a run has come to.
+  progress: Map<Sequence, Progress> = Map(),
   // When each piece of equipment finishes its latest action. The steps' times can't say, since a
   // command may be slow, and the wall clock may be set forward.
   free_at: Map<Text, MonotonicTime> = Map(),
-  // Each sequence's latest step, which its next one has to leave a head start.
-  last_sent: Map<Sequence, Sent> = Map(),
   // The position of each step whose command was called and didn't fail.
   carried_out: ProofOnly<List<Size>> = proof_only([]),
 }
@@ -52,17 +62,31 @@ pub unique type Plan {
   claim @done <= @steps.size and every position in @carried_out { position < @done }
   claim every step in @steps { @commands.has(key_of(step.action)) }
   claim every sequence: Sequence {
-    @abandoned.has(sequence) == went_wrong(sequence, @steps[..@done], @carried_out, @struck)
+    is_progress_of(
+      @progress.get(sequence) else :not_begun,
+      sequence,
+      @steps[..@done],
+      @carried_out,
+      @struck,
+    )
   }
-  claim every sequence: Sequence {
-    @cut_short.has(sequence) == has_struck(sequence, @steps[..@done], @struck)
+
+// That's what these steps have made of the sequence.
+spec fn is_progress_of(
+  progress: Progress,
+  sequence: Sequence,
+  steps: [Step],
+  carried_out: [Size],
+  struck: Set<Int>,
+) -> Bool {
+  if went_wrong(sequence, steps, carried_out, struck) { return progress is :abandoned }
+  if has_struck(sequence, steps, struck) { return progress is :cut_short }
+  match progress {
+    :not_begun => is_latest(none, sequence, steps)
+    :under_way(sent) => is_latest(sent, sequence, steps)
+    :cut_short | :abandoned => false
   }
-  claim every position in @done..@steps.size {
-    sequence = sequence_of(@steps[position])
-    @abandoned.has(sequence)
-      or @cut_short.has(sequence)
-      or is_latest(@last_sent.get(sequence), sequence, @steps[..@done])
-  }
+}
 
 // It has the lead and duration of the sequence's last step among these, if there is one.
 spec fn is_latest(sent: Sent?, sequence: Sequence, steps: [Step]) -> Bool {
@@ -109,7 +133,7 @@ StrikeError is Shown {
 
 // Keeps the step at this position in `steps` from ever firing. There's no way to take that back.
 //
-// The later steps of its crossing or wind-down may depend on it, so they can't fire either. Strike
+// The later steps of its sequence may depend on it, so they can't fire either. Strike
 // them too, or a run will report the first of them as `:follows_struck`.
 pub fn Plan.strike(edit self, position: Int) fails StrikeError {
   claim (fails :no_such_step) == (position < 0 or position >= @steps.size)
@@ -161,16 +185,16 @@ fn purpose_of(step: Step) -> Text {
 
 // Waits for each step's time and calls its command, until none are left.
 //
-// A step also waits for its equipment, and for its crossing's previous step to have a head start of
-// the difference in their leads. If it can't fire within its grace, or its command fails, this
-// gives up the rest of that crossing's steps, since they may depend on it, and fails at once so
-// that someone can be told. Call it again to go on with the other crossings. After `:interrupted`,
-// nothing has been given up.
+// The steps for one crossing are a sequence, and so are a wind-down's. A step also waits for its
+// equipment, and for its sequence's previous step to have a head start. That's the difference in
+// their leads, or in a wind-down the previous step's whole duration.
 //
-// A struck step is passed over at once. A later step of its crossing that isn't struck too is given
+// If a step can't fire within its grace, or its command fails, this gives up the rest of its
+// sequence, which may depend on it, and fails at once so that someone can be told. Call it again to
+// go on with the other sequences. After `:interrupted`, nothing has been given up.
+//
+// A struck step is passed over at once. A later step of its sequence that isn't struck too is given
 // up in the same way as one that can't fire, but without waiting for its time.
-//
-// A wind-down counts as a crossing of its own, in which a step's head start is its whole duration.
 pub fn Plan.run(edit self) fails Trouble uses Clock, Timer, tasks {
   claim @steps == old @steps and old @done <= @done
   claim @struck == old @struck and @ends_with_plant_on == old @ends_with_plant_on
@@ -193,7 +217,7 @@ pub fn Plan.run(edit self) fails Trouble uses Clock, Timer, tasks {
   claim before fire(_, position, _, _) { not (old self).is_struck(position) }
   claim succeeds or fails :interrupted or not @is_struck(@done - 1)
 
-  // A step fires only once each earlier step for its crossing has been carried out.
+  // A step fires only once each earlier step of its sequence has been carried out.
   claim before fire(steps, position, _, _) {
     steps == old @steps and position < steps.size and every earlier in 0..position {
       sequence_of(steps[earlier]) != sequence_of(steps[position])
@@ -205,14 +229,14 @@ pub fn Plan.run(edit self) fails Trouble uses Clock, Timer, tasks {
   // Its window is checked against the latest reading of the clock.
   claim before fire(_, _, now, _) { last wait_until returned now }
 
-  // Its equipment has just been found free, and its crossing's previous step's head start over.
+  // Its equipment has just been found free, and its sequence's previous step's head start over.
   claim before fire(steps, position, _, _) {
     last wait_for_turn(step: steps[position], previous: sent) returned (_, :ready)
       and is_latest(sent, sequence_of(steps[position]), steps[..position])
   }
 
-  // A step that isn't struck is given up only if it's reported, or follows one that went wrong for
-  // the same crossing.
+  // A step that isn't struck is given up only if it's reported, or follows one that went wrong in
+  // the same sequence.
   claim every position in old @done..@done {
     @carried_out.has(position)
       or @is_struck(position)
@@ -258,54 +282,57 @@ pub fn Plan.run(edit self) fails Trouble uses Clock, Timer, tasks {
     position = @done
     step = @steps[position]
     sequence = sequence_of(step)
+    progress = @progress.get(sequence) else :not_begun
+    if progress is :abandoned {
+      @done += 1
+      continue
+    }
+
     if @struck.has(position) {
-      @cut_short.add(sequence)
+      @progress[sequence] = :cut_short
       @done += 1
       continue
     }
 
-    if @abandoned.has(sequence) {
-      @done += 1
-      continue
+    sent = @carry_out(position, progress) catch trouble {
+      if trouble is not :interrupted {
+        @progress[sequence] = :abandoned
+        @done += 1
+      }
+
+      fail trouble
     }
 
-    // This may be a valve whose vaporizer wasn't started. The sooner someone knows, the better.
-    if @cut_short.has(sequence) {
-      @abandoned.add(sequence)
-      @done += 1
-      fail :follows_struck(step)
-    }
-
-    free_at = @free_at.get(step.action.equipment) else MonotonicTime.distant_past()
-    (now, turn) = wait_for_turn(step, free_at, @last_sent.get(sequence))
-    @done += 1
-    if now - step.fires_at > step.grace {
-      @abandoned.add(sequence)
-      fail :late(step)
-    }
-
-    if turn is not :ready {
-      @abandoned.add(sequence)
-      fail if turn is :busy { :busy(step) } else { :no_head_start(step) }
-    }
-
-    command = @commands.get(key_of(step.action)) else panic("every action has a command")
-    fire(@steps, position, now, command) catch fault {
-      @abandoned.add(sequence)
-      fail :failed(step, fault)
-    }
-
-    // The order may only just have got through, so the action is timed from here.
-    returned_at = Clock.monotonic()
-    @free_at[step.action.equipment] = returned_at + step.action.duration
-    @last_sent[sequence] = Sent {
-      lead: step.action.lead,
-      duration: step.action.duration,
-      returned_at,
-    }
-
+    @progress[sequence] = :under_way(sent)
+    @free_at[step.action.equipment] = sent.returned_at + sent.duration
     @carried_out = proof_only(@carried_out + [position])
+    @done += 1
   }
+}
+
+// Fires a step in its turn, or fails with the reason that it can't.
+fn Plan.carry_out(self, position: Size, progress: Progress) -> Sent fails Trouble {
+  proved require position < @steps.size
+
+  step = @steps[position]
+
+  // This may be a valve whose vaporizer wasn't started. The sooner someone knows, the better.
+  if progress is :cut_short { fail :follows_struck(step) }
+
+  free_at = @free_at.get(step.action.equipment) else MonotonicTime.distant_past()
+  (now, turn) = wait_for_turn(step, free_at, progress.last_sent())
+  if now - step.fires_at > step.grace { fail :late(step) }
+  match turn {
+    :busy => fail :busy(step)
+    :no_head_start => fail :no_head_start(step)
+    :ready => {}
+  }
+
+  command = @commands.get(key_of(step.action)) else panic("every action has a command")
+  fire(@steps, position, now, command) catch fault { fail :failed(step, fault) }
+
+  // The order may only just have got through, so the action is timed from here.
+  Sent { lead: step.action.lead, duration: step.action.duration, returned_at: Clock.monotonic() }
 }
 
 type Turn = ready | busy | no_head_start
