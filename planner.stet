@@ -47,19 +47,20 @@ pub fn Planner.plan_what_fits(
 
   spells = @spells(forecast, this_hour)
   requests = @requests(spells)
-  proof requests_are_right(self, forecast, this_hour, spells, requests)
+  proof requests_are_in_order(self, forecast, this_hour, spells, requests)
   (crossing_steps, misses) = @answer(requests, now, grace)
-  prove @answers_rightly(forecast, now, grace, crossing_steps, misses)
+  proof answers_fit_the_forecast(
+    self, forecast, now, grace, spells, requests, crossing_steps, misses,
+  )
+
   spec answered = crossing_steps
   Schedule { steps, ends_with_plant_on } =
     @with_wind_downs(crossing_steps, spells, forecast, this_hour, now, grace)
-  prove if forecast.fits_calendar() {
-    every step in steps.filter(step => step.winds_down()) {
-      @spares_lean_gas(forecast, step, answered, misses)
-    }
-  }
-
-  prove every step in steps { @commands.has(key_of(step.action)) }
+  spec closing = steps.filter(step => step.winds_down())
+  proof sparing_spells_spares_their_gas(
+    self, forecast, this_hour, spells, closing, answered, misses,
+  )
+  proof steps_have_commands(self, now, grace, steps)
   (Plan { steps, ends_with_plant_on, commands: @commands }, misses)
 }
 
@@ -67,116 +68,37 @@ pub fn Planner.plan_what_fits(
 fn Planner.answer(self, requests: [Request], now: Moment, grace: Span) -> (List<Step>, List<Miss>) {
   proved require are_in_order(requests)
 
-  spec steps = result.0
-  spec missed = result.1
-
-  claim timetable.is_safe(steps) and are_in_time_order(steps, missed)
-  claim every request in requests { @is_dealt_with(request.spell.crossing, steps, missed) }
-  claim every step in steps { @is_wanted(step, now, grace) and is_within(step, requests) }
-  claim every miss in missed {
-    has_crossing(requests, miss.crossing) and @has_true_reason(miss)
-  }
-
-  claim every miss in missed { @cannot_fit(miss, requests, now, grace, steps) }
-
-  claim if are_distinct(requests) { @is_all_or_none_in_order(steps, missed) }
-  claim if are_distinct(requests) { timetable.keeps_limits_apart(steps) }
-  claim if are_distinct(requests) {
-    every step in steps { waits_until_clear(step, requests) }
-  }
+  claim @answers_requests(requests, now, grace, result.0, result.1)
 
   episodes = @episodes(requests, now, grace)
+
+  // A timetable is filled backward in time, so the latest episode goes in first.
   var times = Timetable(now, grace), misses = List<Miss>()
   for at, episode in reverse episodes {
     invariant times.not_before == now and times.grace == grace
-    invariant every done in episodes[at..] {
-      every request in done.requests() {
-        @is_dealt_with(request.spell.crossing, times.steps, misses)
-      }
-    }
+    invariant @account_for(episodes[at..], times.steps, misses)
+    invariant @are_sound(requests, now, grace, times.steps, misses)
+    invariant if are_distinct(requests) { @are_in_reverse_order(times.steps) }
 
-    invariant every step in times.steps {
-      any done in episodes[at..] { is_within(step, done.requests()) }
-    }
-
-    invariant every miss in misses {
-      any done in episodes[at..] { has_crossing(done.requests(), miss.crossing) }
-    }
-
-    invariant every step in times.steps {
-      @is_wanted(step, now, grace) and is_within(step, requests)
-    }
-
-    invariant every miss in misses {
-      @has_true_reason(miss) and has_crossing(requests, miss.crossing)
-    }
-
-    invariant every miss in misses { @cannot_fit(miss, requests, now, grace, times.steps) }
-
-    invariant if are_distinct(requests) {
-      every miss in misses {
-        every step in times.steps { not is_for(step, miss.crossing) }
-      }
-    }
-
-    invariant if are_distinct(requests) {
-      every j in 0..times.steps.size {
-        every i in 0..j { @may_precede(times.steps[j], times.steps[i]) }
-      }
-    }
-
-    invariant if are_distinct(requests) { timetable.keeps_limits_apart(times.steps) }
-    invariant if are_distinct(requests) {
-      every step in times.steps { waits_until_clear(step, requests) }
-    }
-
-    prove every step in times.steps {
-      place_in_line(step.crossing) >= place_in_line(episode.requests()[0].spell.crossing)
-    }
-
-    prove if are_distinct(requests) {
-      every step in times.steps {
-        every request in episode.requests() { not is_for(step, request.spell.crossing) }
-      }
-    }
-
-    prove if are_distinct(requests) {
-      every miss in misses { not has_crossing(episode.requests(), miss.crossing) }
-    }
-
+    proof episode_is_new(self, requests, episodes, at, times.steps, misses)
     misses.append(@fit(episode.requests(), edit times).reversed())
   }
 
-  prove every request in requests { @is_dealt_with(request.spell.crossing, times.steps, misses) }
+  spec fitted = times.steps
+  spec found = misses
+  steps = times.into_steps()
   misses.reverse()
   misses.sort_by(miss => miss.crossing.at)
-  spec fitted = times.steps
-  in_order = times.into_steps()
-  prove every request in requests { @is_dealt_with(request.spell.crossing, in_order, misses) }
-  prove every step in in_order { @is_wanted(step, now, grace) }
-  prove every step in fitted { in_order.has(step) }
-  prove every miss in misses { @cannot_fit(miss, requests, now, grace, fitted) }
-  prove every miss in misses { @cannot_fit(miss, requests, now, grace, in_order) }
-  prove every step in in_order { is_within(step, requests) }
-  prove every miss in misses { has_crossing(requests, miss.crossing) }
-  prove if are_distinct(requests) { timetable.keeps_limits_apart(in_order) }
-  prove if are_distinct(requests) { @is_all_or_none_in_order(in_order, misses) }
-  prove if are_distinct(requests) {
-    every step in in_order { waits_until_clear(step, requests) }
-  }
-
-  (in_order, misses)
+  proof sorting_keeps_the_answers(
+    self, requests, episodes, now, grace, fitted, found, steps, misses,
+  )
+  (steps, misses)
 }
 
 // Lists every district's spells from the hour `first` on, in the order that their gas begins to
 // leave.
 fn Planner.spells(self, forecast: Forecast, first: Size) -> List<Spell> {
-  claim @are_spells_of(forecast, first, result)
-  claim every j in 0..result.size {
-    every i in 0..j {
-      place_in_line(result[i].crossing) <= place_in_line(result[j].crossing)
-    }
-  }
+  claim @are_spells_of(forecast, first, result) and are_in_line(result)
 
   outlook = Outlook(@plant, forecast)
   var spells = List<Spell>()
