@@ -25,9 +25,11 @@ spec fn Planner.is_right(
   are_by_time(steps)
     and @answers_rightly(forecast, now, grace, crossing_steps, misses)
     and are_whole(closing, @actions_for(:wind_down), now, grace)
-    and (not forecast.fits_calendar()
-      or every step in closing { @spares_lean_gas(forecast, step, crossing_steps, misses) })
-    and (not forecast.fits_calendar() or every step in closing { @spares_peaks(forecast, step) })
+    and if forecast.fits_calendar() {
+      every step in closing {
+        @spares_lean_gas(forecast, step, crossing_steps, misses) and @spares_peaks(forecast, step)
+      }
+    }
 }
 
 spec fn Planner.answers_rightly(
@@ -47,20 +49,21 @@ spec fn Planner.answers_rightly(
     and (every miss in misses {
       @foresees(forecast, first, miss.crossing) and @has_true_reason(miss)
     })
-    and (every miss in misses {
-      miss.reason != :too_late
-        or not forecast.fits_calendar()
-        or @lacks_room(miss.crossing, now, grace, steps)
-        or @leaves_too_soon(forecast, first, miss.crossing)
-    })
     and @overlooks_nothing(forecast, first, steps, misses)
     and are_in_time_order(steps, misses)
-    and (not forecast.fits_calendar() or @is_all_or_none_in_order(steps, misses))
-    and (not forecast.fits_calendar() or timetable.keeps_limits_apart(steps))
-    and (not forecast.fits_calendar()
-      or every step in steps { @lets_earlier_gas_leave(forecast, step) })
-    and (not forecast.fits_calendar()
-      or every step in steps { @lets_others_gas_leave(forecast, first, step) })
+    // Past the last Moment, two spells can't be told apart by their times.
+    and if forecast.fits_calendar() {
+      @is_all_or_none_in_order(steps, misses)
+        and timetable.keeps_limits_apart(steps)
+        and (every step in steps {
+          @lets_earlier_gas_leave(forecast, step) and @lets_others_gas_leave(forecast, first, step)
+        })
+        and every miss in misses {
+          miss.reason != :too_late
+            or @lacks_room(miss.crossing, now, grace, steps)
+            or @leaves_too_soon(forecast, first, miss.crossing)
+        }
+    }
 }
 
 // The crossing is where a spell of bad gas begins in the forecast, with its own district's delay.
