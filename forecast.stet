@@ -269,16 +269,6 @@ pub spec fn Crossing.is_hopeless(self, clear_at: Moment?) -> Bool { @leaves_befo
 // Lists a district's spells from the hour `first` on. If the gas is already beyond a limit in
 // that hour, it counts as crossing then, so that it isn't overlooked.
 pub fn Outlook.spells(self, district: District, first: Size) -> List<Spell> {
-  // An hour that's beyond a limit either has a crossing or follows an hour that was beyond it too.
-  claim every hour in first..@values.size {
-    if district.limits.broken_by(@values[hour]) is some(limit) {
-      (hour > first and district.limits.broken_by(@values[hour - 1]) == limit)
-        or result.any(
-          found => found.crossing.limit == limit and found.crossing.at == @forecast.start_of(hour)
-        )
-    }
-  }
-
   // There's a crossing for each spell of bad gas, in order, and there are no others.
   claim every hour in first..@values.size {
     if begins_spell(@plant, @forecast, district, first, hour) {
