@@ -161,15 +161,13 @@ fn Planner.is_for_plant(self, crossing: Crossing) -> Bool {
   @actions.has(:plant(crossing.limit)) and not @actions.has(:own(crossing.district, crossing.limit))
 }
 
-// When the spell's actions would begin to take effect, if no other crossing's steps were in their
-// way. Returns none if it's too late by itself.
+// When the plant's actions would begin to take effect for the request, if no other crossing's steps
+// were in their way. Returns none if it's too late by itself.
 fn Planner.effective_alone_at(self, request: Request, now: Moment, grace: Span) -> Moment? {
+  crossing = request.spell.crossing
+  actions = @actions.get(:plant(crossing.limit)) else []
   var times = Timetable(now, grace)
-  if times.add(request.spell.crossing, @actions_to_answer(request.spell.crossing), request.clear_at)
-      is not none {
-    return none
-  }
-
+  if times.add(crossing, actions, request.clear_at) is not none { return none }
   times.steps.map(step => step.fires_at + grace + step.action.lead).min()
 }
 

@@ -27,6 +27,10 @@ type Progress =
   // A step went wrong and was reported, so the rest are given up.
   | abandoned
 
+fn Progress.pass_struck_step(edit self) {
+  if self is not :abandoned { self = :cut_short }
+}
+
 fn Progress.last_sent(self) -> Sent? {
   if self is :under_way(sent) { sent } else { none }
 }
@@ -282,14 +286,14 @@ pub fn Plan.run(edit self) fails Trouble uses Clock, Timer, tasks {
     position = @done
     step = @steps[position]
     sequence = sequence_of(step)
-    progress = @progress.get(sequence) else :not_begun
-    if progress is :abandoned {
+    if @struck.has(position) {
+      @progress.get_or_insert(sequence, :not_begun).pass_struck_step()
       @done += 1
       continue
     }
 
-    if @struck.has(position) {
-      @progress[sequence] = :cut_short
+    progress = @progress.get(sequence) else :not_begun
+    if progress is :abandoned {
       @done += 1
       continue
     }

@@ -114,12 +114,18 @@ fn find_wind_downs(holds: Map<Holder, Hold>, actions: [Action], now: Moment, gra
     }
 
     free_from = max(free_from, entry.value.until)
-    waiting.add(entry.key)
-    after = waiting.latest else waiting.latest_past else continue
+    match entry.key {
+      :crossing(crossing) => if crossing.limit is :lower { waiting.latest = crossing }
+      :past_spell(crossing) => waiting.latest_past = crossing
+      :peak(_) => {}
+    }
+
     start = if waiting.latest is none { free_from } else { max(free_from, now.micros()) }
     if in_order.get(at + 1) is some(next) and not next.value.leaves_room(start, length) { continue }
 
-    if start >= now.micros() {
+    after = waiting.latest else waiting.latest_past else continue
+    is_overdue = start < now.micros()
+    if not is_overdue {
       has_no_time = start == end_of_time or start + until_last_step > last_moment
       if has_no_time { return Found { wind_downs, ends_with_plant_on: true } }
       wind_downs.push(WindDown { start: Moment.epoch() + 1us * start, after })
@@ -132,15 +138,7 @@ fn find_wind_downs(holds: Map<Holder, Hold>, actions: [Action], now: Moment, gra
 }
 
 // Of the lean spells that have no wind-down yet, the latest that isn't past and the latest that is.
-data Waiting { latest: Crossing? = none, latest_past: Crossing? = none }
-
-fn Waiting.add(edit self, holder: Holder) {
-  match holder {
-    :crossing(crossing) => if crossing.limit is :lower { @latest = crossing }
-    :past_spell(crossing) => @latest_past = crossing
-    :peak(_) => {}
-  }
-}
+data Waiting { latest: read Crossing? = none, latest_past: read Crossing? = none }
 
 // A wind-down that begins then comes before the hold. It may touch it.
 fn Hold.leaves_room(self, start: Int, length: i128) -> Bool {
