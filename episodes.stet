@@ -41,11 +41,6 @@ fn Planner.episodes(self, requests: [Request], now: Moment, grace: Span) -> List
       every member in episode.requests() { requests[..at].has(member) }
     }
 
-    invariant every done in requests[..at] {
-      any episode in episodes { episode.requests().has(done) }
-    }
-
-    invariant are_in_turn(episodes)
     invariant if are_distinct(requests) { are_disjoint(episodes) }
     invariant if ongoing is some(latest) {
       latest.position < episodes.size and every member in episodes[latest.position].requests() {

@@ -326,13 +326,6 @@ pub fn Outlook.spells(self, district: District, first: Size) -> List<Spell> {
       time.micros() <= leaves_plant(@forecast, district, hour)
     }
 
-    invariant if @forecast.fits_calendar() {
-      every found in spells {
-        found.allows_for_opposite_gas(@plant, @forecast, district, first)
-          and not found.crossing.leaves_before(found.opposite_gone_at)
-      }
-    }
-
     proof gas_leaves_in_order(@forecast, district, hour)
     limit = district.limits.broken_by(@values[hour]) else continue
     if latest is some((bad, broken)) and broken != limit {

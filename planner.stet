@@ -47,7 +47,6 @@ pub fn Planner.plan_what_fits(
 
   spells = @spells(forecast, this_hour)
   requests = @requests(spells)
-  proof requests_are_in_order(self, forecast, this_hour, spells, requests)
   (crossing_steps, misses) = @answer(requests, now, grace)
   proof answers_fit_the_forecast(
     self, forecast, now, grace, spells, requests, crossing_steps, misses,

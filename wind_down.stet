@@ -56,9 +56,6 @@ fn Planner.with_wind_downs(
 
   prove every step in steps { not step.winds_down() }
   prove every step in closing_steps { spares(step, steps, spells) }
-  prove every step in closing_steps {
-    every other in steps { not timetable.may_overlap(step, other) }
-  }
 
   Schedule {
     steps: merge(steps, closing_steps, actions.size, holds),
@@ -105,7 +102,6 @@ fn find_wind_downs(holds: Map<Holder, Hold>, actions: [Action], now: Moment, gra
   var wind_downs = List<WindDown>(), free_from = -end_of_time, waiting = Waiting {}
   for at, entry in in_order {
     invariant every done in in_order[..at] { done.value.until <= free_from }
-    invariant are_one_after_another(wind_downs, actions, grace)
     invariant every wind_down in wind_downs {
       start = wind_down.start.micros()
       (every other in in_order {

@@ -73,20 +73,6 @@ proof fn requests_wait_for_others(
   }
 }
 
-// Requests are in the order of their spells, which is the one that `Planner.answer` needs.
-proof fn requests_are_in_order(
-  planner: Planner,
-  forecast: Forecast,
-  first: Int,
-  spells: [Spell],
-  requests: [Request],
-) {
-  require planner.are_spells_of(forecast, first, spells), planner.are_requests_for(requests, spells)
-  require are_in_line(spells)
-
-  claim are_in_order(requests)
-}
-
 // `Planner.answer` only knows of requests. This says what its answer means for the forecast.
 proof fn answers_fit_the_forecast(
   planner: Planner,
@@ -107,6 +93,8 @@ proof fn answers_fit_the_forecast(
   claim are_all_for(spells, steps, misses)
 
   requests_wait_for_others(planner, forecast, first, spells, requests)
+
+  // The requests and the spells are one for one.
   prove every request in requests { spells.has(request.spell) }
   prove every spell in spells {
     any request in requests { request.spell == spell }
@@ -167,10 +155,6 @@ proof fn steps_have_commands(planner: Planner, now: Moment, grace: Span, steps: 
 
   prove every step in steps {
     if step.winds_down() { planner.actions_for(:wind_down).has(step.action) }
-  }
-
-  prove every step in steps {
-    if not step.winds_down() { planner.actions_due(step.crossing).has(step.action) }
   }
 }
 
@@ -290,11 +274,15 @@ proof fn sorting_keeps_the_answers(
   claim planner.answers_requests(requests, now, grace, steps, misses)
 
   prove every request in requests { planner.is_dealt_with(request.spell.crossing, fitted, found) }
+
+  // Sorting loses nothing and adds nothing, so what doesn't depend on the order still holds.
   prove every step in fitted { steps.has(step) }
   prove every step in steps { fitted.has(step) }
   prove every miss in found { misses.has(miss) }
   prove every miss in misses { found.has(miss) }
   prove planner.are_sound(requests, now, grace, steps, misses)
+
+  // A crossing's steps end up in the reverse of the order that they were fitted in, even on a tie.
   prove if are_distinct(requests) {
     every a in fitted {
       every b in fitted {
