@@ -182,7 +182,7 @@ fn leaves(place: Place, hours: [Weather], hour: Int) -> Moment {
   at(1h * hour) - (pipe.travel_delay(route, flows) else (1h * hour))
 }
 
-// When the last gas that holds the crossing back leaves the plant. That's its district's previous
+// When the last gas that the crossing waits for leaves the plant. That's its district's previous
 // spell beyond the other limit, and any other district's that shares equipment and begins to leave
 // first.
 fn earlier_gas_leaves(

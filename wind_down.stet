@@ -122,7 +122,7 @@ fn find_wind_downs(holds: Map<Holder, Hold>, actions: [Action], now: Moment, gra
     after = waiting.latest else waiting.latest_past else continue
     is_overdue = start < now.micros()
     if not is_overdue {
-      has_no_time = start == end_of_time or start + until_last_step > last_moment
+      has_no_time = start == end_of_time or until_last_step > i128(last_moment) - start
       if has_no_time { return Found { wind_downs, ends_with_plant_on: true } }
       wind_downs.push(WindDown { start: Moment.epoch() + 1us * start, after })
     }
